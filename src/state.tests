@@ -1,0 +1,28 @@
+// These tests break each rule in `State.rules` on purpose. The routes never do, so nothing else
+// would notice if a rule were weakened or removed.
+
+// A studio with one person in each role, whose id is the role's name.
+fn staffed() -> State {
+  var state = State {}
+  for role in Role.all { state.set_roles(role.name, [role]) }
+  state
+}
+
+// Returns whether the rules let `user_id` make this edit.
+fn is_allowed(before: State, user_id: Str, make_edit: fn(edit State)) -> Bool {
+  role = if user_id == "admin" { admin_role } else { 0 }
+  var after = copy before, tx = saved_state.fake_tx(user_id, Moment.epoch(), role)
+  make_edit(edit after)
+  saved_state.run_rules(before, after, edit tx)
+  tx.broken_rule is none
+}
+
+// Everyone whom the rules let make this edit.
+fn who_may(before: State, make_edit: fn(edit State)) -> List<Text> {
+  everyone: List<Text> = ["admin", "producer", "engineer", "performer", "stranger", ""]
+  everyone.filter(user_id => is_allowed(before, user_id, make_edit))
+}
+
+test "only the admin gives roles" {
+  expect who_may(staffed(), state => state.set_roles("stranger", [:producer])) == ["admin"]
+}
