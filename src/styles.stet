@@ -1,0 +1,90 @@
+// A style is a pitch and a mood. A library needs each transition in each of its styles.
+import json { Json }
+import unicode
+
+// A note from C0 to B8, such as "F#4". It's kept as a number, so that Gb4 is the same pitch.
+pub data Pitch { semitones_above_c0: Semitones }
+pub type Semitones = Int where 0 <= it < 9 * 12
+
+const sharp_names: [Str; 12] = ["C", "C#", "D", "D#", "E", "F", "F#", "G", "G#", "A", "A#", "B"]
+const flat_names: [Str; 12] = ["C", "Db", "D", "Eb", "E", "F", "Gb", "G", "Ab", "A", "Bb", "B"]
+
+pub Pitch is Shown {
+  fn text(self) -> Text {
+    "{sharp_names[@semitones_above_c0 % 12]}{@semitones_above_c0 / 12}"
+  }
+}
+
+pub Pitch is FromText {
+  misfit = "must be a note from C0 to B8, such as F#4 or Bb3"
+
+  fn read(text: Str) -> Pitch? {
+    digit = text.last_bytes(1)
+    octave = try digit.to_int()
+    if not 0 <= octave <= 8 { return none }
+    name = text.trim_suffix(digit)
+    step = try (sharp_names.find(name) else flat_names.find(name))
+    Pitch { semitones_above_c0: octave * 12 + step }
+  }
+}
+
+// The studio's own word for a mood. Case and the spaces around it are dropped, so that a performer
+// who finds "Angry" demanding is protected in a library that says "angry".
+pub type Mood { name: Text }
+
+pub Mood is Shown {
+  fn text(self) -> Text { @name }
+}
+
+pub Mood is FromText {
+  misfit = "must have 1 to 40 characters"
+
+  fn read(text: Str) -> Mood? {
+    name = unicode.nfc(unicode.lower(unicode.trim(text)))
+    if 1 <= name.char_count() <= 40 { Mood { name } } else { none }
+  }
+}
+
+pub data Style { pitch: Pitch, mood: Mood }
+
+pub const max_styles = 256
+
+pub type Pitches = List<Pitch> where it.size <= max_styles
+pub type Moods = List<Mood> where it.size <= max_styles
+
+// The pitches and the moods that are hard on a voice.
+pub data Demanding { pitches: Pitches = [], moods: Moods = [] }
+pub Demanding is Json
+
+pub fn Demanding.covers(self, style: Style) -> Bool {
+  @pitches.has(style.pitch) or @moods.has(style.mood)
+}
+
+// The styles that a producer asks for, which are each pitch in each mood.
+pub data Needs { pitches: Pitches, moods: Moods, demanding: Demanding = Demanding {} }
+pub Needs is Json
+
+// Says what's wrong with these needs, if anything.
+pub fn Needs.problem(self) -> Literal? {
+  if @pitches.is_empty() or @moods.is_empty() { return "a library needs a pitch and a mood" }
+  if @pitches.size * @moods.size > max_styles { return "there are too many pitches and moods" }
+  if has_repeats(@pitches) or has_repeats(@moods) { return "a pitch or a mood is listed twice" }
+
+  // A mistyped mark would leave the performer unprotected.
+  marks_fit = @demanding.pitches.all(pitch => @pitches.has(pitch))
+    and @demanding.moods.all(mood => @moods.has(mood))
+  if marks_fit { none } else { "a demanding pitch or mood isn't one of the library's" }
+}
+
+fn has_repeats<T: Equal>(items: [T]) -> Bool {
+  items.any(item => items.count(other => other == item) > 1)
+}
+
+pub fn Needs.has(self, style: Style) -> Bool {
+  @pitches.has(style.pitch) and @moods.has(style.mood)
+}
+
+// In the producer's order, by pitch and then by mood.
+pub fn Needs.styles(self) -> List<Style> {
+  @pitches.flat_map(pitch => @moods.map(mood => Style { pitch, mood }))
+}
