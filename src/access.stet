@@ -16,17 +16,45 @@ pub fn State.writer(self, tx: Tx) -> Viewer {
 // Someone who has just joined has no role, and so can see nothing of the studio's.
 pub fn State.roles_of(self, person_id: Str) -> List<Role> { @roles.get(person_id) else [] }
 
-pub type Action = give_roles | list_people
+pub type Action = give_roles | list_people | plan | see_work_of(Text)
 
 fn Viewer.may(self, action: Action) -> Bool {
   match action {
     :give_roles => @is_admin
     :list_people => @is_admin or @roles.has(:producer)
+    :plan => @roles.has(:producer)
+    :see_work_of(performer_id) =>
+      @roles.has(:producer) or @roles.has(:engineer) or @is_performer(performer_id)
   }
 }
+
+fn Viewer.is_performer(self, id: Str) -> Bool { @id == id and @roles.has(:performer) }
 
 pub fn Viewer.permit(self, action: Action) {
   if not @may(action) {
     fail error.forbidden("your roles don't allow that", code: "not_allowed")
   }
+}
+
+// ## Libraries
+
+// A library that the viewer may see. Everything inside a library is reached through one of these.
+pub check OpenLibrary {
+  pub readonly id: Text,
+  pub readonly name: Text,
+  pub readonly performer_id: Text,
+  pub readonly needs: Needs,
+}
+
+// Another performer's library gets 404, as if it didn't exist.
+pub fn State.library(self, viewer: Viewer, id: Str) -> OpenLibrary {
+  Library { name, performer_id, needs } = @libraries.get(id) else fail error.not_found()
+  if not viewer.may(:see_work_of(performer_id)) { fail error.not_found() }
+  OpenLibrary { id, name, performer_id, needs }
+}
+
+pub fn State.library_ids(self, viewer: Viewer, cursor: Str, limit: Int) -> store.Page<Text> {
+  @libraries.all().page(cursor, limit, (id, library) => {
+    if viewer.may(:see_work_of(library.performer_id)) { id } else { none }
+  })
 }

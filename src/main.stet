@@ -13,11 +13,13 @@ import server/members
 import server/saved_state
 import ./accounts
 import ./people
+import ./libraries
 import ./state { database }
 
 fn add_routes(edit router: http.Router<Text>) {
   accounts.add_routes(edit router)
   people.add_routes(edit router)
+  libraries.add_routes(edit router)
   router.health("/healthz", () => true)
 }
 

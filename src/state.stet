@@ -6,14 +6,21 @@ import error
 import server/http
 import server/saved_state { Tx }
 import server/store
+import ./styles { Needs }
 
 // The library's own role for the studio's admin, who hands out the roles below.
 pub const admin_role = 1
 
 pub type Role = producer | engineer | performer
 
+pub type LibraryName = Text
+  where not it.is_blank() and it.char_count() <= 200, "must have 1 to 200 characters"
+
+pub data Library { name: LibraryName, performer_id: Text, needs: Needs }
+
 pub type State {
   roles: store.Table<Text, List<Role>> = store.Table(),  // by person
+  libraries: store.Table<Text, Library> = store.Table(),
 }
 
 pub State is store.Tables
@@ -26,10 +33,20 @@ pub State is saved_state.Stored {
   // This runs after every change, whichever route made it. If a rule is broken, nothing is saved.
   fn rules(before: State, after: State, edit tx: Tx) {
     // A new table won't compile until it's listed here.
-    State { roles } = after
+    State { roles, libraries } = after
 
     only_admin = roles.all_changes(before.roles, (_, _, _) => tx.role >= admin_role)
     tx.guard_rule("only the admin gives roles", only_admin)
+
+    own_roles = before.roles_of(tx.user_id)
+    only_producers = libraries.all_changes(before.libraries, (_, _, _) => own_roles.has(:producer))
+    tx.guard_rule("only a producer plans a library", only_producers)
+
+    one_voice = libraries.all_changes(before.libraries, (_, old_library, new_library) => {
+      old_library is none or old_library?.performer_id == new_library?.performer_id
+    })
+
+    tx.guard_rule("a library keeps its performer", one_voice)
   }
 }
 
@@ -37,4 +54,14 @@ pub State is saved_state.Stored {
 
 pub fn State.set_roles(edit self, person_id: Str, take roles: List<Role>) {
   @roles.put(person_id, roles)
+}
+
+pub fn State.add_library(edit self, id: Str, take library: Library) {
+  @libraries.insert(id, library)
+}
+
+pub fn State.set_needs(edit self, library: OpenLibrary, needs: Needs) {
+  if not @libraries.update(library.id, row => { row.needs = needs }) {
+    panic("a library is never removed")
+  }
 }

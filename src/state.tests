@@ -1,10 +1,18 @@
 // These tests break each rule in `State.rules` on purpose. The routes never do, so nothing else
 // would notice if a rule were weakened or removed.
 
-// A studio with one person in each role, whose id is the role's name.
+import json
+
+fn library_for(performer_id: Str) -> Library {
+  needs = json.decode<Needs>(`{"pitches":["C4"],"moods":["calm"]}`)
+  Library { name: "Voice", performer_id, needs }
+}
+
+// A studio with a library, and one person in each role, whose id is the role's name.
 fn staffed() -> State {
   var state = State {}
   for role in Role.all { state.set_roles(role.name, [role]) }
+  state.add_library("voice", library_for("performer"))
   state
 }
 
@@ -25,4 +33,15 @@ fn who_may(before: State, make_edit: fn(edit State)) -> List<Text> {
 
 test "only the admin gives roles" {
   expect who_may(staffed(), state => state.set_roles("stranger", [:producer])) == ["admin"]
+}
+
+test "only a producer plans a library" {
+  library = library_for("performer")
+  expect who_may(staffed(), state => state.add_library("second", library)) == ["producer"]
+}
+
+test "a library keeps its performer" {
+  library = library_for("stranger")
+  expect who_may(staffed(), state => state.libraries.put("voice", library)).is_empty()
+  expect who_may(staffed(), state => state.libraries.remove("voice")).is_empty()
 }

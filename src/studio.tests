@@ -28,3 +28,44 @@ pub fn hire(name: Str, role: Str) -> Person {
   expect give_roles(log_in("admin").client, person, [role]).status() == 200
   person
 }
+
+// ## A studio with one library
+
+pub const calm_c4 = `{"pitches":["C4"],"moods":["calm"]}`
+
+// `library` is the library's path.
+pub data Studio {
+  producer: TestClient,
+  engineer: TestClient,
+  performer: TestClient,
+  performer_id: Text,
+  library: Text,
+}
+
+pub fn new_library(by: TestClient, performer_id: Str, needs: Str) -> Reply {
+  by.post(
+    "/libraries",
+    `{"name":"Voice by `
+      + by.name
+      + `","performer_id":"`
+      + performer_id
+      + `","needs":`
+      + needs
+      + "}",
+  )
+}
+
+// Everyone's name begins with `name`.
+pub fn Studio.new(name: Str, needs: Str) -> Studio {
+  producer = hire("{name}-producer", "producer").client
+  performer = hire("{name}-performer", "performer")
+  Studio {
+    producer,
+    engineer: hire("{name}-engineer", "engineer").client,
+    performer: performer.client,
+    performer_id: performer.id,
+    library: "/libraries/{new_library(producer, performer.id, needs).text_at("id")}",
+  }
+}
+
+pub fn with_studio(needs: Str, scene: fn(Studio)) { with_server(() => scene(Studio("our", needs))) }
