@@ -58,3 +58,15 @@ pub fn State.library_ids(self, viewer: Viewer, cursor: Str, limit: Int) -> store
     if viewer.may(:see_work_of(library.performer_id)) { id } else { none }
   })
 }
+
+pub fn State.line(self, library: OpenLibrary, id: Str) -> Line {
+  error.found(@lines.get((library.id, id)))
+}
+
+// Oldest first.
+pub fn State.lines_of(self, library: OpenLibrary) -> store.Iter<(Text, Text), Line> {
+  from self
+  claim not result.has_started
+
+  @lines.all().under(library.id)
+}

@@ -14,12 +14,14 @@ import server/saved_state
 import ./accounts
 import ./people
 import ./libraries
+import ./lines
 import ./state { database }
 
 fn add_routes(edit router: http.Router<Text>) {
   accounts.add_routes(edit router)
   people.add_routes(edit router)
   libraries.add_routes(edit router)
+  lines.add_routes(edit router)
   router.health("/healthz", () => true)
 }
 

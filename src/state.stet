@@ -6,6 +6,7 @@ import error
 import server/http
 import server/saved_state { Tx }
 import server/store
+import ./pronunciation { Pronunciation }
 import ./styles { Needs }
 
 // The library's own role for the studio's admin, who hands out the roles below.
@@ -18,9 +19,17 @@ pub type LibraryName = Text
 
 pub data Library { name: LibraryName, performer_id: Text, needs: Needs }
 
+pub type LineText = Text
+  where not it.is_blank() and it.char_count() <= 400, "must have 1 to 400 characters"
+
+pub data Line { text: LineText, pronunciation: Pronunciation }
+
+const max_lines = 10_000
+
 pub type State {
   roles: store.Table<Text, List<Role>> = store.Table(),  // by person
   libraries: store.Table<Text, Library> = store.Table(),
+  lines: store.Table<(Text, Text), Line> = store.Table(),  // by library and id
 }
 
 pub State is store.Tables
@@ -33,7 +42,7 @@ pub State is saved_state.Stored {
   // This runs after every change, whichever route made it. If a rule is broken, nothing is saved.
   fn rules(before: State, after: State, edit tx: Tx) {
     // A new table won't compile until it's listed here.
-    State { roles, libraries } = after
+    State { roles, libraries, lines } = after
 
     only_admin = roles.all_changes(before.roles, (_, _, _) => tx.role >= admin_role)
     tx.guard_rule("only the admin gives roles", only_admin)
@@ -47,6 +56,15 @@ pub State is saved_state.Stored {
     })
 
     tx.guard_rule("a library keeps its performer", one_voice)
+
+    producers_lines = lines.all_changes(before.lines, (_, _, _) => own_roles.has(:producer))
+    tx.guard_rule("only a producer supplies lines", producers_lines)
+
+    lines_fit = lines.all_changes(
+      before.lines,
+      ((library_id, _), _, _) => lines.count_under(library_id) <= max_lines,
+    )
+    tx.guard_rule("the lines fit", lines_fit, message: "A library has at most 10,000 lines.")
   }
 }
 
@@ -64,4 +82,12 @@ pub fn State.set_needs(edit self, library: OpenLibrary, needs: Needs) {
   if not @libraries.update(library.id, row => { row.needs = needs }) {
     panic("a library is never removed")
   }
+}
+
+pub fn State.add_line(edit self, library: OpenLibrary, id: Str, take line: Line) {
+  @lines.insert((library.id, id), line)
+}
+
+pub fn State.remove_line(edit self, library: OpenLibrary, id: Str) {
+  @lines.remove((library.id, id))
 }

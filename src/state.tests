@@ -45,3 +45,21 @@ test "a library keeps its performer" {
   expect who_may(staffed(), state => state.libraries.put("voice", library)).is_empty()
   expect who_may(staffed(), state => state.libraries.remove("voice")).is_empty()
 }
+
+fn short_line() -> Line {
+  Line { text: "가", pronunciation: pronunciation.parse("가") }
+}
+
+test "only a producer supplies lines" {
+  line = short_line()
+  expect who_may(staffed(), state => state.lines.insert(("voice", "1"), line)) == ["producer"]
+}
+
+test "a library has at most 10,000 lines" {
+  (line, count) = (short_line(), each(10_000, 10_001))
+  fits = is_allowed(staffed(), "producer", state => {
+    for id in 0..count { state.lines.insert(("voice", "{id}"), line) }
+  })
+
+  expect fits == (count == 10_000)
+}

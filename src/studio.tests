@@ -69,3 +69,17 @@ pub fn Studio.new(name: Str, needs: Str) -> Studio {
 }
 
 pub fn with_studio(needs: Str, scene: fn(Studio)) { with_server(() => scene(Studio("our", needs))) }
+
+data NewLine is json.Json { text: Text, pronunciation: Text }
+
+// Each line is written just as it's pronounced.
+pub fn lines_body(pronunciations: [Str]) -> Text {
+  json.object()
+    .put("lines", pronunciations.map(text => NewLine { text, pronunciation: text }))
+    .finish()
+}
+
+// Returns the line's id.
+pub fn Studio.add_line(self, pronunciation: Str) -> Text {
+  @producer.post("{@library}/lines", lines_body([pronunciation])).text_at("ids.0")
+}

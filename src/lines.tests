@@ -1,0 +1,48 @@
+import server/scenarios
+import ./studio { calm_c4, lines_body, with_studio }
+
+with scenarios
+
+test "a line is split by its pronunciation, and not by its spelling" {
+  with_studio(calm_c4, it => {
+    body = `{"lines":[{"text":"같이","pronunciation":"가치"}]}`
+    expect it.producer.post("{it.library}/lines", body).status() == 201
+
+    listed = it.performer.get("{it.library}/lines")
+    expect listed.text_at("items.0.text") == "같이" and listed.int_at("items.0.sounds.size") == 4
+    expect listed.json_at("items.0.sounds.2") == `{"position":2,"sound":"ㅊ","syllable":"치"}`
+  })
+}
+
+test "one bad pronunciation refuses its whole batch, and is pointed out" {
+  with_studio(calm_c4, it => {
+    reply = it.producer.post("{it.library}/lines", lines_body(["가치", "나 같이"]))
+    expect reply.status() == 400 and reply.text_at("field") == "lines[1].pronunciation"
+    expect reply.contains("character 3")
+    expect it.producer.get("{it.library}/lines").int_at("items.size") == 0
+  })
+}
+
+test "only a producer adds or removes a line" {
+  with_studio(calm_c4, it => {
+    path = "{it.library}/lines/{it.add_line("가치")}"
+    for other in [it.engineer, it.performer] {
+      expect other.post("{it.library}/lines", lines_body(["가치"])).status() == 403
+      expect other.delete(path).status() == 403
+    }
+
+    expect it.producer.delete(path).status() == 204
+    expect it.producer.delete(path).status() == 404
+  })
+}
+
+test "lines come in pages, in the order that they were added" {
+  with_studio(calm_c4, it => {
+    _ = it.producer.post("{it.library}/lines", lines_body(["다", "가", "나"]))
+    first = it.producer.get("{it.library}/lines?limit=2")
+    expect first.text_at("items.0.text") == "다" and first.text_at("items.1.text") == "가"
+
+    second = it.producer.get("{it.library}/lines?limit=2&from={first.text_at("next")}")
+    expect second.text_at("items.0.text") == "나" and second.json_at("next") == "null"
+  })
+}
