@@ -16,7 +16,7 @@ pub fn State.writer(self, tx: Tx) -> Viewer {
 // Someone who has just joined has no role, and so can see nothing of the studio's.
 pub fn State.roles_of(self, person_id: Str) -> List<Role> { @roles.get(person_id) else [] }
 
-pub type Action = give_roles | list_people | plan | see_work_of(Text)
+pub type Action = give_roles | list_people | plan | see_work_of(Text) | set_limit_of(Text)
 
 fn Viewer.may(self, action: Action) -> Bool {
   match action {
@@ -25,6 +25,7 @@ fn Viewer.may(self, action: Action) -> Bool {
     :plan => @roles.has(:producer)
     :see_work_of(performer_id) =>
       @roles.has(:producer) or @roles.has(:engineer) or @is_performer(performer_id)
+    :set_limit_of(performer_id) => @is_performer(performer_id)
   }
 }
 
@@ -69,4 +70,16 @@ pub fn State.lines_of(self, library: OpenLibrary) -> store.Iter<(Text, Text), Li
   claim not result.has_started
 
   @lines.all().under(library.id)
+}
+
+// ## Daily limits
+
+pub fn State.limit(self, viewer: Viewer, performer_id: Str) -> DailyLimit {
+  is_visible = viewer.may(:see_work_of(performer_id)) and @roles_of(performer_id).has(:performer)
+  if not is_visible { fail error.not_found() }
+  @limit_of(performer_id)
+}
+
+fn State.limit_of(self, performer_id: Str) -> DailyLimit {
+  @limits.get(performer_id) else DailyLimit.unset()
 }

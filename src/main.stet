@@ -15,6 +15,7 @@ import ./accounts
 import ./people
 import ./libraries
 import ./lines
+import ./performers
 import ./state { database }
 
 fn add_routes(edit router: http.Router<Text>) {
@@ -22,6 +23,7 @@ fn add_routes(edit router: http.Router<Text>) {
   people.add_routes(edit router)
   libraries.add_routes(edit router)
   lines.add_routes(edit router)
+  performers.add_routes(edit router)
   router.health("/healthz", () => true)
 }
 

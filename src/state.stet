@@ -6,6 +6,7 @@ import error
 import server/http
 import server/saved_state { Tx }
 import server/store
+import ./daily_limit { DailyLimit }
 import ./pronunciation { Pronunciation }
 import ./styles { Needs }
 
@@ -30,6 +31,7 @@ pub type State {
   roles: store.Table<Text, List<Role>> = store.Table(),  // by person
   libraries: store.Table<Text, Library> = store.Table(),
   lines: store.Table<(Text, Text), Line> = store.Table(),  // by library and id
+  limits: store.Table<Text, DailyLimit> = store.Table(),   // by performer
 }
 
 pub State is store.Tables
@@ -42,7 +44,7 @@ pub State is saved_state.Stored {
   // This runs after every change, whichever route made it. If a rule is broken, nothing is saved.
   fn rules(before: State, after: State, edit tx: Tx) {
     // A new table won't compile until it's listed here.
-    State { roles, libraries, lines } = after
+    State { roles, libraries, lines, limits } = after
 
     only_admin = roles.all_changes(before.roles, (_, _, _) => tx.role >= admin_role)
     tx.guard_rule("only the admin gives roles", only_admin)
@@ -65,6 +67,12 @@ pub State is saved_state.Stored {
       ((library_id, _), _, _) => lines.count_under(library_id) <= max_lines,
     )
     tx.guard_rule("the lines fit", lines_fit, message: "A library has at most 10,000 lines.")
+
+    own_limit = limits.all_changes(
+      before.limits,
+      (id, _, _) => id == tx.user_id and own_roles.has(:performer),
+    )
+    tx.guard_rule("only the performer sets their limit", own_limit)
   }
 }
 
@@ -90,4 +98,8 @@ pub fn State.add_line(edit self, library: OpenLibrary, id: Str, take line: Line)
 
 pub fn State.remove_line(edit self, library: OpenLibrary, id: Str) {
   @lines.remove((library.id, id))
+}
+
+pub fn State.set_limit(edit self, performer_id: Str, take limit: DailyLimit) {
+  @limits.put(performer_id, limit)
 }

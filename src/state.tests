@@ -63,3 +63,8 @@ test "a library has at most 10,000 lines" {
 
   expect fits == (count == 10_000)
 }
+
+test "only the performer sets their limit" {
+  limit = DailyLimit { demanding_takes: 9 }
+  expect who_may(staffed(), state => state.set_limit("performer", limit)) == ["performer"]
+}

@@ -83,3 +83,8 @@ pub fn lines_body(pronunciations: [Str]) -> Text {
 pub fn Studio.add_line(self, pronunciation: Str) -> Text {
   @producer.post("{@library}/lines", lines_body([pronunciation])).text_at("ids.0")
 }
+
+pub fn Studio.set_limit(self, demanding_takes: Int) {
+  body = json.object().put("demanding_takes", demanding_takes).finish()
+  expect @performer.put("/performers/{@performer_id}/limit", body).status() == 200
+}

@@ -1,0 +1,29 @@
+// A performer's own limit on demanding takes, which covers all of their libraries together.
+import json { Json }
+import tzdata
+import ./styles { Demanding }
+
+pub type ZoneName = Text
+  where tzdata.load(it) is not none, "must be a time zone, such as Asia/Seoul"
+
+// `demanding` is what this performer finds hard, besides what each library's producer has marked.
+pub data DailyLimit {
+  demanding_takes: Size,
+  time_zone: ZoneName = "Asia/Seoul",
+  demanding: Demanding = Demanding {},
+}
+
+pub DailyLimit is Json
+
+// Until a performer has chosen a limit, nothing demanding is asked of them.
+pub fn DailyLimit.unset() -> DailyLimit { DailyLimit { demanding_takes: 0 } }
+
+// From one midnight up to the next.
+pub data Day { start: Moment, end: Moment }
+
+pub fn DailyLimit.day_of(self, now: Moment) -> Day {
+  zone = tzdata.load(@time_zone) else panic("a ZoneName is the name of a zone")
+  date = zone.to_local(now).date
+  next_date = date.plus_days(1) else panic("the clock is before the year 10000")
+  Day { start: zone.start_of_day(date), end: zone.start_of_day(next_date) }
+}
