@@ -16,7 +16,13 @@ pub fn State.writer(self, tx: Tx) -> Viewer {
 // Someone who has just joined has no role, and so can see nothing of the studio's.
 pub fn State.roles_of(self, person_id: Str) -> List<Role> { @roles.get(person_id) else [] }
 
-pub type Action = give_roles | list_people | plan | see_work_of(Text) | set_limit_of(Text)
+pub type Action =
+  | give_roles
+  | list_people
+  | plan
+  | see_work_of(Text)
+  | set_limit_of(Text)
+  | record(Text)
 
 fn Viewer.may(self, action: Action) -> Bool {
   match action {
@@ -25,6 +31,7 @@ fn Viewer.may(self, action: Action) -> Bool {
     :plan => @roles.has(:producer)
     :see_work_of(performer_id) =>
       @roles.has(:producer) or @roles.has(:engineer) or @is_performer(performer_id)
+    :record(performer_id) => @roles.has(:engineer) or @is_performer(performer_id)
     :set_limit_of(performer_id) => @is_performer(performer_id)
   }
 }
@@ -72,6 +79,18 @@ pub fn State.lines_of(self, library: OpenLibrary) -> store.Iter<(Text, Text), Li
   @lines.all().under(library.id)
 }
 
+pub fn State.find_take(self, library: OpenLibrary, id: Str) -> Take {
+  error.found(@takes.get((library.id, id)))
+}
+
+// Oldest first.
+pub fn State.takes_of(self, library: OpenLibrary) -> store.Iter<(Text, Text), Take> {
+  from self
+  claim not result.has_started
+
+  @takes.all().under(library.id)
+}
+
 // ## Daily limits
 
 pub fn State.limit(self, viewer: Viewer, performer_id: Str) -> DailyLimit {
@@ -82,4 +101,16 @@ pub fn State.limit(self, viewer: Viewer, performer_id: Str) -> DailyLimit {
 
 fn State.limit_of(self, performer_id: Str) -> DailyLimit {
   @limits.get(performer_id) else DailyLimit.unset()
+}
+
+pub fn State.allowance(self, library: OpenLibrary, now: Moment) -> Allowance {
+  @allowance_of(library.performer_id, now)
+}
+
+fn State.allowance_of(self, performer_id: Str, now: Moment) -> Allowance {
+  limit = @limit_of(performer_id)
+  today = limit.day_of(now)
+  demanding = @takes.all_by(it => it.demanding)
+  used = demanding.from((performer_id, today.start)).before((performer_id, today.end)).count()
+  Allowance { limit, used }
 }

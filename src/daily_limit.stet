@@ -1,7 +1,7 @@
 // A performer's own limit on demanding takes, which covers all of their libraries together.
 import json { Json }
 import tzdata
-import ./styles { Demanding }
+import ./styles { Demanding, Needs, Style }
 
 pub type ZoneName = Text
   where tzdata.load(it) is not none, "must be a time zone, such as Asia/Seoul"
@@ -26,4 +26,18 @@ pub fn DailyLimit.day_of(self, now: Moment) -> Day {
   date = zone.to_local(now).date
   next_date = date.plus_days(1) else panic("the clock is before the year 10000")
   Day { start: zone.start_of_day(date), end: zone.start_of_day(next_date) }
+}
+
+// A performer's limit, and how many demanding takes they've started today.
+pub data Allowance { limit: DailyLimit, used: Size }
+
+pub fn Allowance.is_demanding(self, needs: Needs, style: Style) -> Bool {
+  needs.demanding.covers(style) or @limit.demanding.covers(style)
+}
+
+// They may have lowered their limit to less than they've used.
+pub fn Allowance.left(self) -> Size { max(@limit.demanding_takes - @used, 0) }
+
+pub fn Allowance.permits(self, needs: Needs, style: Style) -> Bool {
+  @left() > 0 or not @is_demanding(needs, style)
 }

@@ -16,6 +16,7 @@ import ./people
 import ./libraries
 import ./lines
 import ./performers
+import ./takes
 import ./state { database }
 
 fn add_routes(edit router: http.Router<Text>) {
@@ -24,6 +25,7 @@ fn add_routes(edit router: http.Router<Text>) {
   libraries.add_routes(edit router)
   lines.add_routes(edit router)
   performers.add_routes(edit router)
+  takes.add_routes(edit router)
   router.health("/healthz", () => true)
 }
 

@@ -6,9 +6,9 @@ import error
 import server/http
 import server/saved_state { Tx }
 import server/store
-import ./daily_limit { DailyLimit }
+import ./daily_limit { Allowance, DailyLimit }
 import ./pronunciation { Pronunciation }
-import ./styles { Needs }
+import ./styles { Needs, Style }
 
 // The library's own role for the studio's admin, who hands out the roles below.
 pub const admin_role = 1
@@ -27,11 +27,33 @@ pub data Line { text: LineText, pronunciation: Pronunciation }
 
 const max_lines = 10_000
 
+// A take has its own copy of its line, which the producer may remove. `take` is a reserved word, so
+// a variable that holds one is called `attempt`.
+pub data Take {
+  line_id: Text,
+  line: Line,
+  style: Style,
+  performer_id: Text,
+  is_demanding: Bool,
+  started_at: Moment,
+}
+
+const max_takes = 50_000
+
+data TakeIndexes { demanding: store.Index<(Text, Moment)> }
+
+TakeIndexes is store.Indexes<(Text, Text), Take> {
+  fn add_keys(edit self, _key: (Text, Text), attempt: Take) {
+    if attempt.is_demanding { @demanding.add((attempt.performer_id, attempt.started_at)) }
+  }
+}
+
 pub type State {
   roles: store.Table<Text, List<Role>> = store.Table(),  // by person
   libraries: store.Table<Text, Library> = store.Table(),
   lines: store.Table<(Text, Text), Line> = store.Table(),  // by library and id
   limits: store.Table<Text, DailyLimit> = store.Table(),   // by performer
+  takes: store.Table<(Text, Text), Take, store.InMemory, TakeIndexes> = store.Table(),
 }
 
 pub State is store.Tables
@@ -44,7 +66,7 @@ pub State is saved_state.Stored {
   // This runs after every change, whichever route made it. If a rule is broken, nothing is saved.
   fn rules(before: State, after: State, edit tx: Tx) {
     // A new table won't compile until it's listed here.
-    State { roles, libraries, lines, limits } = after
+    State { roles, libraries, lines, limits, takes } = after
 
     only_admin = roles.all_changes(before.roles, (_, _, _) => tx.role >= admin_role)
     tx.guard_rule("only the admin gives roles", only_admin)
@@ -73,7 +95,33 @@ pub State is saved_state.Stored {
       (id, _, _) => id == tx.user_id and own_roles.has(:performer),
     )
     tx.guard_rule("only the performer sets their limit", own_limit)
+
+    // Each take is judged by the count before the change, so a change may add only one.
+    within_limit = takes.size() <= before.takes.size() + 1
+      and takes.all_changes(before.takes, ((library_id, _), old_take, new_take) => {
+        old_take is not none
+          or (new_take is some(started) and before.may_start(library_id, started, tx.now))
+      })
+
+    tx.guard_rule("demanding takes stop at the performer's limit", within_limit)
+
+    takes_stand = takes.all_old_rows(before.takes, _ => false)
+    tx.guard_rule("a take is never removed or rewritten", takes_stand)
+
+    takes_fit =
+      takes.all_changes(before.takes, ((id, _), _, _) => takes.count_under(id) <= max_takes)
+    tx.guard_rule("the takes fit", takes_fit, message: "A library has at most 50,000 takes.")
   }
+}
+
+// Whether a new take is within the limit, and is filed so that it counts toward the right one.
+fn State.may_start(self, library_id: Str, attempt: Take, now: Moment) -> Bool {
+  library = @libraries.get(library_id) else return false
+  allowance = @allowance_of(library.performer_id, now)
+  attempt.performer_id == library.performer_id
+    and attempt.started_at == now
+    and attempt.is_demanding == allowance.is_demanding(library.needs, attempt.style)
+    and (allowance.used < allowance.limit.demanding_takes or not attempt.is_demanding)
 }
 
 // ## Changing rows
@@ -102,4 +150,31 @@ pub fn State.remove_line(edit self, library: OpenLibrary, id: Str) {
 
 pub fn State.set_limit(edit self, performer_id: Str, take limit: DailyLimit) {
   @limits.put(performer_id, limit)
+}
+
+pub fn State.start_take(
+  edit self,
+  library: OpenLibrary,
+  id: Str,
+  line_id: Str,
+  style: Style,
+  now: Moment,
+) {
+  line = @line(library, line_id)
+  if not library.needs.has(style) {
+    fail error.conflict("the library doesn't need that pitch and mood", code: "not_needed")
+  }
+
+  allowance = @allowance(library, now)
+  if not allowance.permits(library.needs, style) {
+    fail error.conflict(
+      "the performer has no demanding takes left today",
+      code: "daily_limit_reached",
+    )
+  }
+
+  is_demanding = allowance.is_demanding(library.needs, style)
+  performer_id = library.performer_id
+  attempt = Take { line_id, line, style, performer_id, is_demanding, started_at: now }
+  @takes.insert((library.id, id), attempt)
 }

@@ -4,7 +4,7 @@
 import json
 
 fn library_for(performer_id: Str) -> Library {
-  needs = json.decode<Needs>(`{"pitches":["C4"],"moods":["calm"]}`)
+  needs = json.decode<Needs>(`{"pitches":["C4"],"moods":["calm"],"demanding":{"pitches":["C4"]}}`)
   Library { name: "Voice", performer_id, needs }
 }
 
@@ -67,4 +67,52 @@ test "a library has at most 10,000 lines" {
 test "only the performer sets their limit" {
   limit = DailyLimit { demanding_takes: 9 }
   expect who_may(staffed(), state => state.set_limit("performer", limit)) == ["performer"]
+}
+
+fn demanding_take() -> Take {
+  Take {
+    line_id: "1",
+    line: short_line(),
+    style: library_for("performer").needs.styles()[0],
+    performer_id: "performer",
+    is_demanding: true,
+    started_at: Moment.epoch(),
+  }
+}
+
+// The performer has made one demanding take today.
+fn after_one_take(limit: Size) -> State {
+  var state = staffed()
+  state.set_limit("performer", DailyLimit { demanding_takes: limit })
+  state.takes.insert(("voice", "first"), demanding_take())
+  state
+}
+
+fn may_add(before: State, added: [Take]) -> Bool {
+  is_allowed(before, "engineer", state => {
+    for id, attempt in added { state.takes.insert(("voice", "{id}"), attempt) }
+  })
+}
+
+test "demanding takes stop at the performer's limit" {
+  expect may_add(after_one_take(limit: 2), [demanding_take()])
+  expect not may_add(after_one_take(limit: 2), [demanding_take(), demanding_take()])
+  expect not may_add(after_one_take(limit: 1), [demanding_take()])
+}
+
+test "a demanding take can't be filed where it isn't counted" {
+  misfiled = each(
+    Take { ..demanding_take(), is_demanding: false },
+    Take { ..demanding_take(), performer_id: "stranger" },
+    Take { ..demanding_take(), started_at: Moment.epoch() + 48h },
+  )
+  expect not may_add(after_one_take(limit: 2), [misfiled])
+}
+
+test "a take is never removed or rewritten" {
+  before = after_one_take(limit: 2)
+  key = ("voice", "first")
+  easier = Take { ..demanding_take(), is_demanding: false }
+  expect who_may(before, state => state.takes.remove(key)).is_empty()
+  expect who_may(before, state => state.takes.put(key, easier)).is_empty()
 }

@@ -32,6 +32,7 @@ pub fn hire(name: Str, role: Str) -> Person {
 // ## A studio with one library
 
 pub const calm_c4 = `{"pitches":["C4"],"moods":["calm"]}`
+pub const hard_c5 = `{"pitches":["C5","C4"],"moods":["calm"],"demanding":{"pitches":["C5"]}}`
 
 // `library` is the library's path.
 pub data Studio {
@@ -87,4 +88,12 @@ pub fn Studio.add_line(self, pronunciation: Str) -> Text {
 pub fn Studio.set_limit(self, demanding_takes: Int) {
   body = json.object().put("demanding_takes", demanding_takes).finish()
   expect @performer.put("/performers/{@performer_id}/limit", body).status() == 200
+}
+
+pub fn take_body(line_id: Str, pitch: Str, mood: Str = "calm") -> Text {
+  json.object().put("line_id", line_id).put("pitch", pitch).put("mood", mood).finish()
+}
+
+pub fn Studio.start_take(self, line_id: Str, pitch: Str, mood: Str = "calm") -> Reply {
+  @engineer.post("{@library}/takes", take_body(line_id, pitch, mood))
 }

@@ -1,0 +1,65 @@
+// Starting and listing takes.
+import json { Json }
+import server/http { Created, Reply, Request, Response, SignedIn }
+import server/verbs { Verbs }
+import ./lines { LineView }
+import ./paging { Page, PageQuery }
+import ./state { database, Take }
+import ./styles { Mood, Pitch, Style }
+
+pub fn add_routes(edit router: http.Router<Text>) {
+  router.write("POST /libraries/:id/takes", start)
+  router.read("GET /libraries/:id/takes", list)
+  router.read("GET /libraries/:id/takes/:take_id", show)
+}
+
+data TakeView is Json {
+  id: Text,
+  line: LineView,
+  pitch: Pitch,
+  mood: Mood,
+  is_demanding: Bool,
+  started_at: Moment,
+}
+
+fn view_of(id: Str, attempt: Take) -> TakeView {
+  TakeView {
+    id,
+    line: lines.view_of(attempt.line_id, attempt.line),
+    pitch: attempt.style.pitch,
+    mood: attempt.style.mood,
+    is_demanding: attempt.is_demanding,
+    started_at: attempt.started_at,
+  }
+}
+
+data NewTake is Json { line_id: Text, pitch: Pitch, mood: Mood }
+
+// This is called before the performer begins, so that a refusal still spares their voice.
+fn start(caller: SignedIn<Text>, request: Request, id: Str, new: NewTake) -> Response {
+  database.write(request, caller, (state, tx) => {
+    writer = state.writer(tx)
+    library = state.library(writer, id)
+    writer.permit(:record(library.performer_id))
+
+    take_id = tx.new_id()
+    style = Style { pitch: new.pitch, mood: new.mood }
+    state.start_take(library, take_id, new.line_id, style, tx.now)
+    Created(view_of(take_id, state.find_take(library, take_id))).respond()
+  })
+}
+
+fn list(caller: SignedIn<Text>, request: Request, id: Str, query: PageQuery) -> Page<TakeView> {
+  database.read(request, state => {
+    rows = state.takes_of(state.library(state.viewer(caller), id))
+    page = rows.page(query.from, query.limit, ((_, take_id), attempt) => view_of(take_id, attempt))
+    Page { items: page.items, next: page.next }
+  })
+}
+
+fn show(caller: SignedIn<Text>, request: Request, id: Str, take_id: Str) -> TakeView {
+  database.read(request, state => {
+    library = state.library(state.viewer(caller), id)
+    view_of(take_id, state.find_take(library, take_id))
+  })
+}
