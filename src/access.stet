@@ -20,6 +20,7 @@ pub type Action =
   | give_roles
   | list_people
   | plan
+  | review
   | see_work_of(Text)
   | set_limit_of(Text)
   | record(Text)
@@ -29,6 +30,7 @@ fn Viewer.may(self, action: Action) -> Bool {
     :give_roles => @is_admin
     :list_people => @is_admin or @roles.has(:producer)
     :plan => @roles.has(:producer)
+    :review => @roles.has(:engineer)
     :see_work_of(performer_id) =>
       @roles.has(:producer) or @roles.has(:engineer) or @is_performer(performer_id)
     :record(performer_id) => @roles.has(:engineer) or @is_performer(performer_id)

@@ -8,6 +8,7 @@ import server/saved_state { Tx }
 import server/store
 import ./daily_limit { Allowance, DailyLimit }
 import ./pronunciation { Pronunciation }
+import ./review { Review }
 import ./styles { Needs, Style }
 
 // The library's own role for the studio's admin, who hands out the roles below.
@@ -36,6 +37,7 @@ pub data Take {
   performer_id: Text,
   is_demanding: Bool,
   started_at: Moment,
+  review: Review? = none,
 }
 
 const max_takes = 50_000
@@ -105,8 +107,18 @@ pub State is saved_state.Stored {
 
     tx.guard_rule("demanding takes stop at the performer's limit", within_limit)
 
-    takes_stand = takes.all_old_rows(before.takes, _ => false)
+    takes_stand = takes.all_changes(before.takes, (_, old_take, new_take) => {
+      was = old_take else return true
+      new_take is some(now) and now == Take { ..was, review: now.review }
+    })
+
     tx.guard_rule("a take is never removed or rewritten", takes_stand)
+
+    only_engineers = takes.all_changes(before.takes, (_, old_take, new_take) => {
+      own_roles.has(:engineer) or old_take?.review == new_take?.review
+    })
+
+    tx.guard_rule("only an engineer reviews a take", only_engineers)
 
     takes_fit =
       takes.all_changes(before.takes, ((id, _), _, _) => takes.count_under(id) <= max_takes)
@@ -177,4 +189,16 @@ pub fn State.start_take(
   performer_id = library.performer_id
   attempt = Take { line_id, line, style, performer_id, is_demanding, started_at: now }
   @takes.insert((library.id, id), attempt)
+}
+
+// This replaces any earlier review.
+pub fn State.set_review(edit self, library: OpenLibrary, take_id: Str, review: Review) {
+  var attempt = @find_take(library, take_id)
+  error.check(
+    review.fits(attempt.line.pronunciation),
+    "a part goes past the line's last sound",
+    code: "bad_part",
+  )
+  attempt.review = review
+  @takes.put((library.id, take_id), attempt)
 }

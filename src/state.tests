@@ -116,3 +116,9 @@ test "a take is never removed or rewritten" {
   expect who_may(before, state => state.takes.remove(key)).is_empty()
   expect who_may(before, state => state.takes.put(key, easier)).is_empty()
 }
+
+test "only an engineer reviews a take" {
+  reviewed = Take { ..demanding_take(), review: Review { parts: [] } }
+  expect who_may(after_one_take(limit: 1), state => state.takes.put(("voice", "first"), reviewed))
+    == ["engineer"]
+}

@@ -97,3 +97,17 @@ pub fn take_body(line_id: Str, pitch: Str, mood: Str = "calm") -> Text {
 pub fn Studio.start_take(self, line_id: Str, pitch: Str, mood: Str = "calm") -> Reply {
   @engineer.post("{@library}/takes", take_body(line_id, pitch, mood))
 }
+
+// A review that accepts one run of sounds, each of which lasts 100 ms.
+pub fn accepting(first: Int, last: Int, recording: Str = "a.wav") -> Text {
+  sounds =
+    json.object().put("verdict", "accepted").put("first_sound", first).put("last_sound", last)
+  timed = sounds.put("start_ms", first * 100).put("end_ms", (last + 1) * 100).finish()
+  `{"recording":` + json.quote(recording) + `,"parts":[` + timed + "]}"
+}
+
+pub const accepting_nothing = `{"parts":[]}`
+
+pub fn Studio.review(self, take_id: Str, body: Str) -> Reply {
+  @engineer.put("{@library}/takes/{take_id}/review", body)
+}

@@ -1,9 +1,10 @@
-// Starting and listing takes.
+// Starting, reviewing and listing takes.
 import json { Json }
 import server/http { Created, Reply, Request, Response, SignedIn }
 import server/verbs { Verbs }
 import ./lines { LineView }
 import ./paging { Page, PageQuery }
+import ./review { Review }
 import ./state { database, Take }
 import ./styles { Mood, Pitch, Style }
 
@@ -11,6 +12,12 @@ pub fn add_routes(edit router: http.Router<Text>) {
   router.write("POST /libraries/:id/takes", start)
   router.read("GET /libraries/:id/takes", list)
   router.read("GET /libraries/:id/takes/:take_id", show)
+
+  // A long line may have 600 parts.
+  router.with(http.Options { max_body: 1 << 20 }, group => {
+    // allow(mass-assignment): every field of a review is the engineer's to set
+    group.write("PUT /libraries/:id/takes/:take_id/review", set_review)
+  })
 }
 
 data TakeView is Json {
@@ -20,6 +27,7 @@ data TakeView is Json {
   mood: Mood,
   is_demanding: Bool,
   started_at: Moment,
+  review: Review?,
 }
 
 fn view_of(id: Str, attempt: Take) -> TakeView {
@@ -30,6 +38,7 @@ fn view_of(id: Str, attempt: Take) -> TakeView {
     mood: attempt.style.mood,
     is_demanding: attempt.is_demanding,
     started_at: attempt.started_at,
+    review: attempt.review,
   }
 }
 
@@ -49,10 +58,41 @@ fn start(caller: SignedIn<Text>, request: Request, id: Str, new: NewTake) -> Res
   })
 }
 
-fn list(caller: SignedIn<Text>, request: Request, id: Str, query: PageQuery) -> Page<TakeView> {
+fn set_review(
+  caller: SignedIn<Text>,
+  request: Request,
+  id: Str,
+  take_id: Str,
+  review: Review,
+) -> Response {
+  database.write(request, caller, (state, tx) => {
+    writer = state.writer(tx)
+    library = state.library(writer, id)
+    writer.permit(:review)
+    state.set_review(library, take_id, review)
+    http.json_of(200, view_of(take_id, state.find_take(library, take_id)))
+  })
+}
+
+data TakeFilter is http.Query { awaiting_review: Bool = false }
+
+fn list(
+  caller: SignedIn<Text>,
+  request: Request,
+  id: Str,
+  query: PageQuery,
+  only: TakeFilter,
+) -> Page<TakeView> {
   database.read(request, state => {
     rows = state.takes_of(state.library(state.viewer(caller), id))
-    page = rows.page(query.from, query.limit, ((_, take_id), attempt) => view_of(take_id, attempt))
+    page = rows.page(query.from, query.limit, ((_, take_id), attempt) => {
+      if only.awaiting_review and attempt.review is not none {
+        none
+      } else {
+        view_of(take_id, attempt)
+      }
+    })
+
     Page { items: page.items, next: page.next }
   })
 }

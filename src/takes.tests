@@ -1,6 +1,8 @@
 import tasks
 import server/scenarios { kill, move_clock }
-import ./studio { Studio, calm_c4, hard_c5, hire, new_library, take_body, with_studio }
+import ./studio {
+  Studio, accepting, accepting_nothing, calm_c4, hard_c5, hire, new_library, take_body, with_studio,
+}
 
 with scenarios
 
@@ -33,7 +35,49 @@ test "a take outlasts its line" {
   })
 }
 
+// ## Reviews
+
+test "only an engineer reviews a take, which waits until then" {
+  with_studio(calm_c4, it => {
+    take_id = it.start_take(it.add_line("가치"), "C4").text_at("id")
+    for other in [it.producer, it.performer] {
+      expect other.put("{it.library}/takes/{take_id}/review", accepting(0, 3)).status() == 403
+    }
+
+    waiting = "{it.library}/takes?awaiting_review=true"
+    expect it.engineer.get(waiting).text_at("items.0.id") == take_id
+    expect it.review(take_id, accepting(0, 3)).text_at("review.recording") == "a.wav"
+    expect it.engineer.get(waiting).int_at("items.size") == 0
+  })
+}
+
+test "a review has to fit its take" {
+  with_studio(calm_c4, it => {
+    take_id = it.start_take(it.add_line("가치"), "C4").text_at("id")
+    for body in [
+      accepting(0, 4),
+      accepting(-1, 3),
+      accepting(2, 1),
+      accepting(0, 3, recording: " "),
+      "\{}",
+    ] {
+      expect it.review(take_id, body).status() == 400
+    }
+
+    expect it.review("nothing", accepting(0, 3)).status() == 404
+  })
+}
+
 // ## The daily limit
+
+test "a rejected take still counts toward the limit" {
+  with_studio(hard_c5, it => {
+    line = it.add_line("가치")
+    it.set_limit(1)
+    expect it.review(it.start_take(line, "C5").text_at("id"), accepting_nothing).status() == 200
+    expect it.start_take(line, "C5").status() == 409
+  })
+}
 
 test "demanding takes stop at the limit, even after a restart, and easy ones go on" {
   with_studio(hard_c5, it => {

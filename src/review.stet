@@ -1,0 +1,65 @@
+// An engineer's verdicts on the parts of one take, and the transitions that those make usable.
+import json { Json }
+import ./pronunciation { Pronunciation }
+import ./sounds { Transition }
+import ./styles { Mood, Pitch, Style }
+
+pub type Verdict = accepted | rejected
+
+// A run of sounds, including both ends, and where it is in the recording. `pitch` and `mood` are
+// what the engineer heard, and can be left out if that's what the take was for.
+pub data Part {
+  verdict: Verdict,
+  first_sound: Size,
+  last_sound: Size,
+  start_ms: Size,
+  end_ms: Size,
+  pitch: Pitch? = none,
+  mood: Mood? = none,
+} where first_sound <= last_sound and start_ms < end_ms, "can't end before it begins"
+
+// No sound and no instant has two verdicts.
+pub type Parts = List<Part>
+  where every i in 1..it.size { it[i - 1].precedes(it[i]) },
+    "must be in order, with no sound or time in common"
+
+fn Part.precedes(self, next: Part) -> Bool {
+  @last_sound < next.first_sound and @end_ms <= next.start_ms
+}
+
+// The studio's name for an audio file, which the service never opens.
+pub type RecordingName = Text where it.size <= 1_000
+
+pub data Review { recording: RecordingName = "", parts: Parts }
+  where parts.is_empty() or not recording.is_blank(),
+    "must name the recording that its parts are in"
+
+pub Review is Json
+
+pub fn Review.fits(self, spoken: Pronunciation) -> Bool {
+  @parts.all(part => part.last_sound < spoken.sounds.size)
+}
+
+// A usable transition. `position` is that of its first sound, and the times are those of the whole
+// part that it lies in.
+pub data Clip { transition: Transition, position: Size, start_ms: Size, end_ms: Size }
+
+fn Part.is_usable(self, style: Style) -> Bool {
+  @verdict is :accepted
+    and (@pitch else style.pitch) == style.pitch
+    and (@mood else style.mood) == style.mood
+}
+
+// The usable transitions of a take of `spoken` that was meant to be in `style`.
+pub fn Review.clips(self, spoken: Pronunciation, style: Style) -> List<Clip> {
+  var clips = List<Clip>()
+  for part in @parts {
+    if not part.is_usable(style) { continue }
+    for position in part.first_sound..part.last_sound {
+      transition = spoken.transition_at(position) else continue
+      clips.push(Clip { transition, position, start_ms: part.start_ms, end_ms: part.end_ms })
+    }
+  }
+
+  clips
+}
