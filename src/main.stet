@@ -17,6 +17,7 @@ import ./libraries
 import ./lines
 import ./performers
 import ./takes
+import ./index
 import ./state { database }
 
 fn add_routes(edit router: http.Router<Text>) {
@@ -26,6 +27,7 @@ fn add_routes(edit router: http.Router<Text>) {
   lines.add_routes(edit router)
   performers.add_routes(edit router)
   takes.add_routes(edit router)
+  index.add_routes(edit router)
   router.health("/healthz", () => true)
 }
 

@@ -45,9 +45,7 @@ pub fn Review.fits(self, spoken: Pronunciation) -> Bool {
 pub data Clip { transition: Transition, position: Size, start_ms: Size, end_ms: Size }
 
 fn Part.is_usable(self, style: Style) -> Bool {
-  @verdict is :accepted
-    and (@pitch else style.pitch) == style.pitch
-    and (@mood else style.mood) == style.mood
+  @verdict is :accepted and style.matches(@pitch, @mood)
 }
 
 // The usable transitions of a take of `spoken` that was meant to be in `style`.

@@ -47,6 +47,11 @@ pub Mood is FromText {
 
 pub data Style { pitch: Pitch, mood: Mood }
 
+// A pitch or a mood that isn't given matches any.
+pub fn Style.matches(self, pitch: Pitch?, mood: Mood?) -> Bool {
+  (pitch is none or pitch == @pitch) and (mood is none or mood == @mood)
+}
+
 pub const max_styles = 256
 
 pub type Pitches = List<Pitch> where it.size <= max_styles
