@@ -18,6 +18,7 @@ import ./lines
 import ./performers
 import ./takes
 import ./index
+import ./progress
 import ./state { database }
 
 fn add_routes(edit router: http.Router<Text>) {
@@ -28,6 +29,7 @@ fn add_routes(edit router: http.Router<Text>) {
   performers.add_routes(edit router)
   takes.add_routes(edit router)
   index.add_routes(edit router)
+  progress.add_routes(edit router)
   router.health("/healthz", () => true)
 }
 
