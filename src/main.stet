@@ -19,6 +19,7 @@ import ./performers
 import ./takes
 import ./index
 import ./progress
+import ./prompts
 import ./state { database }
 
 fn add_routes(edit router: http.Router<Text>) {
@@ -30,6 +31,7 @@ fn add_routes(edit router: http.Router<Text>) {
   takes.add_routes(edit router)
   index.add_routes(edit router)
   progress.add_routes(edit router)
+  prompts.add_routes(edit router)
   router.health("/healthz", () => true)
 }
 

@@ -111,3 +111,5 @@ pub const accepting_nothing = `{"parts":[]}`
 pub fn Studio.review(self, take_id: Str, body: Str) -> Reply {
   @engineer.put("{@library}/takes/{take_id}/review", body)
 }
+
+pub fn Studio.prompt(self) -> Reply { @performer.get("{@library}/prompt") }
