@@ -1,0 +1,127 @@
+#!/usr/bin/env python3
+"""Fills one library to every limit at once, and times each route on it.
+
+Usage: slow/largest.py PROGRAM [LINES SYLLABLES MOODS TAKES]
+"""
+import http.client
+import json
+import os
+import random
+import subprocess
+import sys
+import tempfile
+import threading
+import time
+from concurrent.futures import ThreadPoolExecutor
+
+PROGRAM = os.path.abspath(sys.argv[1])
+LINES, SYLLABLES, MOODS, TAKES = map(int, sys.argv[2:] or [10_000, 200, 64, 50_000])
+PORT = os.environ.get("PORT", "8097")
+LOGIN = {"name": "admin", "password": "a long password"}
+PITCHES = ["A3", "D4", "G4", "C5"]
+local = threading.local()
+
+
+def call(method, path, body=None, expected=(200, 201)):
+    if not hasattr(local, "connection"):
+        local.connection = http.client.HTTPConnection("127.0.0.1", PORT, timeout=60)
+    sent = None if body is None else json.dumps(body)
+    local.connection.request(method, path, sent, headers)
+    response = local.connection.getresponse()
+    reply = response.read()
+    assert response.status in expected, (method, path, response.status, reply[:200])
+    return json.loads(reply)
+
+
+def timed(method, path, body=None, **options):
+    local.__dict__.clear()  # The server may have closed an idle connection.
+    began = time.monotonic()
+    reply = call(method, library + path, body, **options)
+    print(f"{time.monotonic() - began:7.3f} s  {method} {path}", flush=True)
+    return reply
+
+
+def start(data):
+    settings = {"PORT": PORT, "DATA": data, "ADMIN_NAME": "admin", "ADMIN_PASSWORD": LOGIN["password"]}
+    server = subprocess.Popen([PROGRAM], env=settings, stdout=subprocess.PIPE, stderr=subprocess.DEVNULL)
+    assert server.stdout.readline(), "the server didn't start"
+    return server
+
+
+def random_line():
+    """Every syllable has three sounds."""
+    initials = [initial for initial in range(19) if initial != 11]
+    spoken = "".join(
+        chr(0xAC00 + (random.choice(initials) * 21 + random.randrange(21)) * 28 + final)
+        for final in random.choices([1, 4, 7, 8, 16, 17, 21], k=SYLLABLES)
+    )
+    return {"text": spoken * 2, "pronunciation": spoken}
+
+
+def slate(number):
+    return {"line_id": line_ids[number % LINES], "pitch": PITCHES[number % 4], "mood": moods[number // 4 % MOODS]}
+
+
+def review_in_parts(size):
+    parts = [
+        {"verdict": "accepted", "first_sound": at, "last_sound": at + size - 1, "start_ms": at, "end_ms": at + size}
+        for at in range(0, 3 * SYLLABLES, size)
+    ]
+    return {"recording": "a" * 1000, "parts": parts}
+
+
+def start_take(number):
+    return call("POST", f"{library}/takes", slate(number))["id"]
+
+
+def accept(take_id):
+    call("PUT", f"{library}/takes/{take_id}/review", review_in_parts(3 * SYLLABLES))
+
+
+def time_reads(title):
+    print(title)
+    print("           status:", timed("GET", "/prompt")["status"])
+    for path in ["/progress", "/index?limit=200", "/index?pitch=C0", "/takes?limit=200&awaiting_review=true"]:
+        timed("GET", path)
+
+
+random.seed(1)
+headers = {"content-type": "application/json"}
+moods = [f"mood {number}" for number in range(MOODS)]
+with tempfile.TemporaryDirectory() as data:
+    server = start(data)
+    try:
+        admin = call("POST", "/login", LOGIN)
+        headers["authorization"] = f"Bearer {admin['token']}"
+        call("PUT", f"/people/{admin['id']}/roles", {"roles": ["producer", "engineer", "performer"]})
+        call("PUT", f"/performers/{admin['id']}/limit", {"demanding_takes": TAKES + 1})
+        needs = {"pitches": PITCHES, "moods": moods, "demanding": {"pitches": PITCHES}}
+        made = call("POST", "/libraries", {"name": "Largest", "performer_id": admin["id"], "needs": needs})
+        library = f"/libraries/{made['id']}"
+
+        line_ids = []
+        while len(line_ids) < LINES:
+            line_ids += timed("POST", "/lines", {"lines": [random_line() for _ in range(1000)]})["ids"]
+        timed("GET", "/lines?limit=200")
+        time_reads("With no takes:")
+
+        with ThreadPoolExecutor(8) as pool:
+            take_ids = list(pool.map(start_take, range(TAKES)))
+        if TAKES == 50_000:
+            timed("POST", "/takes", slate(0), expected=[409])
+        time_reads("With every take awaiting review:")
+
+        with ThreadPoolExecutor(8) as pool:
+            list(pool.map(accept, take_ids))
+        timed("PUT", f"/takes/{take_ids[0]}/review", review_in_parts(1))
+        time_reads("With every take reviewed:")
+
+        server.kill()
+        server.wait()
+        began = time.monotonic()
+        server = start(data)
+        time_reads(f"After a restart, which took {time.monotonic() - began:.1f} s:")
+        print("Memory in KiB:", subprocess.check_output(["ps", "-o", "rss=", str(server.pid)], text=True))
+    finally:
+        server.kill()
+        server.wait()
