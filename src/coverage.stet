@@ -1,5 +1,6 @@
 // Which transitions a library has in each style. It's worked out from the takes and never stored,
 // so a changed review takes effect at once.
+import ./review { Clip }
 import ./sounds { Sound, Transition }
 import ./state { OpenLibrary, State, Take }
 import ./styles { Style }
@@ -15,7 +16,11 @@ pub type Coverage {
   statuses: [[Status; sound_count]; sound_count] = [[:missing; sound_count]; sound_count],
 }
 
-pub fn Coverage.new(take style: Style) -> Coverage { Coverage { style } }
+pub fn Coverage.new(take style: Style) -> Coverage {
+  claim every transition: Transition { result.status(transition) == :missing }
+
+  Coverage { style }
+}
 
 pub fn Coverage.status(self, transition: Transition) -> Status {
   @statuses[Int(transition.first)][Int(transition.second)]
@@ -25,17 +30,69 @@ fn Coverage.set(edit self, transition: Transition, status: Status) {
   @statuses[Int(transition.first)][Int(transition.second)] = status
 }
 
+fn Coverage.mark_usable(edit self, clips: [Clip]) {
+  claim @style == old @style
+  claim every transition: Transition {
+    is_marked = clips.any(clip => clip.transition == transition)
+    @status(transition) == if is_marked { :usable } else { (old self).status(transition) }
+  }
+
+  for clip in clips { @set(clip.transition, :usable) }
+}
+
+fn Coverage.mark_waiting(edit self, transitions: [Transition]) {
+  claim @style == old @style
+  claim every transition: Transition {
+    was = (old self).status(transition)
+    is_marked = was == :missing and transitions.has(transition)
+    @status(transition) == if is_marked { :awaiting_review } else { was }
+  }
+
+  for transition in transitions {
+    if @status(transition) is :missing { @set(transition, :awaiting_review) }
+  }
+}
+
+spec fn makes_usable(attempt: Take, transition: Transition) -> Bool {
+  review = attempt.review else return false
+  spoken = attempt.line.pronunciation
+  any part in review.parts {
+    any position in 0..spoken.sounds.size {
+      part.accepts(position, attempt.style) and spoken.has_at(position, transition)
+    }
+  }
+}
+
 // A take in another style changes nothing.
 pub fn Coverage.add(edit self, attempt: Take) {
+  claim @style == old @style
+  claim every transition: Transition {
+    was = (old self).status(transition)
+    is_waiting = attempt.review is none and attempt.line.pronunciation.has(transition)
+    @status(transition)
+      == if attempt.style != @style {
+        was
+      } else if makes_usable(attempt, transition) {
+        :usable
+      } else if is_waiting and was == :missing {
+        :awaiting_review
+      } else {
+        was
+      }
+  }
+
   if attempt.style != @style { return }
 
   spoken = attempt.line.pronunciation
   if attempt.review is some(review) {
-    for clip in review.clips(spoken, attempt.style) { @set(clip.transition, :usable) }
-  } else {
-    for transition in spoken.transitions() {
-      if @status(transition) is :missing { @set(transition, :awaiting_review) }
+    clips = review.clips(spoken, attempt.style)
+    prove every transition: Transition {
+      makes_usable(attempt, transition) == clips.any(clip => clip.transition == transition)
     }
+
+    @mark_usable(clips)
+  } else {
+    @mark_waiting(spoken.transitions())
   }
 }
 

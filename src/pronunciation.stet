@@ -64,8 +64,21 @@ pub Pronunciation is FromText {
   }
 }
 
+pub spec fn Pronunciation.has_at(self, position: Int, transition: Transition) -> Bool {
+  0 <= position < @sounds.size - 1
+    and @sounds[position].sound == transition.first
+    and @sounds[position + 1].sound == transition.second
+    and not @sounds[position + 1].follows_pause
+}
+
+pub spec fn Pronunciation.has(self, transition: Transition) -> Bool {
+  any position in 0..@sounds.size { @has_at(position, transition) }
+}
+
 // The transition from the sound at `position` to the next, unless a pause or the end comes first.
 pub fn Pronunciation.transition_at(self, position: Size) -> Transition? {
+  claim every transition: Transition { (result == transition) == @has_at(position, transition) }
+
   first = try @sounds.get(position)
   second = try @sounds.get(position + 1)
   if second.follows_pause { none } else { Transition { first: first.sound, second: second.sound } }
@@ -73,6 +86,9 @@ pub fn Pronunciation.transition_at(self, position: Size) -> Transition? {
 
 // Each of its transitions once, in the order that they first come.
 pub fn Pronunciation.transitions(self) -> List<Transition> {
+  claim every transition: Transition { result.has(transition) == @has(transition) }
+  claim every transition in result { result.count(other => other == transition) == 1 }
+
   var found = List<Transition>()
   for position in 0..@sounds.size {
     if @transition_at(position) is some(transition) { found.push_unique(transition) }

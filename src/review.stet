@@ -48,8 +48,49 @@ fn Part.is_usable(self, style: Style) -> Bool {
   @verdict is :accepted and style.matches(@pitch, @mood)
 }
 
+// Whether this is an accepted part, in the style asked for, that has both the sound at `position`
+// and the next.
+pub spec fn Part.accepts(self, position: Int, style: Style) -> Bool {
+  @verdict == :accepted
+    and @first_sound <= position
+    and position + 1 <= @last_sound
+    and (@pitch else style.pitch) == style.pitch
+    and (@mood else style.mood) == style.mood
+}
+
+spec fn Part.touches(self, clip: Clip) -> Bool {
+  shares_a_sound = @first_sound <= clip.position + 1 and clip.position <= @last_sound
+  shares_a_sound or (@start_ms < clip.end_ms and clip.start_ms < @end_ms)
+}
+
 // The usable transitions of a take of `spoken` that was meant to be in `style`.
 pub fn Review.clips(self, spoken: Pronunciation, style: Style) -> List<Clip> {
+  // Each is really there, inside one accepted part, whose times it has.
+  claim every clip in result { spoken.has_at(clip.position, clip.transition) }
+  claim every clip in result {
+    any part in @parts {
+      part.accepts(clip.position, style)
+        and clip.start_ms == part.start_ms
+        and clip.end_ms == part.end_ms
+    }
+  }
+
+  // None is left out.
+  claim every part in @parts {
+    every position: Size, transition: Transition {
+      if part.accepts(position, style) and spoken.has_at(position, transition) {
+        result.has(Clip { transition, position, start_ms: part.start_ms, end_ms: part.end_ms })
+      }
+    }
+  }
+
+  // The studio is never sent to a sound or an instant that the engineer rejected.
+  claim every clip in result {
+    every part in @parts {
+      if part.verdict == :rejected { not part.touches(clip) }
+    }
+  }
+
   var clips = List<Clip>()
   for part in @parts {
     if not part.is_usable(style) { continue }
