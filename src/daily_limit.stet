@@ -39,5 +39,10 @@ pub fn Allowance.is_demanding(self, needs: Needs, style: Style) -> Bool {
 pub fn Allowance.left(self) -> Size { max(@limit.demanding_takes - @used, 0) }
 
 pub fn Allowance.permits(self, needs: Needs, style: Style) -> Bool {
+  claim result
+    == (@used < @limit.demanding_takes or every marks in [needs.demanding, @limit.demanding] {
+      not marks.pitches.has(style.pitch) and not marks.moods.has(style.mood)
+    })
+
   @left() > 0 or not @is_demanding(needs, style)
 }

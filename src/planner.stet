@@ -25,15 +25,84 @@ fn Choice.beats(self, other: Choice) -> Bool {
 
 pub type Next = record(Choice) | daily_limit_reached | awaiting_review | complete
 
+spec fn gain_of(line: Candidate, covered: Coverage) -> Int {
+  line.transitions.count(transition => covered.status(transition) == :missing)
+}
+
+// Whether `line` would add more for its length than `chosen` does.
+spec fn is_better(line: Candidate, covered: Coverage, chosen: Choice) -> Bool {
+  gain_of(line, covered) * chosen.syllables > chosen.gain * line.syllables
+}
+
+spec fn is_matched(line: Candidate, covered: Coverage, best: Choice?) -> Bool {
+  leader = best else return gain_of(line, covered) == 0
+  not is_better(line, covered, leader)
+}
+
+// Whatever is no better than the old leader is no better than the new one.
+proof fn ratios_are_ordered(line: Candidate, covered: Coverage, best: Choice?, choice: Choice) {
+  require if best is some(leader) {
+    leader.gain * choice.syllables <= choice.gain * leader.syllables
+  }
+
+  claim if is_matched(line, covered, best) { is_matched(line, covered, choice) }
+}
+
 pub fn next(lines: [Candidate], coverages: [Coverage], needs: Needs, allowance: Allowance) -> Next {
+  // What's prompted adds something, and is within the performer's limit.
+  claim if result is :record(chosen) {
+    chosen.line_at < lines.size
+      and chosen.style_at < coverages.size
+      and chosen.gain == gain_of(lines[chosen.line_at], coverages[chosen.style_at])
+      and chosen.gain > 0
+      and chosen.syllables == lines[chosen.line_at].syllables
+      and allowance.permits(needs, coverages[chosen.style_at].style)
+  }
+
+  // Nothing within the limit is better, and there's a prompt whenever anything would be added.
+  claim every covered in coverages {
+    every line in lines {
+      if allowance.permits(needs, covered.style) and gain_of(line, covered) > 0 {
+        result is :record(chosen) and not is_better(line, covered, chosen)
+      }
+    }
+  }
+
+  // The performer isn't sent home from a library that has a gap.
+  claim (result is :complete) == every covered in coverages {
+    every line in lines {
+      every transition in line.transitions { covered.status(transition) == :usable }
+    }
+  }
+
   var best: Choice? = none
   for style_at, covered in coverages {
+    invariant every earlier in coverages[..style_at] {
+      every line in lines {
+        if allowance.permits(needs, earlier.style) { is_matched(line, earlier, best) }
+      }
+    }
+
     if not allowance.permits(needs, covered.style) { continue }
     for line_at, line in lines {
+      invariant every earlier in coverages[..style_at] {
+        every other in lines {
+          if allowance.permits(needs, earlier.style) { is_matched(other, earlier, best) }
+        }
+      }
+
+      invariant every other in lines[..line_at] { is_matched(other, covered, best) }
+
       gain = covered.count(line.transitions, :missing)
       if gain == 0 { continue }
       choice = Choice { line_at, style_at, gain, syllables: line.syllables }
       if best is some(leader) and not choice.beats(leader) { continue }
+      prove every other: Candidate, style: Coverage {
+        if is_matched(other, style, best) { is_matched(other, style, choice) }
+      } by {
+        ratios_are_ordered(other, style, best, choice)
+      }
+
       best = choice
     }
   }
