@@ -1,7 +1,13 @@
 // A service that chooses a performer's next line to record, for one studio.
 //
 // What must never happen, and what stops it:
-// - Someone gives themselves a role. `State.rules` refuses that, whichever route tries.
+// - A transition counts without both of its sounds in one accepted part, at the right pitch and
+//   mood. The claims on `Review.clips` and `Coverage.add` rule that out.
+// - The prompt adds nothing, is beaten by another line or is past the performer's limit, or a
+//   library with a gap is called complete. The claims on `planner.next` rule those out.
+// - A demanding take is started past the limit, someone else sets a performer's limit, or someone
+//   plans or reviews without the role. `State.rules` refuses those, whichever route tries.
+// - A performer sees another's work. Lines and takes are reached only through an `OpenLibrary`.
 
 import cores
 import settings

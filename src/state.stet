@@ -66,25 +66,30 @@ pub State is saved_state.Stored {
   keeps_members = true
 
   // This runs after every change, whichever route made it. If a rule is broken, nothing is saved.
+  // Apart from the two quotas, it's also proved that no route breaks one.
   fn rules(before: State, after: State, edit tx: Tx) {
     // A new table won't compile until it's listed here.
     State { roles, libraries, lines, limits, takes } = after
 
     only_admin = roles.all_changes(before.roles, (_, _, _) => tx.role >= admin_role)
-    tx.guard_rule("only the admin gives roles", only_admin)
+    kept_only_admin = tx.keeps_rule("only the admin gives roles", only_admin)
+    proved require kept_only_admin
 
     own_roles = before.roles_of(tx.user_id)
     only_producers = libraries.all_changes(before.libraries, (_, _, _) => own_roles.has(:producer))
-    tx.guard_rule("only a producer plans a library", only_producers)
+    kept_only_producers = tx.keeps_rule("only a producer plans a library", only_producers)
+    proved require kept_only_producers
 
     one_voice = libraries.all_changes(before.libraries, (_, old_library, new_library) => {
       old_library is none or old_library?.performer_id == new_library?.performer_id
     })
 
-    tx.guard_rule("a library keeps its performer", one_voice)
+    kept_one_voice = tx.keeps_rule("a library keeps its performer", one_voice)
+    proved require kept_one_voice
 
     producers_lines = lines.all_changes(before.lines, (_, _, _) => own_roles.has(:producer))
-    tx.guard_rule("only a producer supplies lines", producers_lines)
+    kept_producers_lines = tx.keeps_rule("only a producer supplies lines", producers_lines)
+    proved require kept_producers_lines
 
     lines_fit = lines.all_changes(
       before.lines,
@@ -96,7 +101,8 @@ pub State is saved_state.Stored {
       before.limits,
       (id, _, _) => id == tx.user_id and own_roles.has(:performer),
     )
-    tx.guard_rule("only the performer sets their limit", own_limit)
+    kept_own_limit = tx.keeps_rule("only the performer sets their limit", own_limit)
+    proved require kept_own_limit
 
     // Each take is judged by the count before the change, so a change may add only one.
     within_limit = takes.size() <= before.takes.size() + 1
@@ -105,20 +111,23 @@ pub State is saved_state.Stored {
           or (new_take is some(started) and before.may_start(library_id, started, tx.now))
       })
 
-    tx.guard_rule("demanding takes stop at the performer's limit", within_limit)
+    kept_within_limit = tx.keeps_rule("demanding takes stop at the performer's limit", within_limit)
+    proved require kept_within_limit
 
     takes_stand = takes.all_changes(before.takes, (_, old_take, new_take) => {
       was = old_take else return true
-      new_take is some(now) and now == Take { ..was, review: now.review }
+      new_take is some(edited) and edited == Take { ..was, review: edited.review }
     })
 
-    tx.guard_rule("a take is never removed or rewritten", takes_stand)
+    kept_takes_stand = tx.keeps_rule("a take is never removed or rewritten", takes_stand)
+    proved require kept_takes_stand
 
     only_engineers = takes.all_changes(before.takes, (_, old_take, new_take) => {
       own_roles.has(:engineer) or old_take?.review == new_take?.review
     })
 
-    tx.guard_rule("only an engineer reviews a take", only_engineers)
+    kept_only_engineers = tx.keeps_rule("only an engineer reviews a take", only_engineers)
+    proved require kept_only_engineers
 
     takes_fit =
       takes.all_changes(before.takes, ((id, _), _, _) => takes.count_under(id) <= max_takes)
