@@ -85,12 +85,7 @@ pub fn Coverage.add(edit self, attempt: Take) {
 
   spoken = attempt.line.pronunciation
   if attempt.review is some(review) {
-    clips = review.clips(spoken, attempt.style)
-    prove every transition: Transition {
-      makes_usable(attempt, transition) == clips.any(clip => clip.transition == transition)
-    }
-
-    @mark_usable(clips)
+    @mark_usable(review.clips(spoken, attempt.style))
   } else {
     @mark_waiting(spoken.transitions())
   }

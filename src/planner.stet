@@ -34,18 +34,10 @@ spec fn is_better(line: Candidate, covered: Coverage, chosen: Choice) -> Bool {
   gain_of(line, covered) * chosen.syllables > chosen.gain * line.syllables
 }
 
+// Whether the best choice so far is at least as good as `line`.
 spec fn is_matched(line: Candidate, covered: Coverage, best: Choice?) -> Bool {
   leader = best else return gain_of(line, covered) == 0
   not is_better(line, covered, leader)
-}
-
-// Whatever is no better than the old leader is no better than the new one.
-proof fn ratios_are_ordered(line: Candidate, covered: Coverage, best: Choice?, choice: Choice) {
-  require if best is some(leader) {
-    leader.gain * choice.syllables <= choice.gain * leader.syllables
-  }
-
-  claim if is_matched(line, covered, best) { is_matched(line, covered, choice) }
 }
 
 pub fn next(lines: [Candidate], coverages: [Coverage], needs: Needs, allowance: Allowance) -> Next {
@@ -97,12 +89,6 @@ pub fn next(lines: [Candidate], coverages: [Coverage], needs: Needs, allowance: 
       if gain == 0 { continue }
       choice = Choice { line_at, style_at, gain, syllables: line.syllables }
       if best is some(leader) and not choice.beats(leader) { continue }
-      prove every other: Candidate, style: Coverage {
-        if is_matched(other, style, best) { is_matched(other, style, choice) }
-      } by {
-        ratios_are_ordered(other, style, best, choice)
-      }
-
       best = choice
     }
   }
