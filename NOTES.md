@@ -25,3 +25,29 @@ SPEC.md leaves these open. Each has the answer that the service gives today.
 5. Nobody but the performer sets that limit.
 6. The index shows every usable transition, and nothing that was rejected.
 7. A library is called complete only when every transition that it needs is usable.
+
+## Other rules
+- A syllable's sounds are its initial, its vowel and its final. An initial ㅇ is silent, a compound
+  vowel such as ㅘ is one sound, and a final consonant is another sound than the same initial.
+- A pronunciation has only Hangul syllables, spaces and `, . ? ! …`. A transition crosses a space, but
+  punctuation is a pause.
+- A pronunciation with a final other than ㄱ ㄴ ㄷ ㄹ ㅁ ㅂ ㅇ is refused. Otherwise it's taken as
+  written, and no sound change is applied to it.
+- A transition that comes twice in a line adds one, and is in the index twice.
+- A tie for the prompt goes to the line that adds more, then to the pitch and the mood that the
+  producer listed first, and then to the older line.
+- A library whose lines have no transitions, or that has no lines, is complete.
+- Reading the prompt reserves nothing. Any line may be recorded, prompted or not, at a pitch and mood
+  that the library needs.
+- Whether a take is demanding is settled when it's started. It counts toward the limit from then,
+  even if it's rejected or abandoned.
+- One limit covers all of a performer's libraries. Their day runs from midnight in their own time
+  zone, which is Asia/Seoul unless they say otherwise.
+- Gb4 and F#4 are one pitch. Moods that differ only in case or in the spaces around them are one mood.
+- A review's parts are listed in order, and share no sound and no time. A sound in no part isn't
+  accepted. The latest review of a take replaces the one before.
+- The index gives a transition the times of the whole accepted part that it lies in.
+- A removed line's takes stay usable. Takes at a pitch or mood that's no longer needed leave the
+  index, and come back if it's needed again.
+- Accounts and libraries are never deleted, and a library never changes its performer. Someone who
+  loses a role loses its access, and a performer's last limit stays in force.
