@@ -14,7 +14,14 @@ pub fn State.writer(self, tx: Tx) -> Viewer {
 }
 
 // Someone who has just joined has no role, and so can see nothing of the studio's.
-pub fn State.roles_of(self, person_id: Str) -> List<Role> { @roles.get(person_id) else [] }
+pub fn State.roles_of(self, person_id: Str) -> List<Role> {
+  // The rules and the routes both call this, so the rules wouldn't notice a mistake in it.
+  claim every role: Role {
+    result.has(role) == (@roles.row(person_id) is some(given) and given.has(role))
+  }
+
+  @roles.get(person_id) else []
+}
 
 pub type Action =
   | give_roles
@@ -102,6 +109,12 @@ pub fn State.limit(self, viewer: Viewer, performer_id: Str) -> DailyLimit {
 }
 
 fn State.limit_of(self, performer_id: Str) -> DailyLimit {
+  claim if @limits.row(performer_id) is some(chosen) {
+    result == chosen
+  } else {
+    result.demanding_takes == 0
+  }
+
   @limits.get(performer_id) else DailyLimit.unset()
 }
 
