@@ -16,7 +16,7 @@ pub data Part {
   end_ms: Size,
   pitch: Pitch? = none,
   mood: Mood? = none,
-} where first_sound <= last_sound and start_ms < end_ms, "can't end before it begins"
+} where first_sound <= last_sound and start_ms < end_ms, "must end after it begins"
 
 // No sound and no instant has two verdicts.
 pub type Parts = List<Part>
