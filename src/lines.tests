@@ -23,6 +23,17 @@ test "one bad pronunciation refuses its whole batch, and is pointed out" {
   })
 }
 
+test "a batch has up to 1,000 lines, and a pronunciation up to 200 characters" {
+  with_studio(calm_c4, it => {
+    path = "{it.library}/lines"
+    statuses = [0, 1_000, 1_001].map(
+      size => it.producer.post(path, lines_body(List.filled(size, "가"))).status()
+    )
+    expect statuses == [400, 201, 400]
+    expect it.producer.post(path, lines_body(["강".repeat(201)])).contains("over 200 characters")
+  })
+}
+
 test "only a producer adds or removes a line" {
   with_studio(calm_c4, it => {
     path = "{it.library}/lines/{it.add_line("가치")}"

@@ -109,6 +109,27 @@ test "a demanding take can't be filed where it isn't counted" {
   expect not may_add(after_one_take(limit: 2), [misfiled])
 }
 
+test "a take can't be filed under a library that doesn't exist" {
+  attempt = demanding_take()
+  expect who_may(after_one_take(limit: 2), state => state.takes.insert(("nowhere", "1"), attempt))
+    .is_empty()
+}
+
+test "a library has at most 50,000 takes, which can still be reviewed, and which fill no other" {
+  attempt = demanding_take()
+  var before = after_one_take(limit: 60_000)
+  before.add_library("voice 2", library_for("performer"))
+  for id in 2..=49_999 { before.takes.insert(("voice", "earlier {id}"), attempt) }
+  expect may_add(before, [attempt])
+
+  before.takes.insert(("voice", "last"), attempt)
+  expect not may_add(before, [attempt])
+
+  reviewed = Take { ..attempt, review: Review { parts: [] } }
+  expect is_allowed(before, "engineer", state => state.takes.put(("voice", "last"), reviewed))
+  expect is_allowed(before, "engineer", state => state.takes.insert(("voice 2", "1"), attempt))
+}
+
 test "a take is never removed or rewritten" {
   before = after_one_take(limit: 2)
   key = ("voice", "first")

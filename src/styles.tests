@@ -41,3 +41,14 @@ test "needs that make no sense are refused" {
   )
   expect json.decode<Needs>(text).problem() is not none
 }
+
+fn fits(pitch_count: Size, mood_count: Size) -> Bool {
+  pitches = List.filled_by(pitch_count, step => Pitch { semitones_above_c0: step })
+  moods = List.filled_by(mood_count, number => Mood { name: "mood {number}" })
+  Needs { pitches, moods }.problem() is none
+}
+
+test "a library has at most 256 styles" {
+  expect fits(16, 16) and fits(1, 256)
+  expect not fits(2, 129)
+}
