@@ -1,5 +1,5 @@
 import server/scenarios
-import ./studio { accepting, accepting_nothing, calm_c4, with_studio }
+import ./studio { Studio, accepting, accepting_nothing, calm_c4, with_studio }
 
 with scenarios
 
@@ -49,5 +49,61 @@ test "a take is in the index only while the library needs its pitch and mood" {
     expect it.producer.get("{it.library}/index").int_at("items.size") == 0
     _ = it.producer.put("{it.library}/needs", four_styles)
     expect it.producer.get("{it.library}/index").int_at("items.size") == 1
+  })
+}
+
+// ## Pages
+
+data Listed is Json { recording: Text }
+
+// The recordings on each page.
+fn pages_of(it: Studio, query: Str) -> List<Text> {
+  pages = studio.all_pages<Listed>(it.producer, "{it.library}/index?{query}")
+  pages.map(page => page.map(entry => entry.recording).join(" "))
+}
+
+test "each usable take is on just one page, whatever lies between them" {
+  with_studio(four_styles, it => {
+    (go, me) = (it.add_line("가"), it.add_line("나"))
+    for number, (line, pitch) in [(go, "C4"), (me, "C4"), (go, "F#4"), (me, "C4"), (go, "C4")] {
+      _ = it.review(it.start_take(line, pitch).text_at("id"), accepting(0, 1, "{number}"))
+      _ = it.review(it.start_take(line, pitch).text_at("id"), accepting_nothing)
+      _ = it.start_take(line, pitch)
+    }
+
+    expect pages_of(it, "limit=1") == ["0", "1", "2", "3", "4"]
+    expect pages_of(it, "limit=2") == ["0 1", "2 3", "4"]
+    expect pages_of(it, "limit=5") == ["0 1 2 3 4"]
+    expect pages_of(it, "limit=2&pitch=C4") == ["0 1", "3 4"]
+    expect pages_of(it, "limit=2&transition={"ㄱ>ㅏ".percent_encode()}") == ["0 2", "4"]
+    expect pages_of(it, "limit=2&pitch=D4") == [""]
+  })
+}
+
+test "a page has 50 takes unless more are asked for, and at most 200" {
+  set_time_limit(2m)
+  with_studio(calm_c4, it => {
+    line = it.add_line("가")
+    names = List.filled_by(201, number => "{number}")
+    for name in names {
+      _ = it.review(it.start_take(line, "C4").text_at("id"), accepting(0, 1, name))
+    }
+
+    expect pages_of(it, "pitch=C4") == names.chunks(50).map(page => page.join(" "))
+    expect pages_of(it, "limit=200") == names.chunks(200).map(page => page.join(" "))
+    expect it.producer.get("{it.library}/index?limit=201").status() == 400
+  })
+}
+
+test "a review that changes between two pages makes the index skip no other take" {
+  with_studio(calm_c4, it => {
+    line = it.add_line("가")
+    take_ids = [0, 1, 2].map(_ => it.start_take(line, "C4").text_at("id"))
+    for take_id in take_ids { _ = it.review(take_id, accepting(0, 1)) }
+
+    cursor = it.producer.get("{it.library}/index?limit=1").text_at("next")
+    _ = it.review(take_ids[0], accepting_nothing)
+    second = it.producer.get("{it.library}/index?limit=1&from={cursor}")
+    expect second.text_at("items.0.take_id") == take_ids[1]
   })
 }

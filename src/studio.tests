@@ -29,6 +29,20 @@ pub fn hire(name: Str, role: Str) -> Person {
   person
 }
 
+data Listing<Item> { items: List<Item>, next: Text? }
+Listing<Item: json.Json> is json.Json
+
+// Follows a list's `next` to its end. `path` must already have a query.
+pub fn all_pages<Item: json.Json + Owned>(client: TestClient, path: Str) -> List<List<Item>> {
+  var pages = List<List<Item>>(), cursor = ""
+  loop {
+    Listing { items, next } = json.decode<Listing<Item>>(client.get("{path}&from={cursor}").body)
+    pages.push(items)
+    expect next != cursor
+    cursor = next else return pages
+  }
+}
+
 // ## A studio with one library
 
 pub const calm_c4 = `{"pitches":["C4"],"moods":["calm"]}`
