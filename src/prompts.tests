@@ -68,3 +68,51 @@ test "at the limit, only easy takes are prompted until the next day" {
     expect prompted(it) == "물 at C5"
   })
 }
+
+// ## Choosing between moods
+
+// Starts each take that's prompted. Returns those, and then the status that it stopped at.
+fn follow_prompts(it: Studio) -> List<Text> {
+  var followed = List<Text>()
+  loop {
+    reply = it.prompt()
+    if reply.text_at("status") != "record" { return followed + [reply.text_at("status")] }
+
+    (pitch, mood) = (reply.text_at("prompt.pitch"), reply.text_at("prompt.mood"))
+    started = it.start_take(reply.text_at("prompt.line.id"), pitch, mood)
+    expect started.json_at("is_demanding") == reply.json_at("prompt.is_demanding")
+    followed.push("{reply.text_at("prompt.line.text")} {pitch} {mood}")
+  }
+}
+
+test "the prompt is in the mood where a line adds most, even if that's listed last" {
+  with_studio(`{"pitches":["C4"],"moods":["calm","sad"]}`, it => {
+    _ = it.review(it.start_take(it.add_line("가치"), "C4", "calm").text_at("id"), accepting(0, 1))
+    expect it.prompt().json_at("prompt.adds") == `["ㄱ>ㅏ","ㅏ>ㅊ","ㅊ>ㅣ"]`
+    expect follow_prompts(it) == ["가치 C4 sad", "가치 C4 calm", "awaiting_review"]
+  })
+}
+
+test "a tie goes to the first pitch, then to the first mood, and only then to the older line" {
+  with_studio(`{"pitches":["D4","C4"],"moods":["sad","calm"]}`, it => {
+    for text in ["나", "가"] { _ = it.add_line(text) }
+    expect follow_prompts(it) == [
+      "나 D4 sad", "가 D4 sad", "나 D4 calm", "가 D4 calm",
+      "나 C4 sad", "가 C4 sad", "나 C4 calm", "가 C4 calm",
+      "awaiting_review",
+    ]
+  })
+}
+
+test "a mood that the producer or the performer marked is prompted only up to the limit" {
+  needs = `{"pitches":["C4"],"moods":["angry","sad","calm"],"demanding":{"moods":["angry"]}}`
+  with_studio(needs, it => {
+    _ = it.add_line("가")
+    limit = `{"demanding_takes":1,"demanding":{"moods":["sad"]}}`
+    _ = it.performer.put("/performers/{it.performer_id}/limit", limit)
+    expect follow_prompts(it) == ["가 C4 angry", "가 C4 calm", "daily_limit_reached"]
+
+    move_clock(24h)
+    expect follow_prompts(it) == ["가 C4 sad", "awaiting_review"]
+  })
+}
