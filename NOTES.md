@@ -51,3 +51,4 @@ SPEC.md leaves these open. Each has the answer that the service gives today.
   index, and come back if it's needed again.
 - Accounts and libraries are never deleted, and a library never changes its performer. Someone who
   loses a role loses its access, and a performer's last limit stays in force.
+- A login lasts 30 days.

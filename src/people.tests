@@ -1,4 +1,4 @@
-import server/scenarios
+import server/scenarios { move_clock }
 import ./studio { give_roles, hire, join, log_in, with_server }
 
 with scenarios
@@ -21,5 +21,15 @@ test "only the admin gives roles, and only to someone who has joined" {
     producer = hire("pat", "producer")
     expect give_roles(producer.client, producer, ["engineer"]).status() == 403
     expect log_in("admin").client.put("/people/nobody/roles", `{"roles":[]}`).status() == 404
+  })
+}
+
+test "a login lasts 30 days" {
+  with_server(() => {
+    ann = join("ann").client
+    move_clock(24h * 29)
+    expect ann.get("/libraries").status() == 200
+    move_clock(25h)
+    expect ann.get("/libraries").status() == 401
   })
 }

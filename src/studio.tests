@@ -83,6 +83,12 @@ pub fn Studio.new(name: Str, needs: Str) -> Studio {
   }
 }
 
+pub fn Studio.log_in_again(edit self) {
+  @producer = log_in(@producer.name).client
+  @engineer = log_in(@engineer.name).client
+  @performer = log_in(@performer.name).client
+}
+
 pub fn with_studio(needs: Str, scene: fn(Studio)) { with_server(() => scene(Studio("our", needs))) }
 
 data NewLine is json.Json { text: Text, pronunciation: Text }
