@@ -2,7 +2,7 @@
 // NOTES.md and calls none of the server's code.
 import json { Json }
 import server/scenarios { kill, move_clock, start }
-import ./studio { Studio, all_pages, with_studio }
+import ./studio { Studio, all_pages, new_library, with_studio }
 
 // Each line's sounds are written out by hand, and the lines share many transitions. A comma marks a
 // sound that's followed by a pause.
@@ -30,14 +30,17 @@ fn distinct_pairs(scripts: [Script]) -> List<Text> {
   Set.of(scripts.flat_map(script => script.pairs()).filter_map(pair => pair)).keys()
 }
 
-table Manner | pitch: Str | mood: Str {
-  high_angry | "C5"       | "angry"
-  high_calm  | "C5"       | "calm"
-  low_angry  | "C4"       | "angry"
-  low_calm   | "C4"       | "calm"
-}
+const all_pitches: List<Text> = ["C5", "C4"]
+const all_moods: List<Text> = ["angry", "calm"]
 
-const needs = `{"pitches":["C5","C4"],"moods":["angry","calm"],"demanding":{"pitches":["C5"]}}`
+data Manner { pitch: Text, mood: Text }
+
+// None of these zones changes its clocks.
+table Home | zone: Str          | minutes_ahead: Int {
+  seoul    | "Asia/Seoul"       | 540
+  kolkata  | "Asia/Kolkata"     | 330
+  honolulu | "Pacific/Honolulu" | -600
+}
 
 // ## What the server should reply
 
@@ -66,20 +69,43 @@ data ModelLine { id: Text, script: Script }
 data ModelReview { recording: Text, clips: List<SeenClip> }
 data ModelTake { id: Text, line: ModelLine, manner: Manner, review: ModelReview? = none }
 
-data Model {
+data Marks { pitches: List<Text> = [], moods: List<Text> = [] }
+data ModelNeeds is Json { pitches: List<Text>, moods: List<Text>, demanding: Marks }
+
+// `server` has the library's path, and its performer's login.
+data ModelLibrary {
+  server: Studio,
+  needs: ModelNeeds,
   lines: List<ModelLine> = [],
   takes: List<ModelTake> = [],
-  limit: Int = 0,
-  used: Int = 0,
 }
 
-fn Manner.is_demanding(self) -> Bool { @pitch == "C5" }
+// Times are in minutes from the first day's midnight in UTC.
+data ModelPerformer {
+  limit: Int = 0,
+  home: Home = :seoul,
+  marks: Marks = Marks {},
+  demanding_times: List<Int> = [],
+}
 
-fn Model.left(self) -> Int { max(@limit - @used, 0) }
+fn ModelPerformer.left(self, now: Int) -> Int {
+  max(@limit - @demanding_times.count(time => @day_of(time) == @day_of(now)), 0)
+}
+
+fn ModelPerformer.day_of(self, time: Int) -> Int { (time + @home.minutes_ahead).floor_div(24 * 60) }
+
+fn ModelLibrary.manners(self) -> List<Manner> {
+  @needs.pitches.flat_map(pitch => @needs.moods.map(mood => Manner { pitch, mood }))
+}
+
+fn ModelLibrary.is_demanding(self, manner: Manner, performer: ModelPerformer) -> Bool {
+  (@needs.demanding.pitches + performer.marks.pitches).has(manner.pitch)
+    or (@needs.demanding.moods + performer.marks.moods).has(manner.mood)
+}
 
 type Standing = usable | waiting | missing
 
-fn Model.standing(self, pair: Str, manner: Manner) -> Standing {
+fn ModelLibrary.standing(self, pair: Str, manner: Manner) -> Standing {
   takes = @takes.filter(made => made.manner == manner)
   if takes.any(made => (made.review?.clips else []).any(clip => clip.transition == pair)) {
     :usable
@@ -93,15 +119,15 @@ fn Model.standing(self, pair: Str, manner: Manner) -> Standing {
 }
 
 // Everything that would add something, best first. The sort is stable, which settles ties.
-fn Model.ranking(self) -> List<SeenPrompt> {
+fn ModelLibrary.ranking(self, performer: ModelPerformer) -> List<SeenPrompt> {
   var ranking = List<SeenPrompt>()
-  for manner in Manner.all {
+  for manner in @manners() {
     for ModelLine { id, script } in @lines {
       ranking.push(SeenPrompt {
         line: SeenLine { id, pronunciation: script.text, syllables: script.length },
         pitch: manner.pitch,
         mood: manner.mood,
-        is_demanding: manner.is_demanding(),
+        is_demanding: @is_demanding(manner, performer),
         adds: distinct_pairs([script]).filter(pair => @standing(pair, manner) is :missing),
       })
     }
@@ -111,9 +137,9 @@ fn Model.ranking(self) -> List<SeenPrompt> {
   ranking.sorted_by(it => (-F64(it.adds.size) / F64(it.line.syllables), -it.adds.size))
 }
 
-fn Model.reply(self) -> SeenReply {
-  ranking = @ranking()
-  prompt: SeenPrompt? = ranking.first_where(it => @left() > 0 or not it.is_demanding)
+fn ModelLibrary.reply(self, performer: ModelPerformer, now: Int) -> SeenReply {
+  ranking = @ranking(performer)
+  prompt: SeenPrompt? = ranking.first_where(it => performer.left(now) > 0 or not it.is_demanding)
   status = if prompt is not none {
     "record"
   } else if not ranking.is_empty() {
@@ -124,12 +150,12 @@ fn Model.reply(self) -> SeenReply {
     "complete"
   }
 
-  SeenReply { status, demanding_takes_left: @left(), prompt }
+  SeenReply { status, demanding_takes_left: performer.left(now), prompt }
 }
 
-fn Model.progress(self) -> SeenProgress {
+fn ModelLibrary.progress(self) -> SeenProgress {
   needed = distinct_pairs(@lines.map(line => line.script))
-  styles = Manner.all.map(manner => SeenStyle {
+  styles = @manners().map(manner => SeenStyle {
     pitch: manner.pitch,
     mood: manner.mood,
     usable: needed.count(pair => @standing(pair, manner) is :usable),
@@ -140,59 +166,104 @@ fn Model.progress(self) -> SeenProgress {
   SeenProgress { needed: needed.size, styles }
 }
 
-fn Model.index(self) -> List<SeenEntry> {
-  entries = @takes.filter_map(made => made.review.map(review => SeenEntry {
+data ModelSearch { transition: Text? = none, pitch: Text? = none, mood: Text? = none }
+
+fn is_found(value: Str, wanted: Text?) -> Bool { wanted is none or wanted == value }
+
+fn ModelLibrary.index(self, search: ModelSearch) -> List<SeenEntry> {
+  needed = @takes.filter(made => @manners().has(made.manner))
+  entries = needed.filter_map(made => made.review.map(review => SeenEntry {
     take_id: made.id,
     recording: review.recording,
     line_id: made.line.id,
     pronunciation: made.line.script.text,
     pitch: made.manner.pitch,
     mood: made.manner.mood,
-    transitions: review.clips,
+    transitions: review.clips.filter(clip => is_found(clip.transition, search.transition)),
   }))
 
-  entries.filter(entry => not entry.transitions.is_empty())
+  entries
+    .filter(entry => is_found(entry.pitch, search.pitch) and is_found(entry.mood, search.mood))
+    .filter(entry => not entry.transitions.is_empty())
 }
 
 // ## Taking a step on both
 
 type Few = Int where 0 <= it <= 3
 
+// Chooses some of the two pitches, or of the two moods, in an order.
+type Pick = both | neither | first | second | swapped
+
+fn Pick.of(self, pair: [Text]) -> List<Text> {
+  match self {
+    :both => [pair[0], pair[1]]
+    :neither => []
+    :first => [pair[0]]
+    :second => [pair[1]]
+    :swapped => [pair[1], pair[0]]
+  }
+}
+
+data Picks { pitches: Pick, moods: Pick }
+
+fn Picks.marks(self) -> Marks {
+  Marks { pitches: @pitches.of(all_pitches), moods: @moods.of(all_moods) }
+}
+
+fn manner_of(number: Few) -> Manner {
+  Manner { pitch: all_pitches[number / 2], mood: all_moods[number % 2] }
+}
+
 // What the engineer says of some sounds. They may name the pitch and the mood that they heard.
-type Hearing = good | bad | unjudged | heard_as(Manner) | other_pitch | other_mood
+type Hearing = good | bad | unjudged | heard_as(manner: Few) | other_pitch | other_mood
 
 // The next `extra + 1` sounds of a take.
 data Stretch { extra: Few, hearing: Hearing }
 
 type Step =
+  | follow_prompt
+  | record(line: Few, manner: Few)
+  | judge(Few, List<Stretch>)
+  | accept_waiting
   | supply(Script)
   | withdraw(Few)
-  | follow_prompt
-  | record(Few, Manner)
-  | judge(Few, List<Stretch>)
-  | set_limit(Few)
-  | next_day
+  | set_needs(needed: Picks, demanding: Picks)
+  | set_limit(Few, Home, demanding: Picks)
+  | search(transition: Few?, pitch: Few?, mood: Few?)
+  | pass_time(Few)
   | crash
 
-fn Model.record(edit self, server: Studio, line: ModelLine, manner: Manner) {
-  reply = server.start_take(line.id, manner.pitch, manner.mood)
-  if manner.is_demanding() and @left() == 0 {
+fn ModelLibrary.record(
+  edit self,
+  edit performer: ModelPerformer,
+  line: ModelLine,
+  manner: Manner,
+  now: Int,
+) {
+  reply = @server.start_take(line.id, manner.pitch, manner.mood)
+  is_demanding = @is_demanding(manner, performer)
+  if not @manners().has(manner) {
+    expect reply.status() == 409 and reply.text_at("error") == "not_needed"
+  } else if is_demanding and performer.left(now) == 0 {
     expect reply.status() == 409 and reply.text_at("error") == "daily_limit_reached"
-    return
+  } else {
+    expect reply.status() == 201 and reply.json_at("is_demanding") == "{is_demanding}"
+    @takes.push(ModelTake { id: reply.text_at("id"), line, manner })
+    if is_demanding { performer.demanding_times.push(now) }
   }
-
-  expect reply.status() == 201
-  @takes.push(ModelTake { id: reply.text_at("id"), line, manner })
-  if manner.is_demanding() { @used += 1 }
 }
 
-fn Model.follow_prompt(edit self, server: Studio) {
-  prompt = @reply().prompt else return
-  line = @lines.first_where(it => it.id == prompt.line.id) else panic("a prompt is of a line")
-  manner = Manner.all.first_where(it => it.pitch == prompt.pitch and it.mood == prompt.mood)
-    else panic("a prompt is in a manner")
-  @record(server, line, manner)
+fn ModelLibrary.set_needs(edit self, needed: Marks, demanding: Marks) {
+  needs = ModelNeeds { pitches: needed.pitches, moods: needed.moods, demanding }
+  is_valid = not needed.pitches.is_empty()
+    and not needed.moods.is_empty()
+    and (demanding.pitches + demanding.moods).all(mark => (needed.pitches + needed.moods).has(mark))
+  reply = @server.producer.put("{@server.library}/needs", json.encode(needs))
+  expect reply.status() == if is_valid { 200 } else { 400 }
+  if is_valid { @needs = needs }
 }
+
+data SentLimit is Json { demanding_takes: Int, time_zone: Text, demanding: Marks }
 
 data SentPart is Json {
   verdict: Text,
@@ -215,7 +286,10 @@ fn parts_of(stretches: [Stretch], final_sound: Int) -> List<SentPart> {
       :good => parts.push(part)
       :bad => parts.push(SentPart { ..part, verdict: "rejected" })
       :unjudged => {}
-      :heard_as(manner) => parts.push(SentPart { ..part, pitch: manner.pitch, mood: manner.mood })
+      :heard_as(number) => {
+        Manner { pitch, mood } = manner_of(number)
+        parts.push(SentPart { ..part, pitch, mood })
+      }
       :other_pitch => parts.push(SentPart { ..part, pitch: "D4" })
       :other_mood => parts.push(SentPart { ..part, mood: "sad" })
     }
@@ -247,26 +321,52 @@ fn ModelTake.judge(edit self, server: Studio, stretches: [Stretch]) {
   @review = ModelReview { recording, clips }
 }
 
-fn Model.apply(edit self, edit server: Studio, step: Step) {
+// A scene begins at 09:00 UTC.
+data Model {
+  libraries: List<ModelLibrary>,
+  performers: Map<Text, ModelPerformer> = Map(),
+  now: Int = 9 * 60,
+}
+
+fn Model.apply(edit self, library_at: Size, step: Step) {
+  edit library = @libraries[library_at]
+  server = library.server
+  edit performer = @performers.get_or_insert(server.performer_id, ModelPerformer {})
   match step {
-    :supply(script) => @lines.push(ModelLine { id: server.add_line(script.text), script })
-    :withdraw(at) => if at < @lines.size {
-      expect server.producer.delete("{server.library}/lines/{@lines.remove(at).id}").status() == 204
+    :follow_prompt => if library.reply(performer, @now).prompt is some(prompt) {
+      line = library.lines.first_where(it => it.id == prompt.line.id) else panic("it's a line's id")
+      library.record(edit performer, line, Manner { pitch: prompt.pitch, mood: prompt.mood }, @now)
     }
-    :follow_prompt => @follow_prompt(server)
-    :record(at, manner) => if at < @lines.size { @record(server, @lines[at], manner) }
-    :judge(back, stretches) => if not @takes.is_empty() {
-      @takes[@takes.size - 1 - back % @takes.size].judge(server, stretches)
+    :record(at, number) => if not library.lines.is_empty() {
+      line = library.lines[at % library.lines.size]
+      library.record(edit performer, line, manner_of(number), @now)
     }
-    :set_limit(limit) => {
-      server.set_limit(limit)
-      @limit = limit
+    :judge(back, stretches) => if not library.takes.is_empty() {
+      library.takes[library.takes.size - 1 - back % library.takes.size].judge(server, stretches)
     }
-    :next_day => {
-      move_clock(24h)
-      server.log_in_again()
-      @used = 0
+    :accept_waiting => for edit made in library.takes {
+      if made.review is none {
+        made.judge(server, [Stretch { extra: 3, hearing: :good }; 2])
+      }
     }
+    :supply(script) => library.lines.push(ModelLine { id: server.add_line(script.text), script })
+    :withdraw(at) => if at < library.lines.size {
+      line = library.lines.remove(at)
+      expect server.producer.delete("{server.library}/lines/{line.id}").status() == 204
+    }
+    :set_needs(needed, demanding) => library.set_needs(needed.marks(), demanding.marks())
+    :set_limit(limit, home, demanding) => {
+      performer = ModelPerformer { ..performer, limit, home, marks: demanding.marks() }
+      sent = SentLimit { demanding_takes: limit, time_zone: home.zone, demanding: performer.marks }
+      path = "/performers/{server.performer_id}/limit"
+      expect server.performer.put(path, json.encode(sent)).status() == 200
+    }
+    :search(number, pitch, mood) => library.compare_index(ModelSearch {
+      transition: number.map(at => distinct_pairs(Script.all)[at]),
+      pitch: pitch.map(at => all_pitches[at % 2]),
+      mood: mood.map(at => all_moods[at % 2]),
+    })
+    :pass_time(length) => @pass_hours([4, 7, 13, 24][length])
     :crash => {
       kill()
       start([])
@@ -274,26 +374,64 @@ fn Model.apply(edit self, edit server: Studio, step: Step) {
   }
 }
 
-fn Model.compare(self, server: Studio) {
-  expect json.decode<SeenReply>(server.prompt().body) == @reply()
-  progress = server.producer.get("{server.library}/progress")
-  expect json.decode<SeenProgress>(progress.body) == @progress()
-  pages = all_pages<SeenEntry>(server.producer, "{server.library}/index?limit=2")
-  expect pages.flat_map(page => page) == @index()
+fn Model.pass_hours(edit self, hours: Int) {
+  move_clock(1h * hours)
+  @now += hours * 60
+  for edit library in @libraries { library.server.log_in_again() }
 }
+
+// ## Comparing them
+
+fn ModelLibrary.compare_index(self, search: ModelSearch) {
+  // An empty value filters nothing.
+  query = "transition={(search.transition else "").percent_encode()}"
+    + "&pitch={search.pitch else ""}&mood={search.mood else ""}"
+  pages = all_pages<SeenEntry>(@server.producer, "{@server.library}/index?limit=2&{query}")
+  expect pages.flat_map(page => page) == @index(search)
+}
+
+fn Model.compare(self) {
+  for library in @libraries {
+    server = library.server
+    performer = @performers.get(server.performer_id) else ModelPerformer {}
+    expect json.decode<SeenReply>(server.prompt().body) == library.reply(performer, @now)
+
+    progress = server.producer.get("{server.library}/progress")
+    expect json.decode<SeenProgress>(progress.body) == library.progress()
+    library.compare_index(ModelSearch {})
+  }
+}
+
+// Two libraries share a performer, and the third has another.
+fn Model.new(first: Studio) -> Model {
+  second_id = new_library(first.producer, first.performer_id, opening_needs).text_at("id")
+  second = Studio { ..first, library: "/libraries/{second_id}" }
+  needs = json.decode<ModelNeeds>(opening_needs)
+  servers = [first, second, Studio("other", opening_needs)]
+  Model { libraries: servers.map(server => ModelLibrary { server, needs }) }
+}
+
+const opening_needs =
+  `{"pitches":["C5","C4"],"moods":["angry","calm"],"demanding":{"pitches":["C5"]}}`
 
 test "the prompt, progress and the index agree with a slow model" (
   first: Script,
   second: Script,
-  steps: [Step; 30],
+  steps: [(Few, Step); 50],
 ) with scenarios {
   set_time_limit(5m)
-  with_studio(needs, opened => {
-    var model = Model {}, server = copy opened
-    opening: List<Step> = [:supply(first), :supply(second), :set_limit(1), :follow_prompt]
-    for step in opening + steps {
-      model.apply(edit server, step)
-      model.compare(server)
+  with_studio(opening_needs, server => {
+    var model = Model(server)
+    one_a_day = Step.set_limit(1, :seoul, demanding: Picks { pitches: :neither, moods: :neither })
+    opening: List<Step> = [:supply(first), :supply(second), one_a_day, :follow_prompt]
+    for library_at in 0..3 {
+      for step in opening { model.apply(library_at, step) }
+      model.compare()
+    }
+
+    for (place, step) in steps {
+      model.apply(place % 3, step)  // The first library gets half of the steps, so it gets further.
+      model.compare()
     }
   })
 }
