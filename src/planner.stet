@@ -34,10 +34,40 @@ spec fn is_better(line: Candidate, covered: Coverage, chosen: Choice) -> Bool {
   gain_of(line, covered) * chosen.syllables > chosen.gain * line.syllables
 }
 
+// Whether `line` adds as much for its length as `chosen` does, and should have been preferred. A
+// tie goes to the one that adds more, then to the earlier style, and then to the earlier line.
+spec fn wins_tie(
+  line: Candidate,
+  covered: Coverage,
+  line_at: Int,
+  style_at: Int,
+  chosen: Choice,
+) -> Bool {
+  gain = gain_of(line, covered)
+  is_earlier =
+    style_at < chosen.style_at or (style_at == chosen.style_at and line_at < chosen.line_at)
+  gain * chosen.syllables == chosen.gain * line.syllables
+    and (gain > chosen.gain or (gain == chosen.gain and is_earlier))
+}
+
 // Whether the best choice so far is at least as good as `line`.
-spec fn is_matched(line: Candidate, covered: Coverage, best: Choice?) -> Bool {
+spec fn is_matched(
+  line: Candidate,
+  covered: Coverage,
+  line_at: Int,
+  style_at: Int,
+  best: Choice?,
+) -> Bool {
   leader = best else return gain_of(line, covered) == 0
-  not is_better(line, covered, leader)
+  not is_better(line, covered, leader) and not wins_tie(line, covered, line_at, style_at, leader)
+}
+
+spec fn is_anything(lines: [Candidate], coverages: [Coverage], status: Status) -> Bool {
+  any covered in coverages {
+    any line in lines {
+      any transition in line.transitions { covered.status(transition) == status }
+    }
+  }
 }
 
 pub fn next(lines: [Candidate], coverages: [Coverage], needs: Needs, allowance: Allowance) -> Next {
@@ -60,6 +90,23 @@ pub fn next(lines: [Candidate], coverages: [Coverage], needs: Needs, allowance: 
     }
   }
 
+  claim if result is :record(chosen) {
+    every style_at, covered in coverages {
+      every line_at, line in lines {
+        if allowance.permits(needs, covered.style) {
+          not wins_tie(line, covered, line_at, style_at, chosen)
+        }
+      }
+    }
+  }
+
+  // With no prompt, the limit is the reason if anything is missing, and otherwise the reviews are.
+  claim (result is :record(_) | :daily_limit_reached) == is_anything(lines, coverages, :missing)
+  claim if result is :awaiting_review { is_anything(lines, coverages, :awaiting_review) }
+
+  // A performer who has takes left is never told that they've reached their limit.
+  claim if result is :daily_limit_reached { allowance.used >= allowance.limit.demanding_takes }
+
   // The performer isn't sent home from a library that has a gap.
   claim (result is :complete) == every covered in coverages {
     every line in lines {
@@ -69,21 +116,30 @@ pub fn next(lines: [Candidate], coverages: [Coverage], needs: Needs, allowance: 
 
   var best: Choice? = none
   for style_at, covered in coverages {
-    invariant every earlier in coverages[..style_at] {
-      every line in lines {
-        if allowance.permits(needs, earlier.style) { is_matched(line, earlier, best) }
+    invariant if best is some(leader) { leader.style_at < style_at }
+    invariant every earlier in 0..style_at {
+      every at, line in lines {
+        if allowance.permits(needs, coverages[earlier].style) {
+          is_matched(line, coverages[earlier], at, earlier, best)
+        }
       }
     }
 
     if not allowance.permits(needs, covered.style) { continue }
     for line_at, line in lines {
-      invariant every earlier in coverages[..style_at] {
-        every other in lines {
-          if allowance.permits(needs, earlier.style) { is_matched(other, earlier, best) }
+      invariant if best is some(leader) {
+        leader.style_at < style_at or (leader.style_at == style_at and leader.line_at < line_at)
+      }
+
+      invariant every earlier in 0..style_at {
+        every at, other in lines {
+          if allowance.permits(needs, coverages[earlier].style) {
+            is_matched(other, coverages[earlier], at, earlier, best)
+          }
         }
       }
 
-      invariant every other in lines[..line_at] { is_matched(other, covered, best) }
+      invariant every at in 0..line_at { is_matched(lines[at], covered, at, style_at, best) }
 
       gain = covered.count(line.transitions, :missing)
       if gain == 0 { continue }
@@ -99,5 +155,7 @@ pub fn next(lines: [Candidate], coverages: [Coverage], needs: Needs, allowance: 
 }
 
 fn has_any(lines: [Candidate], coverages: [Coverage], status: Status) -> Bool {
+  claim result == is_anything(lines, coverages, status)
+
   coverages.any(covered => lines.any(line => covered.count(line.transitions, status) > 0))
 }
