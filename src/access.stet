@@ -76,6 +76,15 @@ pub fn State.library_ids(self, viewer: Viewer, cursor: Str, limit: Int) -> store
   })
 }
 
+// Claims in other modules read a library's rows by these two, which share no walk with the code.
+pub spec fn State.stored_line(self, library: OpenLibrary, id: Text) -> Line? {
+  @lines.row((library.id, id))
+}
+
+pub spec fn State.stored_take(self, library: OpenLibrary, id: Text) -> Take? {
+  @takes.row((library.id, id))
+}
+
 pub fn State.line(self, library: OpenLibrary, id: Str) -> Line {
   error.found(@lines.get((library.id, id)))
 }

@@ -63,23 +63,29 @@ spec fn makes_usable(attempt: Take, transition: Transition) -> Bool {
   }
 }
 
-// A take in another style changes nothing.
-pub fn Coverage.add(edit self, attempt: Take) {
-  claim @style == old @style
-  claim every transition: Transition {
-    was = (old self).status(transition)
-    is_waiting = attempt.review is none and attempt.line.pronunciation.has(transition)
+spec fn keeps_waiting(attempt: Take, transition: Transition) -> Bool {
+  attempt.review is none and attempt.line.pronunciation.has(transition)
+}
+
+// Whether this is `before` with one more take counted. A take in another style changes nothing.
+spec fn Coverage.follows(self, before: Coverage, attempt: Take) -> Bool {
+  @style == before.style and every transition: Transition {
+    was = before.status(transition)
     @status(transition)
       == if attempt.style != @style {
         was
       } else if makes_usable(attempt, transition) {
         :usable
-      } else if is_waiting and was == :missing {
+      } else if keeps_waiting(attempt, transition) and was == :missing {
         :awaiting_review
       } else {
         was
       }
   }
+}
+
+pub fn Coverage.add(edit self, attempt: Take) {
+  claim @follows(old self, attempt)
 
   if attempt.style != @style { return }
 
@@ -99,12 +105,72 @@ pub fn Coverage.count(self, transitions: [Transition], status: Status) -> Size {
   transitions.count(transition => @status(transition) == status)
 }
 
+// ## A library's coverage
+
+// What a library's stored takes say of one transition in one style, leaving out those in `unread`.
+spec fn status_so_far(
+  state: State,
+  library: OpenLibrary,
+  style: Style,
+  transition: Transition,
+  unread: SpecMap<(Text, Text), Take>,
+) -> Status {
+  is_usable = any id: Text {
+    unread.get((library.id, id)) is none
+      and state.stored_take(library, id) is some(attempt)
+      and attempt.style == style
+      and makes_usable(attempt, transition)
+  }
+
+  is_waiting = any id: Text {
+    unread.get((library.id, id)) is none
+      and state.stored_take(library, id) is some(attempt)
+      and attempt.style == style
+      and keeps_waiting(attempt, transition)
+  }
+
+  if is_usable { :usable } else if is_waiting { :awaiting_review } else { :missing }
+}
+
+// What all of them say.
+pub spec fn stored_status(
+  state: State,
+  library: OpenLibrary,
+  style: Style,
+  transition: Transition,
+) -> Status {
+  status_so_far(state, library, style, transition, unread: SpecMap())
+}
+
 // One for each style that the library needs.
 pub fn of_library(state: State, library: OpenLibrary) -> List<Coverage> {
+  claim result.map(covered => covered.style) == library.needs.styles()
+
+  // Every take of this library is counted, and no other.
+  claim every covered in result {
+    every transition: Transition {
+      covered.status(transition) == stored_status(state, library, covered.style, transition)
+    }
+  }
+
   var coverages = library.needs.styles().map(style => Coverage(style))
   for row in state.takes_of(library) {
+    invariant every covered in coverages {
+      every transition: Transition {
+        covered.status(transition)
+          == status_so_far(state, library, covered.style, transition, _rest.rows_left())
+      }
+    }
+
     attempt = row.value()
-    for edit coverage in coverages { coverage.add(attempt) }
+    spec before = coverages
+    for at, edit coverage in coverages {
+      invariant coverages.size == before.size
+      invariant every later in at..before.size { coverages[later] == before[later] }
+      invariant every done in 0..at { coverages[done].follows(before[done], attempt) }
+
+      coverage.add(attempt)
+    }
   }
 
   coverages

@@ -91,5 +91,16 @@ pub fn Needs.has(self, style: Style) -> Bool {
 
 // In the producer's order, by pitch and then by mood.
 pub fn Needs.styles(self) -> List<Style> {
+  claim every style: Style {
+    result.has(style) == (@pitches.has(style.pitch) and @moods.has(style.mood))
+  }
+
+  claim result.size == @pitches.size * @moods.size
+  claim every pitch_at, pitch in @pitches {
+    every mood_at, mood in @moods {
+      result[pitch_at * @moods.size + mood_at] == Style { pitch, mood }
+    }
+  }
+
   @pitches.flat_map(pitch => @moods.map(mood => Style { pitch, mood }))
 }
