@@ -139,7 +139,14 @@ pub spec fn stored_status(
   style: Style,
   transition: Transition,
 ) -> Status {
+  opaque
   status_so_far(state, library, style, transition, unread: SpecMap())
+}
+
+pub spec fn Coverage.is_of(self, state: State, library: OpenLibrary) -> Bool {
+  every transition: Transition {
+    @status(transition) == stored_status(state, library, @style, transition)
+  }
 }
 
 // One for each style that the library needs.
@@ -147,11 +154,7 @@ pub fn of_library(state: State, library: OpenLibrary) -> List<Coverage> {
   claim result.map(covered => covered.style) == library.needs.styles()
 
   // Every take of this library is counted, and no other.
-  claim every covered in result {
-    every transition: Transition {
-      covered.status(transition) == stored_status(state, library, covered.style, transition)
-    }
-  }
+  claim every covered in result { covered.is_of(state, library) }
 
   var coverages = library.needs.styles().map(style => Coverage(style))
   for row in state.takes_of(library) {

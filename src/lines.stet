@@ -30,6 +30,16 @@ pub data LineView {
 pub LineView is Json
 
 pub fn view_of(id: Str, line: Line) -> LineView {
+  claim result.id == id and result.text == line.text
+  claim result.pronunciation == line.pronunciation.spelling
+  claim result.syllables == line.pronunciation.syllables
+
+  // An engineer who goes by these positions judges the sounds that they meant to.
+  claim result.sounds.size == line.pronunciation.sounds.size
+  claim every position, shown in result.sounds {
+    shown.position == position and shown.sound == line.pronunciation.sounds[position].sound.label
+  }
+
   var sounds = List<SoundView>()
   for position, spoken in line.pronunciation.sounds {
     sounds.push(SoundView { position, sound: spoken.sound.label, syllable: "{spoken.syllable}" })

@@ -25,7 +25,7 @@ fn Choice.beats(self, other: Choice) -> Bool {
 
 pub type Next = record(Choice) | daily_limit_reached | awaiting_review | complete
 
-spec fn gain_of(line: Candidate, covered: Coverage) -> Int {
+pub spec fn gain_of(line: Candidate, covered: Coverage) -> Int {
   line.transitions.count(transition => covered.status(transition) == :missing)
 }
 
@@ -62,7 +62,7 @@ spec fn is_matched(
   not is_better(line, covered, leader) and not wins_tie(line, covered, line_at, style_at, leader)
 }
 
-spec fn is_anything(lines: [Candidate], coverages: [Coverage], status: Status) -> Bool {
+pub spec fn is_anything(lines: [Candidate], coverages: [Coverage], status: Status) -> Bool {
   any covered in coverages {
     any line in lines {
       any transition in line.transitions { covered.status(transition) == status }

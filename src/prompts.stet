@@ -1,14 +1,16 @@
 // The prompt. Reading it saves nothing, so it's never out of date, and it uses up none of the
 // performer's limit.
+part proofs/prompts
+
 import json { Json }
 import server/http { Request, SignedIn }
 import server/verbs { Verbs }
-import ./coverage
+import ./coverage { Coverage, Status, stored_status }
 import ./lines { LineView }
 import ./planner { Candidate }
 import ./sounds { Transition }
-import ./state { database, OpenLibrary, State }
-import ./styles { Mood, Pitch }
+import ./state { database, Line, OpenLibrary, State }
+import ./styles { Mood, Pitch, Style }
 
 pub fn add_routes(edit router: http.Router<Text>) { router.read("GET /libraries/:id/prompt", show) }
 
@@ -20,10 +22,91 @@ fn show(caller: SignedIn<Text>, request: Request, id: Str) -> PromptReply {
   database.read(request, state => reply_for(state, state.library(state.viewer(caller), id), now))
 }
 
+// The missing transitions that recording `line` in `style` would add.
+spec fn would_add(state: State, library: OpenLibrary, line: Line, style: Style) -> [Transition] {
+  line.pronunciation.transitions()
+    .filter(transition => stored_status(state, library, style, transition) == :missing)
+}
+
+// Whether a transition in one of the library's lines has this status, in a style that it needs.
+spec fn needs_any(state: State, library: OpenLibrary, status: Status) -> Bool {
+  any id: Text, style: Style, transition: Transition {
+    state.stored_line(library, id) is some(line)
+      and line.pronunciation.has(transition)
+      and library.needs.has(style)
+      and stored_status(state, library, style, transition) == status
+  }
+}
+
+// These claims are about the stored rows and the reply, so they cover all that lies between.
 fn reply_for(state: State, library: OpenLibrary, now: Moment) -> PromptReply {
-  candidates =
-    state.lines_of(library).map(row => row.read(line => Candidate(row.key().1, line.pronunciation)))
+  // The prompt names one of the library's lines, a style that it needs, and just what they'd add.
+  claim succeeds
+    and if result.prompt is some(prompt) {
+      style = Style { pitch: prompt.pitch, mood: prompt.mood }
+      state.stored_line(library, prompt.line.id) is some(line)
+        and prompt.line == lines.view_of(prompt.line.id, line)
+        and library.needs.has(style)
+        and prompt.adds == would_add(state, library, line, style)
+        and not prompt.adds.is_empty()
+    }
+
+  // It's demanding only while the performer has takes left.
+  claim succeeds and result.demanding_takes_left == state.allowance(library, now).left()
+  claim succeeds
+    and if result.prompt is some(prompt) {
+      style = Style { pitch: prompt.pitch, mood: prompt.mood }
+      prompt.is_demanding == state.allowance(library, now).is_demanding(library.needs, style)
+        and (result.demanding_takes_left > 0 or not prompt.is_demanding)
+    }
+
+  // If anything within the limit would add something, there's a prompt that's at least as good.
+  claim succeeds and every id: Text, style: Style {
+    is_open =
+      library.needs.has(style) and state.allowance(library, now).permits(library.needs, style)
+    if is_open and state.stored_line(library, id) is some(line) {
+      gain = would_add(state, library, line, style).size
+      gain == 0
+        or (result.prompt is some(prompt)
+          and gain * prompt.line.syllables <= prompt.adds.size * line.pronunciation.syllables)
+    }
+  }
+
+  claim succeeds
+    and result.status
+      == if result.prompt is not none {
+        "record"
+      } else if needs_any(state, library, :missing) {
+        "daily_limit_reached"
+      } else if needs_any(state, library, :awaiting_review) {
+        "awaiting_review"
+      } else {
+        "complete"
+      }
+
+  candidates = candidates_of(state, library)
   coverages = coverage.of_library(state, library)
+  prove every covered in coverages { library.needs.has(covered.style) }
+  prove every style: Style {
+    if library.needs.has(style) {
+      any covered in coverages { covered.style == style }
+    }
+  }
+
+  prove every covered in coverages {
+    every candidate in candidates {
+      state.stored_line(library, candidate.line_id) is some(line)
+        and covered.missing(candidate.transitions) == would_add(state, library, line, covered.style)
+        and planner.gain_of(candidate, covered)
+          == would_add(state, library, line, covered.style).size
+    }
+  } by {
+    gains_agree(state, library, candidate, covered)
+  }
+
+  proof statuses_agree(state, library, candidates, coverages, :missing)
+  proof statuses_agree(state, library, candidates, coverages, :awaiting_review)
+
   allowance = state.allowance(library, now)
   next = planner.next(candidates, coverages, library.needs, allowance)
 
@@ -45,6 +128,48 @@ fn reply_for(state: State, library: OpenLibrary, now: Moment) -> PromptReply {
   }
 
   reply
+}
+
+spec fn is_stored(candidate: Candidate, state: State, library: OpenLibrary) -> Bool {
+  state.stored_line(library, candidate.line_id) is some(line)
+    and candidate.syllables == line.pronunciation.syllables
+    and candidate.transitions == line.pronunciation.transitions()
+}
+
+spec fn are_all_lines(candidates: [Candidate], state: State, library: OpenLibrary) -> Bool {
+  candidates.all(candidate => is_stored(candidate, state, library)) and every id: Text {
+    if state.stored_line(library, id) is not none {
+      any candidate in candidates { candidate.line_id == id }
+    }
+  }
+}
+
+// Oldest first, which settles a tie between lines.
+fn candidates_of(state: State, library: OpenLibrary) -> List<Candidate> {
+  claim are_all_lines(result, state, library)
+  claim every at in 1..result.size { result[at - 1].line_id < result[at].line_id }
+
+  var candidates = List<Candidate>()
+  for row in state.lines_of(library) {
+    invariant every candidate in candidates { is_stored(candidate, state, library) }
+    invariant every id: Text {
+      is_read = _rest.rows_left().get((library.id, id)) is none
+      if is_read and state.stored_line(library, id) is not none {
+        any candidate in candidates { candidate.line_id == id }
+      }
+    }
+
+    invariant every at in 1..candidates.size { candidates[at - 1].line_id < candidates[at].line_id }
+    invariant every id: Text {
+      if _rest.rows_left().get((library.id, id)) is not none and candidates.last() is some(last) {
+        last.line_id < id
+      }
+    }
+
+    candidates.push(row.read(line => Candidate(row.key().1, line.pronunciation)))
+  }
+
+  candidates
 }
 
 table status_of(next: planner.Next) -> Str {

@@ -86,6 +86,7 @@ pub fn Pronunciation.transition_at(self, position: Size) -> Transition? {
 
 // Each of its transitions once, in the order that they first come.
 pub fn Pronunciation.transitions(self) -> List<Transition> {
+  claim never panics
   claim every transition: Transition { result.has(transition) == @has(transition) }
   claim every transition in result { result.count(other => other == transition) == 1 }
 
