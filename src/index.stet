@@ -6,8 +6,8 @@ import server/verbs { Verbs }
 import ./paging { Page, PageQuery }
 import ./review { Clip }
 import ./sounds { Transition }
-import ./state { database, Take }
-import ./styles { Mood, Pitch }
+import ./state { database, OpenLibrary, State, Take }
+import ./styles { Mood, Needs, Pitch, Style }
 
 pub fn add_routes(edit router: http.Router<Text>) { router.read("GET /libraries/:id/index", show) }
 
@@ -32,18 +32,84 @@ fn show(
   search: Search,
 ) -> Page<Entry> {
   database.read(request, state => {
-    library = state.library(state.viewer(caller), id)
-    page = state.takes_of(library).page(query.from, query.limit, ((_, take_id), attempt) => {
-      if library.needs.has(attempt.style) { entry_of(take_id, attempt, search) } else { none }
-    })
-
-    Page { items: page.items, next: page.next }
+    page_of(state, state.library(state.viewer(caller), id), query, search)
   })
 }
 
-// Returns none if nothing that's usable in the take matches the search.
-fn entry_of(take_id: Str, attempt: Take, search: Search) -> Entry? {
+// The store decides which takes are on which page, so it's only tested that none is skipped.
+fn page_of(state: State, library: OpenLibrary, query: PageQuery, search: Search) -> Page<Entry> {
+  claim every entry in result.items {
+    state.stored_take(library, entry.take_id) is some(attempt)
+      and entry_of(entry.take_id, attempt, library.needs, search) == entry
+  }
+
+  page = state.takes_of(library).page(query.from, query.limit, ((_, take_id), attempt) => {
+    entry_of(take_id, attempt, library.needs, search)
+  })
+
+  prove every entry in page.items {
+    any key: (Text, Text) {
+      state.takes_of(library).plan.rows.get(key) is some(attempt)
+        and identical(entry_of(key.1, attempt, library.needs, search), some(entry))
+    }
+  }
+
+  prove every entry in page.items {
+    any key: (Text, Text) {
+      state.stored_take(library, key.1) is some(attempt)
+        and identical(entry_of(key.1, attempt, library.needs, search), some(entry))
+    }
+  }
+
+  prove every id: Text, attempt: Take {
+    if entry_of(id, attempt, library.needs, search) is some(entry) { entry.take_id == id }
+  }
+
+  Page { items: page.items, next: page.next }
+}
+
+spec fn is_usable_in(attempt: Take, clip: Clip) -> Bool {
+  review = attempt.review else return false
+  attempt.line.pronunciation.has_at(clip.position, clip.transition) and any part in review.parts {
+    part.accepts(clip.position, attempt.style)
+      and clip.start_ms == part.start_ms
+      and clip.end_ms == part.end_ms
+  }
+}
+
+spec fn Search.wants(self, transition: Transition, style: Style) -> Bool {
+  (@transition else transition) == transition
+    and (@pitch else style.pitch) == style.pitch
+    and (@mood else style.mood) == style.mood
+}
+
+// Returns none if nothing that's usable in the take is needed and matches the search.
+fn entry_of(take_id: Str, attempt: Take, needs: Needs, search: Search) -> Entry? {
+  claim every clip: Clip {
+    is_wanted = needs.has(attempt.style) and search.wants(clip.transition, attempt.style)
+    is_listed = result is some(entry) and entry.transitions.has(clip)
+    is_listed == (is_wanted and is_usable_in(attempt, clip))
+  }
+
+  // It says where they were recorded.
+  claim if result is some(entry) {
+    not entry.transitions.is_empty()
+      and entry.take_id == take_id
+      and entry.recording == attempt.review?.recording
+      and entry.line_id == attempt.line_id
+      and entry.pronunciation == attempt.line.pronunciation.spelling
+      and Style { pitch: entry.pitch, mood: entry.mood } == attempt.style
+  }
+
+  // Nothing that the engineer rejected ends up in the voice.
+  claim if result is some(entry) and attempt.review is some(judged) {
+    every part in judged.parts {
+      part.verdict == :accepted or not entry.transitions.any(clip => part.touches(clip))
+    }
+  }
+
   review = try attempt.review
+  if not needs.has(attempt.style) { return none }
   if not attempt.style.matches(search.pitch, search.mood) { return none }
 
   var transitions = review.clips(attempt.line.pronunciation, attempt.style)

@@ -58,7 +58,7 @@ pub spec fn Part.accepts(self, position: Int, style: Style) -> Bool {
     and (@mood else style.mood) == style.mood
 }
 
-spec fn Part.touches(self, clip: Clip) -> Bool {
+pub spec fn Part.touches(self, clip: Clip) -> Bool {
   shares_a_sound = @first_sound <= clip.position + 1 and clip.position <= @last_sound
   shares_a_sound or (@start_ms < clip.end_ms and clip.start_ms < @end_ms)
 }

@@ -86,6 +86,9 @@ fn has_repeats<T: Equal>(items: [T]) -> Bool {
 }
 
 pub fn Needs.has(self, style: Style) -> Bool {
+  // Other claims rest on this, and the index and the prompt have to agree on what's needed.
+  claim result == @styles().has(style)
+
   @pitches.has(style.pitch) and @moods.has(style.mood)
 }
 
