@@ -131,10 +131,38 @@ pub fn State.allowance(self, library: OpenLibrary, now: Moment) -> Allowance {
   @allowance_of(library.performer_id, now)
 }
 
-fn State.allowance_of(self, performer_id: Str, now: Moment) -> Allowance {
-  limit = @limit_of(performer_id)
-  today = limit.day_of(now)
+spec fn Take.uses_limit_of(self, performer_id: Str, day: Day) -> Bool {
+  @is_demanding and @performer_id == performer_id and day.start <= @started_at < day.end
+}
+
+type TakesByTime = store.Iter<(Text, Text), Take, store.InMemory, store.ByIndex<(Text, Moment)>>
+
+// A performer's demanding takes in one day, in all of their libraries.
+fn State.demanding_takes(self, performer_id: Str, day: Day) -> TakesByTime {
+  from self
+  claim not result.has_started
+  claim every key in result.keys() {
+    @takes.row(key) is some(attempt) and attempt.uses_limit_of(performer_id, day)
+  }
+
+  claim every key: (Text, Text) {
+    if @takes.row(key) is some(attempt) and attempt.uses_limit_of(performer_id, day) {
+      result.keys().has(key)
+    }
+  }
+
   demanding = @takes.all_by(it => it.demanding)
-  used = demanding.from((performer_id, today.start)).before((performer_id, today.end)).count()
+  demanding.from((performer_id, day.start)).before((performer_id, day.end))
+}
+
+// The rules and the routes both call this, so the rules wouldn't notice a wrong count. A proof
+// doesn't know what `count` returns for a range of an index, so state.tests compares that with a
+// scan. It knows more of `keys`, but that would copy the whole day's keys for each take.
+fn State.allowance_of(self, performer_id: Str, now: Moment) -> Allowance {
+  claim result.limit == @limit_of(performer_id)
+  claim result.used == @demanding_takes(performer_id, result.limit.day_of(now)).count()
+
+  limit = @limit_of(performer_id)
+  used = @demanding_takes(performer_id, limit.day_of(now)).count()
   Allowance { limit, used }
 }

@@ -6,7 +6,7 @@ import error
 import server/http
 import server/saved_state { Tx }
 import server/store
-import ./daily_limit { Allowance, DailyLimit }
+import ./daily_limit { Allowance, DailyLimit, Day }
 import ./pronunciation { Pronunciation }
 import ./review { Review }
 import ./styles { Needs, Style }

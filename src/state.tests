@@ -2,6 +2,9 @@
 // would notice if a rule were weakened or removed.
 
 import json
+import time
+import tzdata
+import zone
 
 fn library_for(performer_id: Str) -> Library {
   needs = json.decode<Needs>(`{"pitches":["C4"],"moods":["calm"],"demanding":{"pitches":["C4"]}}`)
@@ -124,6 +127,7 @@ test "a library has at most 50,000 takes, which can still be reviewed, and which
 
   before.takes.insert(("voice", "last"), attempt)
   expect not may_add(before, [attempt])
+  expect before.allowance_of("performer", Moment.epoch()).left() == 10_000  // So that isn't why.
 
   reviewed = Take { ..attempt, review: Review { parts: [] } }
   expect is_allowed(before, "engineer", state => state.takes.put(("voice", "last"), reviewed))
@@ -142,4 +146,50 @@ test "only an engineer reviews a take" {
   reviewed = Take { ..demanding_take(), review: Review { parts: [] } }
   expect who_may(after_one_take(limit: 1), state => state.takes.put(("voice", "first"), reviewed))
     == ["engineer"]
+}
+
+// ## The day's count
+// The rule on the limit shares this with the routes, so it's compared with a plain scan.
+
+type Voice = ann | anna | bo
+type Home = Int where 0 <= it <= 2
+
+const zones: List<Text> = ["Asia/Seoul", "America/New_York", "Asia/Kathmandu"]
+
+// Within a millisecond of a midnight, around the day that New York's clocks go back.
+type NearMidnight = Int where -1 <= it <= 1
+data Instant { home: Home, days: NearMidnight, ms: NearMidnight }
+
+fn zone_of(home: Home) -> zone.Zone { tzdata.load(zones[home]) else panic("it's a zone") }
+
+fn Instant.moment(self) -> Moment {
+  zone_of(@home).start_of_day(time.Date { year: 2027, month: 11, day: 7 + @days }) + 1ms * @ms
+}
+
+data Started { voice: Voice, in_second_library: Bool, is_demanding: Bool, at: Instant }
+
+test "the count is of the performer's demanding takes on today's date" (
+  takes: [Started; 20],
+  home: Home,
+  asked: Instant,
+) {
+  var state = State {}
+  for id, made in takes {
+    state.takes.insert(("{made.voice} {made.in_second_library}", "{id}"), Take {
+      ..demanding_take(),
+      performer_id: made.voice.name,
+      is_demanding: made.is_demanding,
+      started_at: made.at.moment(),
+    })
+  }
+
+  local = zone_of(home)
+  today = local.to_local(asked.moment()).date
+  counted =
+    takes.filter(made => made.is_demanding and local.to_local(made.at.moment()).date == today)
+  for voice in Voice.all {
+    state.set_limit(voice.name, DailyLimit { demanding_takes: 1, time_zone: zones[home] })
+    expect state.allowance_of(voice.name, asked.moment()).used
+      == counted.count(made => made.voice == voice)
+  }
 }
