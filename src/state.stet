@@ -181,6 +181,20 @@ pub fn State.start_take(
   style: Style,
   now: Moment,
 ) {
+  // The rules would be kept by refusing every take, so this says that a valid one is accepted.
+  spec today = (old self).allowance_of(library.performer_id, now)
+  claim succeeds
+    == ((old self).stored_line(library, line_id) is not none
+      and library.needs.has(style)
+      and today.permits(library.needs, style))
+  claim if succeeds {
+    @stored_take(library, id) is some(started)
+      and started.line_id == line_id
+      and started.line == @stored_line(library, line_id)
+      and started.style == style
+      and started.review is none
+  }
+
   line = @line(library, line_id)
   if not library.needs.has(style) {
     fail error.conflict("the library doesn't need that pitch and mood", code: "not_needed")
@@ -202,6 +216,12 @@ pub fn State.start_take(
 
 // This replaces any earlier review.
 pub fn State.set_review(edit self, library: OpenLibrary, take_id: Str, review: Review) {
+  claim succeeds
+    == ((old self).stored_take(library, take_id) is some(judged)
+      and every part in review.parts { part.last_sound < judged.line.pronunciation.sounds.size })
+  claim if succeeds { @stored_take(library, take_id)?.review == review }
+  claim @takes.differs_only_at(old @takes, (library.id, take_id))
+
   var attempt = @find_take(library, take_id)
   error.check(
     review.fits(attempt.line.pronunciation),
