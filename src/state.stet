@@ -114,6 +114,15 @@ pub State is saved_state.Stored {
     kept_within_limit = tx.keeps_rule("demanding takes stop at the performer's limit", within_limit)
     proved require kept_within_limit
 
+    only_recorders = takes.all_changes(before.takes, (_, old_take, new_take) => {
+      is_own = own_roles.has(:performer) and new_take?.performer_id == tx.user_id
+      old_take is not none or own_roles.has(:engineer) or is_own
+    })
+
+    kept_only_recorders =
+      tx.keeps_rule("only an engineer or its performer starts a take", only_recorders)
+    proved require kept_only_recorders
+
     takes_stand = takes.all_changes(before.takes, (_, old_take, new_take) => {
       was = old_take else return true
       new_take is some(edited) and edited == Take { ..was, review: edited.review }

@@ -134,6 +134,17 @@ test "a library has at most 50,000 takes, which can still be reviewed, and which
   expect is_allowed(before, "engineer", state => state.takes.insert(("voice 2", "1"), attempt))
 }
 
+test "only an engineer or its performer starts a take" {
+  attempt = demanding_take()
+  var before = after_one_take(limit: 2)
+  before.set_roles("stranger", [:performer])
+  expect who_may(before, state => state.takes.insert(("voice", "1"), attempt))
+    == ["engineer", "performer"]
+
+  before.set_roles("performer", [])
+  expect who_may(before, state => state.takes.insert(("voice", "1"), attempt)) == ["engineer"]
+}
+
 test "a take is never removed or rewritten" {
   before = after_one_take(limit: 2)
   key = ("voice", "first")
