@@ -5,7 +5,11 @@ import tasks
 import server/access_test { Customer }
 import server/request_search
 import server/scenarios { Reply }
-import ./studio { Studio, accepting, hard_c5, log_in, take_body, with_server, with_studio }
+import server/two_worlds
+import ./studio {
+  Studio, accepting, hard_c5, join, lines_body, log_in, new_library, take_body, with_server,
+  with_studio,
+}
 
 with scenarios
 
@@ -70,4 +74,29 @@ test "no route lets a performer see or change another's work" {
 // This fails if a generated request breaks a rule in state.stet, causes a panic or gets a 500.
 test "no sequence of requests breaks a rule" (seed: request_search.Seed) {
   request_search.run(with_server, seed, set_up_performer)
+}
+
+// This would catch a leak through a count, a page's cursor or the wording of a refusal.
+test "neither another performer nor a newcomer can tell what a performer has done" {
+  set_time_limit(10m)
+  two_worlds.run(with_server, worlds => {
+    (ann, bo) = (Studio("ann", hard_c5), Studio("bo", hard_c5))
+    for it in [ann, bo] { it.set_limit(2) }
+    _ = bo.review(bo.start_take(bo.add_line("가치"), "C5").text_at("id"), accepting(0, 1))
+    take_id = ann.start_take(ann.add_line("가치"), "C5").text_at("id")
+
+    outsiders = [bo.performer, join("newcomer").client]
+    hidden = worlds.secretly(owner: ann.performer, outsiders: outsiders, () => {
+      ann.set_limit(7)
+      expect ann.start_take(ann.add_line("강물"), "C5").status() == 201
+      expect ann.review(take_id, accepting(0, 3)).status() == 200
+      expect ann.producer.put("{ann.library}/needs", hard_c5.replace("C4", "D4")).status() == 200
+      new_library(ann.producer, ann.performer_id, hard_c5)
+    })
+
+    worlds.also_get(["/libraries?limit=1"])
+    for outsider in outsiders {
+      _ = outsider.put("/libraries/{hidden.text_at("id")}/needs", hard_c5)
+    }
+  })
 }

@@ -1,6 +1,6 @@
 // The stored data, and the rules that every change to it has to follow. The tables are private, so
 // routes get their rows through access.stet.
-part access
+part access, privacy
 
 import error
 import server/http
