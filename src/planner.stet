@@ -62,6 +62,7 @@ spec fn is_matched(
   not is_better(line, covered, leader) and not wins_tie(line, covered, line_at, style_at, leader)
 }
 
+// Whether any line's transition has this status in any style.
 pub spec fn is_anything(lines: [Candidate], coverages: [Coverage], status: Status) -> Bool {
   any covered in coverages {
     any line in lines {
@@ -90,6 +91,7 @@ pub fn next(lines: [Candidate], coverages: [Coverage], needs: Needs, allowance: 
     }
   }
 
+  // Nothing within the limit should have won a tie with it.
   claim if result is :record(chosen) {
     every style_at, covered in coverages {
       every line_at, line in lines {
@@ -116,7 +118,7 @@ pub fn next(lines: [Candidate], coverages: [Coverage], needs: Needs, allowance: 
 
   var best: Choice? = none
   for style_at, covered in coverages {
-    invariant if best is some(leader) { leader.style_at < style_at }
+    // Nothing that's been looked at should be preferred to `best`.
     invariant every earlier in 0..style_at {
       every at, line in lines {
         if allowance.permits(needs, coverages[earlier].style) {

@@ -86,12 +86,6 @@ fn reply_for(state: State, library: OpenLibrary, now: Moment) -> PromptReply {
 
   candidates = candidates_of(state, library)
   coverages = coverage.of_library(state, library)
-  prove every covered in coverages { library.needs.has(covered.style) }
-  prove every style: Style {
-    if library.needs.has(style) {
-      any covered in coverages { covered.style == style }
-    }
-  }
 
   prove every covered in coverages {
     every candidate in candidates {

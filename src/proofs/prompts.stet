@@ -8,11 +8,6 @@ proof fn gains_agree(state: State, library: OpenLibrary, candidate: Candidate, c
     and planner.gain_of(candidate, covered) == would_add(state, library, line, covered.style).size
 
   filter_is(candidate.transitions, transition => covered.status(transition) == :missing)
-  filter_same(
-    candidate.transitions,
-    transition => covered.status(transition) == :missing,
-    transition => stored_status(state, library, covered.style, transition) == :missing,
-  )
 }
 
 proof fn statuses_agree(
@@ -34,23 +29,4 @@ proof fn statuses_agree(
   }
 
   claim planner.is_anything(candidates, coverages, status) == needs_any(state, library, status)
-
-  prove every covered in coverages {
-    every candidate in candidates {
-      every transition in candidate.transitions {
-        state.stored_line(library, candidate.line_id) is some(line)
-          and line.pronunciation.has(transition)
-          and covered.status(transition) == stored_status(state, library, covered.style, transition)
-      }
-    }
-  }
-
-  prove every candidate in candidates {
-    every transition: Transition {
-      if state.stored_line(library, candidate.line_id) is some(line)
-          and line.pronunciation.has(transition) {
-        candidate.transitions.has(transition)
-      }
-    }
-  }
 }
