@@ -86,24 +86,52 @@ slow/largest.py measures.
 
 ## What's proved, and what's tested
 
-Proved, for every input:
-- A review yields exactly the transitions whose two sounds lie in one accepted part, at the take's
-  pitch and mood. None shares a sound or an instant with a rejected part.
-- Counting a take makes just those transitions usable, and only at its own pitch and mood.
-- Given the lines, what's covered and the day's count, the chosen line adds something and is within
-  the performer's limit, and no permitted line adds more per syllable. A line is chosen whenever one
-  qualifies, and the answer is `complete` exactly when every transition is usable.
+The proofs take the store and the time zone library at their word, and cover the calls that return.
+
+Proved, for any stored lines and takes:
+- **What counts.** A transition is usable at a pitch and mood exactly when one of the library's takes
+  at that pitch and mood has both of its sounds in one accepted part, which wasn't heard as another.
+  Every take is counted, and every pitch is needed in every mood.
+- **The prompt** names one of the library's lines, a pitch and mood that it needs, and just the
+  missing transitions that they'd add, of which there is at least one. It's demanding only while the
+  day's count is under the performer's limit. Nothing within the limit adds more per syllable, and
+  there's a prompt whenever something within the limit adds anything.
+- **With no prompt,** the status is `daily_limit_reached` if anything is missing, or else
+  `awaiting_review` if anything that's needed is waiting, or else `complete`.
+- **A tie** goes to the choice that adds more, then to the earlier pitch and mood, and then to the
+  earlier line. Pitches and moods are in the producer's order, and lines in that of their ids. That the
+  reply follows those orders, and that an older line has a lower id, are only tested.
+- **The index.** A take's entry has exactly its usable transitions that are needed and match the
+  search, with its recording and their parts' times. None shares a sound or an instant with a
+  rejected part. Everything on a page is the entry of one of the library's takes. That the pages
+  leave out no take, and repeat nothing, is only tested.
+- **The day's count** is taken over just that performer's demanding takes, in all of their libraries,
+  from the start of today's date in their time zone to the start of the next (in the years 1 to
+  9997). The number that the store gives for those takes is only tested, against a plain scan. So is
+  that the day hasn't already ended, where clocks go back at midnight.
+- **Takes and reviews.** Once a route has read the request and checked the caller, a take is accepted
+  exactly when its line exists, its pitch and mood are needed and the limit allows it. A review is
+  accepted exactly when its take exists and has the sounds that it names. The quotas below still apply.
+- **Privacy.** To someone outside its crew, opening a library is just as if it didn't exist, and
+  asking for a performer's limit tells nothing of it. That includes the refusals.
 
 Proved for every route, and also checked at each change:
-- A demanding take starts only while the day's count is under the performer's limit. Working out
-  the day, and counting its takes, are only tested.
+- A demanding take starts only while the day's count is under the performer's limit.
 - Only the performer changes their limit, only the admin gives roles, only a producer changes
-  libraries and lines, and only an engineer changes a review.
+  libraries and lines, only an engineer or its performer starts a take, and only an engineer changes
+  a review.
 - A take is never removed, and only its review ever changes.
 
+Checked at each change and tested, but not proved:
+- The quotas of 10,000 lines and 50,000 takes in a library.
+
 Only tested:
-- Splitting pronunciations into sounds. All 11,172 syllables are compared with Unicode's tables.
-- Passing the stored lines and takes to the proved functions, and building the prompt and the index
-  from their answers. Generated sessions are compared with a slow model, which also covers ties.
-- That one performer can't see another's work.
+- Splitting pronunciations into sounds, and counting their syllables. All 11,172 syllables are
+  compared with Unicode's tables.
+- That each route passes its caller, its inputs and the time to the proved functions and sends their
+  answer, and how progress is added up. Generated sessions compare the prompt, progress and every page
+  of the index with a slow model. They have three libraries and two performers, and change the needs,
+  the limits and the time zones as they go.
+- That no other reply, such as a list or the answer to a write, tells a performer of another's work.
+  How long a reply takes isn't tested.
 - That takes survive crashes and disk faults, and that retries and races don't get past the limit.

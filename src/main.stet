@@ -2,12 +2,16 @@
 //
 // What must never happen, and what stops it:
 // - A transition counts without both of its sounds in one accepted part, at the right pitch and
-//   mood. The claims on `Review.clips` and `Coverage.add` rule that out.
+//   mood. The claims on `Review.clips` and `coverage.of_library` rule that out.
 // - The prompt adds nothing, is beaten by another line or is past the performer's limit, or a
-//   library with a gap is called complete. The claims on `planner.next` rule those out.
+//   library with a gap is called complete. The claims on `prompts.reply_for` rule those out.
+// - The index lists what was rejected, or leaves out what's usable. The claims on `index.entry_of`
+//   rule those out for each take, and index.tests reads every page.
 // - A demanding take is started past the limit, someone else sets a performer's limit, or someone
-//   plans or reviews without the role. `State.rules` refuses those, whichever route tries.
-// - A performer sees another's work. Lines and takes are reached only through an `OpenLibrary`.
+//   plans, records or reviews without the role. `State.rules` refuses those, whichever route tries.
+//   The claims on `State.demanding_takes` say which takes count toward the limit.
+// - A performer sees another's work. Lines and takes are reached only through an `OpenLibrary`, and
+//   privacy.stet proves that an outsider gets none.
 
 import cores
 import settings
