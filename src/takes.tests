@@ -119,6 +119,29 @@ test "what a performer finds demanding counts, whatever the producer says" {
   })
 }
 
+test "a performer who lowers their limit keeps their marks and their zone" {
+  with_studio(calm_c4, it => {
+    path = "/performers/{it.performer_id}/limit"
+    limit = `{"demanding_takes":1,"time_zone":"America/New_York","demanding":{"moods":["calm"]}}`
+    expect it.performer.put(path, limit).status() == 200
+
+    it.set_limit(0)
+    expect it.start_take(it.add_line("가치"), "C4").status() == 409
+    expect it.performer.get(path).text_at("time_zone") == "America/New_York"
+  })
+}
+
+test "a producer who adds a mood keeps the library's marks" {
+  with_studio(hard_c5, it => {
+    needs = `{"pitches":["C5","C4"],"moods":["calm","sad"]}`
+    expect it.producer.put("{it.library}/needs", needs).status() == 200
+
+    line = it.add_line("가치")
+    expect it.prompt().text_at("prompt.pitch") == "C4"
+    expect it.start_take(line, "C5", "sad").status() == 409
+  })
+}
+
 // A scene begins just after 18:00 in Seoul, which is 04:00 in New York.
 test "the count starts again at the performer's midnight, and not when they change their zone" {
   with_studio(hard_c5, it => {
