@@ -69,7 +69,7 @@ data ModelLine { id: Text, script: Script }
 data ModelReview { recording: Text, clips: List<SeenClip> }
 data ModelTake { id: Text, line: ModelLine, manner: Manner, review: ModelReview? = none }
 
-data Marks { pitches: List<Text> = [], moods: List<Text> = [] }
+data Marks is Json { pitches: List<Text> = [], moods: List<Text> = [] }
 data ModelNeeds is Json { pitches: List<Text>, moods: List<Text>, demanding: Marks }
 
 // `server` has the library's path, and its performer's login.
@@ -210,6 +210,22 @@ fn Picks.marks(self) -> Marks {
   Marks { pitches: @pitches.of(all_pitches), moods: @moods.of(all_moods) }
 }
 
+// A request may leave out either list of marks, or all of `demanding`.
+data Marking { pitches: Pick?, moods: Pick? }
+data SentMarks { pitches: List<Text>?, moods: List<Text>? }
+
+fn Marking.sent(self) -> SentMarks {
+  SentMarks {
+    pitches: @pitches.map(pick => pick.of(all_pitches)),
+    moods: @moods.map(pick => pick.of(all_moods)),
+  }
+}
+
+// A mark goes only when someone sends a list without it.
+fn Marks.after(self, sent: SentMarks?) -> Marks {
+  Marks { pitches: sent?.pitches else @pitches, moods: sent?.moods else @moods }
+}
+
 fn manner_of(number: Few) -> Manner {
   Manner { pitch: all_pitches[number / 2], mood: all_moods[number % 2] }
 }
@@ -227,8 +243,8 @@ type Step =
   | accept_waiting
   | supply(Script)
   | withdraw(Few)
-  | set_needs(needed: Picks, demanding: Picks)
-  | set_limit(Few, Home, demanding: Picks)
+  | set_needs(needed: Picks, demanding: Marking?)
+  | set_limit(Few, Home?, demanding: Marking?)
   | search(transition: Few?, pitch: Few?, mood: Few?)
   | pass_time(Few)
   | crash
@@ -253,17 +269,36 @@ fn ModelLibrary.record(
   }
 }
 
-fn ModelLibrary.set_needs(edit self, needed: Marks, demanding: Marks) {
-  needs = ModelNeeds { pitches: needed.pitches, moods: needed.moods, demanding }
+data SentNeeds is Json { pitches: List<Text>, moods: List<Text>, demanding: SentMarks? }
+
+fn ModelLibrary.set_needs(edit self, needed: Marks, marks: SentMarks?) {
+  sent = SentNeeds { pitches: needed.pitches, moods: needed.moods, demanding: marks }
+  demanding = @needs.demanding.after(marks)
   is_valid = not needed.pitches.is_empty()
     and not needed.moods.is_empty()
     and (demanding.pitches + demanding.moods).all(mark => (needed.pitches + needed.moods).has(mark))
-  reply = @server.producer.put("{@server.library}/needs", json.encode(needs))
+  reply = @server.producer.put("{@server.library}/needs", json.encode(sent))
   expect reply.status() == if is_valid { 200 } else { 400 }
-  if is_valid { @needs = needs }
+  if is_valid {
+    @needs = ModelNeeds { pitches: needed.pitches, moods: needed.moods, demanding }
+  }
+
+  expect json.decode<ModelNeeds>(@server.producer.get(@server.library).json_at("needs")) == @needs
 }
 
-data SentLimit is Json { demanding_takes: Int, time_zone: Text, demanding: Marks }
+data SentLimit is Json { demanding_takes: Int, time_zone: Text?, demanding: SentMarks? }
+
+fn ModelPerformer.set_limit(edit self, server: Studio, limit: Int, home: Home?, marks: SentMarks?) {
+  @limit = limit
+  @home = home else @home
+  @marks = @marks.after(marks)
+
+  sent = SentLimit { demanding_takes: limit, time_zone: home?.zone, demanding: marks }
+  reply = server.performer.put("/performers/{server.performer_id}/limit", json.encode(sent))
+  expect reply.status() == 200 and reply.int_at("demanding_takes") == @limit
+  expect reply.text_at("time_zone") == @home.zone
+  expect reply.json_at("demanding") == json.encode(@marks)
+}
 
 data SentPart is Json {
   verdict: Text,
@@ -354,13 +389,9 @@ fn Model.apply(edit self, library_at: Size, step: Step) {
       line = library.lines.remove(at)
       expect server.producer.delete("{server.library}/lines/{line.id}").status() == 204
     }
-    :set_needs(needed, demanding) => library.set_needs(needed.marks(), demanding.marks())
-    :set_limit(limit, home, demanding) => {
-      performer = ModelPerformer { ..performer, limit, home, marks: demanding.marks() }
-      sent = SentLimit { demanding_takes: limit, time_zone: home.zone, demanding: performer.marks }
-      path = "/performers/{server.performer_id}/limit"
-      expect server.performer.put(path, json.encode(sent)).status() == 200
-    }
+    :set_needs(needed, demanding) => library.set_needs(needed.marks(), demanding?.sent())
+    :set_limit(limit, home, demanding) =>
+      performer.set_limit(server, limit, home, demanding?.sent())
     :search(number, pitch, mood) => library.compare_index(ModelSearch {
       transition: number.map(at => distinct_pairs(Script.all)[at]),
       pitch: pitch.map(at => all_pitches[at % 2]),
@@ -422,7 +453,7 @@ test "the prompt, progress and the index agree with a slow model" (
   set_time_limit(5m)
   with_studio(opening_needs, server => {
     var model = Model(server)
-    one_a_day = Step.set_limit(1, :seoul, demanding: Picks { pitches: :neither, moods: :neither })
+    one_a_day = Step.set_limit(1, none, demanding: none)
     opening: List<Step> = [:supply(first), :supply(second), one_a_day, :follow_prompt]
     for library_at in 0..3 {
       for step in opening { model.apply(library_at, step) }
