@@ -26,6 +26,7 @@ SPEC.md leaves these open. Each has the answer that the service gives today.
 6. The index shows every usable transition, and nothing that was rejected.
 7. A library is called complete only when every transition that it needs is usable.
 8. A performer's libraries and limit are seen only by them, the producers and the engineers.
+9. A demanding mark is removed only by a request that sends its list without it.
 
 ## Other rules
 - A syllable's sounds are its initial, its vowel and its final. An initial ㅇ is silent, a compound

@@ -60,11 +60,11 @@ nothing if they aren't the take's.
 | `GET /healthz` | anyone | Says that the server is up |
 | `GET /people` | admin, producer | Lists people and their roles |
 | `PUT /people/:id/roles` | admin | Replaces someone's roles |
-| `PUT /performers/:id/limit` | that performer | Replaces their daily limit |
+| `PUT /performers/:id/limit` | that performer | Sets their daily limit, and any `time_zone` or `demanding` marks that are sent |
 | `GET /performers/:id/limit` | crew | Shows it |
 | `POST /libraries` | producer | Makes a library |
 | `GET /libraries`, `GET /libraries/:id` | crew | Shows libraries |
-| `PUT /libraries/:id/needs` | producer | Replaces its pitches and moods |
+| `PUT /libraries/:id/needs` | producer | Replaces its pitches and moods, and any `demanding` marks that are sent |
 | `POST /libraries/:id/lines` | producer | Adds a batch of lines: all of them, or none |
 | `GET /libraries/:id/lines` | crew | Lists lines and their sounds |
 | `DELETE /libraries/:id/lines/:line_id` | producer | Removes a line |
@@ -78,6 +78,10 @@ nothing if they aren't the take's.
 The *crew* is every producer, every engineer, and the performer concerned. A list comes as
 `{"items": […], "next": …}`. Pass `next` as `?from=` until it's null, with a `limit` of up to 200.
 Send an `Idempotency-Key` header to make a POST safe to retry.
+
+A time zone or a list of marks that's left out stays as it was. To clear a list, send it empty, as in
+`"demanding": {"moods": []}`. Needs that drop a marked pitch or mood must also drop its mark, or they
+get 400 `bad_needs`.
 
 A library may have 256 pairs of pitch and mood, 10,000 lines (1,000 in a batch) and 50,000 takes. A
 line's text may have 400 characters, and its pronunciation 200. A prompt takes about 20 ms with 2,000

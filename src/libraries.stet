@@ -5,7 +5,7 @@ import server/http { Created, Reply, Request, Response, SignedIn }
 import server/verbs { Verbs }
 import ./paging { Page, PageQuery }
 import ./state { database, Library, LibraryName, OpenLibrary }
-import ./styles { Needs }
+import ./styles { DemandingChange, Moods, Needs, Pitches }
 
 pub fn add_routes(edit router: http.Router<Text>) {
   router.write("POST /libraries", create)
@@ -65,11 +65,20 @@ fn show(caller: SignedIn<Text>, request: Request, id: Str) -> LibraryView {
   database.read(request, state => view_of(state.library(state.viewer(caller), id)))
 }
 
-fn set_needs(caller: SignedIn<Text>, request: Request, id: Str, needs: Needs) -> Response {
+data NewNeeds is Json {
+  pitches: Pitches,
+  moods: Moods,
+  demanding: DemandingChange = DemandingChange {},
+}
+
+fn set_needs(caller: SignedIn<Text>, request: Request, id: Str, new: NewNeeds) -> Response {
   database.write(request, caller, (state, tx) => {
     writer = state.writer(tx)
     library = state.library(writer, id)
     writer.permit(:plan)
+
+    demanding = library.needs.demanding.changed_by(new.demanding)
+    needs = Needs { pitches: new.pitches, moods: new.moods, demanding }
     check_needs(needs)
     state.set_needs(library, needs)
     http.json_of(200, view_of(state.library(writer, id)))

@@ -65,6 +65,14 @@ pub fn Demanding.covers(self, style: Style) -> Bool {
   @pitches.has(style.pitch) or @moods.has(style.mood)
 }
 
+// A list that's left out stays as it was, so that nobody loses a mark without asking to.
+pub data DemandingChange { pitches: Pitches? = none, moods: Moods? = none }
+pub DemandingChange is Json { null_is_none = false }
+
+pub fn Demanding.changed_by(self, change: DemandingChange) -> Demanding {
+  Demanding { pitches: change.pitches else @pitches, moods: change.moods else @moods }
+}
+
 // The styles that a producer asks for, which are each pitch in each mood.
 pub data Needs { pitches: Pitches, moods: Moods, demanding: Demanding = Demanding {} }
 pub Needs is Json
