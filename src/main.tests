@@ -100,3 +100,19 @@ test "neither another performer nor a newcomer can tell what a performer has don
     }
   })
 }
+
+// Putting a long run of accents in order takes more time than a request may use.
+test "megabytes of accents are refused like any other text that's too long" {
+  with_studio(hard_c5, it => {
+    take_id = it.start_take(it.add_line("가치"), "C4").text_at("id")
+    accents = "\u{315}\u{300}\u{316}".repeat(170_000)
+    lines = `{"lines":[{"text":"가","pronunciation":"` + accents.repeat(4) + `"}]}`
+    review = accepting(0, 1).replace(`"verdict"`, `"mood":"` + accents + `","verdict"`)
+
+    newcomer = join("newcomer").client
+    expect newcomer.post("{it.library}/lines", lines).status() == 404
+    expect newcomer.put("{it.library}/takes/{take_id}/review", review).status() == 404
+    expect it.producer.post("{it.library}/lines", lines).status() == 400
+    expect it.review(take_id, review).status() == 400
+  })
+}
