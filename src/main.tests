@@ -7,7 +7,7 @@ import server/request_search
 import server/scenarios { Reply }
 import server/two_worlds
 import ./studio {
-  Studio, accepting, hard_c5, join, lines_body, log_in, new_library, take_body, with_server,
+  Studio, accepting, hard_c5, hire, join, lines_body, log_in, new_library, take_body, with_server,
   with_studio,
 }
 
@@ -114,5 +114,24 @@ test "megabytes of accents are refused like any other text that's too long" {
     expect newcomer.put("{it.library}/takes/{take_id}/review", review).status() == 404
     expect it.producer.post("{it.library}/lines", lines).status() == 400
     expect it.review(take_id, review).status() == 400
+  })
+}
+
+// Each request here has a body that would get 400 if it were read.
+test "a route that takes a large body doesn't read it for a caller whom it will refuse" {
+  with_studio(hard_c5, it => {
+    take_id = it.start_take(it.add_line("가치"), "C4").text_at("id")
+    (lines, review) = ("{it.library}/lines", "{it.library}/takes/{take_id}/review")
+    body = each("[", "\{}", lines_body(["not Hangul"]))
+
+    for outsider in [join("newcomer").client, hire("bo", "performer").client] {
+      expect outsider.post(lines, body).status() == 404
+      expect outsider.put(review, body).status() == 404
+    }
+
+    expect [it.performer, it.engineer, it.producer].map(by => by.post(lines, body).status())
+      == [403, 403, 400]
+    expect [it.performer, it.producer, it.engineer].map(by => by.put(review, body).status())
+      == [403, 403, 400]
   })
 }
