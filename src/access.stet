@@ -70,6 +70,15 @@ pub fn State.library(self, viewer: Viewer, id: Str) -> OpenLibrary {
   OpenLibrary { id, name, performer_id, needs }
 }
 
+// A route that takes a large body calls this before it reads that, so that someone who has merely
+// joined can't keep the server busy. Roles can change meanwhile, so its write has to check again.
+pub fn permit_ahead(caller: http.SignedIn<Text>, library_id: Str, action: Action) {
+  state = database.state()
+  viewer = state.viewer(caller)
+  _ = state.library(viewer, library_id)
+  viewer.permit(action)
+}
+
 pub fn State.library_ids(self, viewer: Viewer, cursor: Str, limit: Int) -> store.Page<Text> {
   @libraries.all().page(cursor, limit, (id, library) => {
     if viewer.may(:see_work_of(library.performer_id)) { id } else { none }

@@ -1,11 +1,11 @@
 // The lines that a producer supplies for a library.
 import error
 import json { Json }
-import server/http { Created, Reply, Request, Response, SignedIn }
+import server/http { Created, Later, Reply, Request, Response, SignedIn }
 import server/verbs { Verbs }
 import ./paging { Page, PageQuery }
 import ./pronunciation { Pronunciation, PronunciationError }
-import ./state { database, Line, LineText }
+import ./state { database, Line, LineText, permit_ahead }
 
 pub fn add_routes(edit router: http.Router<Text>) {
   router.with(http.Options { max_body: 4 << 20 }, group => {
@@ -60,8 +60,9 @@ data NewLines is Json { lines: Batch }
 data Added is Json { ids: List<Text> }
 
 // Adds all of the lines, or none.
-fn add(caller: SignedIn<Text>, request: Request, id: Str, new: NewLines) -> Response {
-  lines = parse_lines(new.lines)
+fn add(caller: SignedIn<Text>, request: Request, id: Str, new: Later<NewLines>) -> Response {
+  permit_ahead(caller, id, :plan)
+  lines = parse_lines(new.read().lines)
   database.write(request, caller, (state, tx) => {
     writer = state.writer(tx)
     library = state.library(writer, id)

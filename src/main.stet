@@ -14,6 +14,8 @@
 //   change through `Demanding.changed_by`, and model.tests leaves out each optional field.
 // - A performer sees another's work. Lines and takes are reached only through an `OpenLibrary`, and
 //   privacy.stet proves that an outsider gets none.
+// - Someone with no role keeps the server busy with large bodies. The routes that take those call
+//   `permit_ahead`, and package.stet keeps the slow step on text in typed_text.stet.
 
 import cores
 import settings

@@ -1,6 +1,6 @@
 // How a line is spoken. The producer spells that out in Hangul, as "가치" for 같이.
-import unicode
 import ./sounds { Sound, SyllableError, Transition }
+import ./typed_text
 
 pub const max_characters = 200
 
@@ -25,12 +25,10 @@ pub type PronunciationError =
 fn is_pause(character: Char) -> Bool { character is ',' | '.' | '?' | '!' | '…' }
 
 pub fn parse(text: Str) -> Pronunciation {
-  spelling = unicode.nfc(text)  // Some systems send each syllable as separate letters.
-  characters = spelling.char_list()
-  if characters.size > max_characters { fail PronunciationError.too_long }
+  spelling = typed_text.compose(text, max_characters) else fail PronunciationError.too_long
 
   var spoken = List<SpokenSound>(), count = 0, follows_pause = false
-  for index, character in characters {
+  for index, character in spelling.char_list() {
     if character == ' ' { continue }
     if is_pause(character) {
       follows_pause = true

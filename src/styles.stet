@@ -1,6 +1,7 @@
 // A style is a pitch and a mood. A library needs each transition in each of its styles.
 import json { Json }
 import unicode
+import ./typed_text
 
 // A note from C0 to B8, such as "F#4". It's kept as a number, so that Gb4 is the same pitch.
 pub data Pitch { semitones_above_c0: Semitones }
@@ -40,8 +41,8 @@ pub Mood is FromText {
   misfit = "must have 1 to 40 characters"
 
   fn read(text: Str) -> Mood? {
-    name = unicode.nfc(unicode.lower(unicode.trim(text)))
-    if 1 <= name.char_count() <= 40 { Mood { name } } else { none }
+    name = try typed_text.compose(unicode.lower(unicode.trim(text)), max_characters: 40)
+    if name.is_empty() { none } else { Mood { name } }
   }
 }
 

@@ -1,11 +1,11 @@
 // Starting, reviewing and listing takes.
 import json { Json }
-import server/http { Created, Reply, Request, Response, SignedIn }
+import server/http { Created, Later, Reply, Request, Response, SignedIn }
 import server/verbs { Verbs }
 import ./lines { LineView }
 import ./paging { Page, PageQuery }
 import ./review { Review }
-import ./state { database, Take }
+import ./state { database, permit_ahead, Take }
 import ./styles { Mood, Pitch, Style }
 
 pub fn add_routes(edit router: http.Router<Text>) {
@@ -63,8 +63,10 @@ fn set_review(
   request: Request,
   id: Str,
   take_id: Str,
-  review: Review,
+  sent: Later<Review>,
 ) -> Response {
+  permit_ahead(caller, id, :review)
+  review = sent.read()
   database.write(request, caller, (state, tx) => {
     writer = state.writer(tx)
     library = state.library(writer, id)
