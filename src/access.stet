@@ -65,6 +65,14 @@ pub check OpenLibrary {
 
 // Another performer's library gets 404, as if it didn't exist.
 pub fn State.library(self, viewer: Viewer, id: Str) -> OpenLibrary {
+  // The claims on the prompt and the index start from what this returns.
+  claim if succeeds {
+    @libraries.row(id) is some(stored)
+      and result.id == id
+      and result.performer_id == stored.performer_id
+      and result.needs == stored.needs
+  }
+
   Library { name, performer_id, needs } = @libraries.get(id) else fail error.not_found()
   if not viewer.may(:see_work_of(performer_id)) { fail error.not_found() }
   OpenLibrary { id, name, performer_id, needs }
