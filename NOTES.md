@@ -1,7 +1,8 @@
 # Notes
 
 ## Open questions
-SPEC.md leaves these open. Each has the answer that the service gives today.
+SPEC.md leaves these open. Each has the answer that the service gives today. REVIEWS.md lists more
+choices for the owner, each with its alternative.
 
 - **What makes a take demanding?** Its pitch or its mood is marked as demanding, by the producer
   for the library or by the performer for themselves. Neither can undo the other's mark.
@@ -44,13 +45,18 @@ SPEC.md leaves these open. Each has the answer that the service gives today.
 - Whether a take is demanding is settled when it's started. It counts toward the limit from then,
   even if it's rejected or abandoned.
 - One limit covers all of a performer's libraries. Their day runs from midnight in their own time
-  zone, which is Asia/Seoul unless they say otherwise.
+  zone, which is Asia/Seoul unless they say otherwise. A new zone applies at once, so it may start a
+  new day.
+- A performer may mark any pitch or mood, even one that no library has.
 - Gb4 and F#4 are one pitch. Moods that differ only in case or in the spaces around them are one mood.
 - A review's parts are listed in order, and share no sound and no time. A sound in no part isn't
-  accepted. The latest review of a take replaces the one before.
+  accepted. The latest review of a take replaces the one before. Reviews of different takes aren't
+  compared, even if they name the same recording.
 - The index gives a transition the times of the whole accepted part that it lies in.
 - A removed line's takes stay usable. Takes at a pitch or mood that's no longer needed leave the
   index, and come back if it's needed again.
 - Accounts and libraries are never deleted, and a library never changes its performer. Someone who
   loses a role loses its access, and a performer's last limit stays in force.
-- A login lasts 30 days.
+- A syllable that's sent as separate letters is one character in a pronunciation or a mood, but two
+  or three in a line's text or a library's name.
+- A login lasts 30 days, and a password can't be changed.

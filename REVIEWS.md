@@ -8,7 +8,7 @@ at the limit, retries across a restart and a dismissal, 40 prompts at once on 10
 quotas, and odd ids, cursors, pitches, zones, numbers and text. In tests: every time zone's days for
 three years, and that moods read back as they're saved, over the first two planes of Unicode.
 
-### Bugs
+### Bugs, both since fixed
 1. **Changing a limit or a library's needs erases what was marked as demanding.** A performer sends
    `{"demanding_takes":1,"time_zone":"America/New_York","demanding":{"moods":["angry"]}}`, makes one
    angry take, and then sends `{"demanding_takes":0}`. Angry takes should stay refused, since
@@ -37,5 +37,4 @@ Each of these was tried. SPEC.md doesn't settle them, so they stay as they are.
 | Hangul that's sent as separate letters counts two or three characters a syllable in a line's text, so 150 syllables were refused | Count whole syllables, as a pronunciation does |
 | No route changes a password, so a leaked one can only be met by taking the account's roles, and a library can't move to a new account | Add that route |
 
-README.md's 0.5 GB is for reviews of one part. With 600 parts, 5,000 takes took 250 MB, so a full
-library would take about 3 GB.
+With reviews of 600 parts, 5,000 takes took 250 MB, so a full library of them would take about 3 GB.

@@ -143,7 +143,7 @@ test "a producer who adds a mood keeps the library's marks" {
 }
 
 // A scene begins just after 18:00 in Seoul, which is 04:00 in New York.
-test "the count starts again at the performer's midnight, and not when they change their zone" {
+test "the count starts again at midnight in the performer's latest zone" {
   with_studio(hard_c5, it => {
     line = it.add_line("가치")
     it.set_limit(1)
