@@ -85,39 +85,34 @@ get 400 `bad_needs`.
 
 A library may have 256 pairs of pitch and mood, 10,000 lines (1,000 in a batch) and 50,000 takes. A
 line's text may have 400 characters, and its pronunciation 200. A prompt takes about 20 ms with 2,000
-lines and 2,000 takes. With every limit reached, it takes about 3 s and the server uses 0.5 GB, as
-slow/largest.py measures.
+lines and 2,000 takes. With all of those limits reached and one part in each review, it takes 3 to 5 s
+and the server uses 0.5 GB, as slow/largest.py measures. A review of 600 parts takes 50 KB more.
 
 ## What's proved, and what's tested
 
-The proofs take the store and the time zone library at their word, and cover the calls that return.
+The proofs trust the store and the time zone library, and cover the calls that return. They start
+after a request has been read, and end before its reply is sent.
 
 Proved, for any stored lines and takes:
-- **What counts.** A transition is usable at a pitch and mood exactly when one of the library's takes
-  at that pitch and mood has both of its sounds in one accepted part, which wasn't heard as another.
-  Every take is counted, and every pitch is needed in every mood.
-- **The prompt** names one of the library's lines, a pitch and mood that it needs, and just the
-  missing transitions that they'd add, of which there is at least one. It's demanding only while the
-  day's count is under the performer's limit. Nothing within the limit adds more per syllable, and
-  there's a prompt whenever something within the limit adds anything.
+- **What counts.** A transition is usable at a pitch and mood exactly when a take at that pitch and
+  mood has both of its sounds in one accepted part, and the engineer didn't hear another pitch or mood
+  there. Each of the library's takes is counted, and each of its pitches is needed in each of its moods.
+- **The prompt** names one of the library's lines, a pitch and mood that it needs, and exactly the
+  missing transitions that they'd add. It always adds something, and is demanding only while the
+  performer has demanding takes left. Nothing within the limit adds more per syllable, and there's a
+  prompt whenever something within the limit would add anything.
 - **With no prompt,** the status is `daily_limit_reached` if anything is missing, or else
   `awaiting_review` if anything that's needed is waiting, or else `complete`.
-- **A tie** goes to the choice that adds more, then to the earlier pitch and mood, and then to the
-  earlier line. Pitches and moods are in the producer's order, and lines in that of their ids. That the
-  reply follows those orders, and that an older line has a lower id, are only tested.
-- **The index.** A take's entry has exactly its usable transitions that are needed and match the
-  search, with its recording and their parts' times. None shares a sound or an instant with a
-  rejected part. Everything on a page is the entry of one of the library's takes. That the pages
-  leave out no take, and repeat nothing, is only tested.
-- **The day's count** is taken over just that performer's demanding takes, in all of their libraries,
-  from the start of today's date in their time zone to the start of the next (in the years 1 to
-  9997). The number that the store gives for those takes is only tested, against a plain scan. So is
-  that the day hasn't already ended, where clocks go back at midnight.
-- **Takes and reviews.** Once a route has read the request and checked the caller, a take is accepted
-  exactly when its line exists, its pitch and mood are needed and the limit allows it. A review is
-  accepted exactly when its take exists and has the sounds that it names. The quotas below still apply.
-- **Privacy.** To someone outside its crew, opening a library is just as if it didn't exist, and
-  asking for a performer's limit tells nothing of it. That includes the refusals.
+- **The index.** A take's entry has exactly its usable transitions that match the search, with its
+  recording and their parts' times. None shares a sound or an instant with a rejected part of that
+  take. A page has only the library's own takes, at pitches and moods that it needs.
+- **The day's count** covers just that performer's demanding takes, in all of their libraries, on
+  today's date in their time zone. A take is demanding if its pitch or mood was marked when it started.
+- **Takes and reviews.** From a caller who's allowed, and within the quotas, a take is accepted exactly
+  when its line exists, its pitch and mood are needed and the limit allows it. A well-formed review is
+  accepted exactly when its take exists and has the sounds that it names.
+- **Privacy.** To someone outside its crew, asking for a library is just as if it didn't exist, and
+  asking for a performer's limit tells nothing of it.
 
 Proved for every route, and also checked at each change:
 - A demanding take starts only while the day's count is under the performer's limit.
@@ -132,10 +127,16 @@ Checked at each change and tested, but not proved:
 Only tested:
 - Splitting pronunciations into sounds, and counting their syllables. All 11,172 syllables are
   compared with Unicode's tables.
-- That each route passes its caller, its inputs and the time to the proved functions and sends their
-  answer, and how progress is added up. Generated sessions compare the prompt, progress and every page
-  of the index with a slow model. They have three libraries and two performers, and change the needs,
-  the limits and the time zones as they go.
+- Reading and writing pitches, moods and transitions, including which spellings mean the same one.
+- That a limit, a time zone, needs and marks are stored as they were sent, and kept if they're left out.
+- That the store adds up the day's count correctly, and that no take falls outside its day where
+  clocks go back at midnight.
+- That the reply settles a tie as NOTES.md says. Only the step that compares the choices is proved to.
+- That the index's pages leave out no take, and repeat nothing.
+- That each route passes its caller, its inputs and the time to the proved code and sends its answer,
+  and how progress is added up. Generated sessions compare the prompt, progress and every page of the
+  index with a slow model. They have three libraries and two performers, and change the needs, the
+  limits and the time zones as they go.
 - That no other reply, such as a list or the answer to a write, tells a performer of another's work.
   How long a reply takes isn't tested.
 - That takes survive crashes and disk faults, and that retries and races don't get past the limit.
