@@ -1,21 +1,7 @@
 # Notes
 
 ## Open questions
-SPEC.md leaves these open. Each has the answer that the service gives today. REVIEWS.md lists more
-choices for the owner, each with its alternative.
-
-- **What makes a take demanding?** Its pitch or its mood is marked as demanding, by the producer
-  for the library or by the performer for themselves. Neither can undo the other's mark.
-- **What is the limit before a performer has set one?** Zero, so no demanding take is made.
-- **Is a transition missing while its take waits for the engineer?** It doesn't count as recorded,
-  but it isn't prompted again either, unless the engineer then leaves it out. So recording can run
-  ahead of reviewing.
-- **Which transitions does a library need?** Those in its lines, at each of its pitches in each of
-  its moods. The service doesn't report Korean transitions that no line has.
-- **Is silence a sound?** No. There is no transition into a line, out of it or across a pause.
-- **What is a line's length?** The number of syllables in its pronunciation.
-- **Does a part count if it came out at another pitch or mood that the library also needs?** No.
-  Otherwise a demanding take could be started as an easy one, and get past the limit.
+None.
 
 ## Rules that must always hold
 1. A transition counts only when both of its sounds lie in one accepted part of one take, at the
@@ -28,14 +14,28 @@ choices for the owner, each with its alternative.
 7. A library is called complete only when every transition that it needs is usable.
 8. A performer's libraries and limit are seen only by them, the producers and the engineers.
 9. A demanding mark is removed only by a request that sends its list without it.
+10. Nobody is prompted for, or put through, a demanding take while unable to change their own limit.
 
 ## Other rules
+- A take is demanding if its pitch or its mood is marked as demanding, by the producer for the
+  library or by the performer for themselves. Neither can undo the other's mark.
+- A performer's limit is zero until they've set one.
+- A transition whose take waits for the engineer doesn't count as recorded, but it isn't prompted
+  again either, unless the engineer then leaves it out. So recording can run ahead of reviewing.
+- A library needs the transitions in its lines, at each of its pitches in each of its moods. The
+  service doesn't report Korean transitions that no line has.
+- Silence isn't a sound. There is no transition into a line, out of it or across a pause.
+- A line's length is the number of syllables in its pronunciation.
+- A part that came out at another pitch or mood doesn't count, even if the library needs that one
+  too. Otherwise a demanding take could be started as an easy one, and get past the limit.
 - A syllable's sounds are its initial, its vowel and its final. An initial ㅇ is silent, a compound
   vowel such as ㅘ is one sound, and a final consonant is another sound than the same initial.
 - A pronunciation has only Hangul syllables, spaces and `, . ? ! …`. A transition crosses a space, but
   punctuation is a pause.
-- A pronunciation with a final other than ㄱ ㄴ ㄷ ㄹ ㅁ ㅂ ㅇ is refused. Otherwise it's taken as
-  written, and no sound change is applied to it.
+- A pronunciation with a final other than ㄱ ㄴ ㄷ ㄹ ㅁ ㅂ ㅇ is refused. So is a new line in which
+  a final other than ㅇ comes directly before an initial ㅇ, with no space or pause between them. A
+  stored line like that can still be recorded. Otherwise a pronunciation is taken as written, and no
+  sound change is applied to it.
 - A transition that comes twice in a line adds one, and is in the index twice.
 - A tie for the prompt goes to the line that adds more, then to the pitch and the mood that the
   producer listed first, and then to the older line.
@@ -47,7 +47,9 @@ choices for the owner, each with its alternative.
 - One limit covers all of a performer's libraries. Their day runs from midnight in their own time
   zone, which is Asia/Seoul unless they say otherwise. A new zone applies at once, so it may start a
   new day.
-- A performer may mark any pitch or mood, even one that no library has.
+- A performer may mark any pitch or mood, even one that no library has. Their limit is shown with
+  `unmatched_moods`: the marked moods that none of their own libraries needs now, in the order marked.
+  That field is ignored in a request.
 - Gb4 and F#4 are one pitch. Moods that differ only in case or in the spaces around them are one mood.
 - A review's parts are listed in order, and share no sound and no time. A sound in no part isn't
   accepted. The latest review of a take replaces the one before. Reviews of different takes aren't
@@ -56,7 +58,9 @@ choices for the owner, each with its alternative.
 - A removed line's takes stay usable. Takes at a pitch or mood that's no longer needed leave the
   index, and come back if it's needed again.
 - Accounts and libraries are never deleted, and a library never changes its performer. Someone who
-  loses a role loses its access, and a performer's last limit stays in force.
+  loses a role loses its access.
+- While a library's performer lacks that role, they have no demanding takes left, and their marks
+  still apply. Other takes and reviews go on. With the role, their limit and the day's count return.
 - A syllable that's sent as separate letters is one character in a pronunciation or a mood, but two
   or three in a line's text or a library's name.
 - A login lasts 30 days, and a password can't be changed.
