@@ -45,6 +45,7 @@ pub fn all_pages<Item: json.Json + Owned>(client: TestClient, path: Str) -> List
 
 // ## A studio with one library
 
+pub const calm_a3 = `{"pitches":["A3"],"moods":["calm"]}`
 pub const calm_c4 = `{"pitches":["C4"],"moods":["calm"]}`
 pub const hard_c5 = `{"pitches":["C5","C4"],"moods":["calm"],"demanding":{"pitches":["C5"]}}`
 
@@ -118,12 +119,17 @@ pub fn Studio.start_take(self, line_id: Str, pitch: Str, mood: Str = "calm") -> 
   @engineer.post("{@library}/takes", take_body(line_id, pitch, mood))
 }
 
+// A review with one part, from its first sound to its last.
+pub fn judging(verdict: Str, sounds: (Int, Int), ms: (Int, Int), recording: Str) -> Text {
+  untimed =
+    json.object().put("verdict", verdict).put("first_sound", sounds.0).put("last_sound", sounds.1)
+  timed = untimed.put("start_ms", ms.0).put("end_ms", ms.1).finish()
+  `{"recording":` + json.quote(recording) + `,"parts":[` + timed + "]}"
+}
+
 // A review that accepts one run of sounds, each of which lasts 100 ms.
 pub fn accepting(first: Int, last: Int, recording: Str = "a.wav") -> Text {
-  sounds =
-    json.object().put("verdict", "accepted").put("first_sound", first).put("last_sound", last)
-  timed = sounds.put("start_ms", first * 100).put("end_ms", (last + 1) * 100).finish()
-  `{"recording":` + json.quote(recording) + `,"parts":[` + timed + "]}"
+  judging("accepted", sounds: (first, last), ms: (first * 100, (last + 1) * 100), recording: recording)
 }
 
 pub const accepting_nothing = `{"parts":[]}`

@@ -1,7 +1,8 @@
 import tasks
 import server/scenarios { kill, move_clock }
 import ./studio {
-  Studio, accepting, accepting_nothing, calm_c4, hard_c5, hire, new_library, take_body, with_studio,
+  Studio, accepting, accepting_nothing, calm_a3, calm_c4, hard_c5, hire, judging, new_library,
+  take_body, with_studio,
 }
 
 with scenarios
@@ -65,6 +66,80 @@ test "a review has to fit its take" {
     }
 
     expect it.review("nothing", accepting(0, 3)).status() == 404
+  })
+}
+
+// ## Takes that share a recording
+
+fn rejecting_soup(start_ms: Int, end_ms: Int, recording: Str = "001.wav") -> Text {
+  judging("rejected", sounds: (0, 5), ms: (start_ms, end_ms), recording: recording)
+}
+
+fn accepting_value(start_ms: Int, end_ms: Int) -> Text {
+  judging("accepted", sounds: (0, 3), ms: (start_ms, end_ms), recording: "001.wav")
+}
+
+// Starts a take of 궁물 and one of 가치, and returns their ids.
+fn soup_and_value(it: Studio) -> (Text, Text) {
+  soup = it.start_take(it.add_line("궁물"), "A3").text_at("id")
+  (soup, it.start_take(it.add_line("가치"), "A3").text_at("id"))
+}
+
+test "audio that one take's review rejects can't be accepted in another's" {
+  with_studio(calm_a3, it => {
+    (soup, value) = soup_and_value(it)
+    expect it.review(soup, rejecting_soup(100, 900)).status() == 200
+    for body in [accepting_value(100, 700), accepting_value(899, 1_500)] {
+      refusal = it.review(value, body)
+      expect refusal.status() == 409 and refusal.text_at("error") == "recording_overlap"
+      expect refusal.text_at("message").contains(soup)
+    }
+
+    waiting = it.engineer.get("{it.library}/takes?awaiting_review=true")
+    expect waiting.int_at("items.size") == 1 and waiting.text_at("items.0.id") == value
+    expect it.engineer.get("{it.library}/index").int_at("items.size") == 0
+
+    expect it.review(value, accepting_value(900, 1_500)).status() == 200
+    index = it.engineer.get("{it.library}/index")
+    expect index.int_at("items.size") == 1 and index.int_at("items.0.transitions.size") == 3
+    expect [0, 1, 2].map(at => index.text_at("items.0.transitions.{at}.transition"))
+      == ["ㄱ>ㅏ", "ㅏ>ㅊ", "ㅊ>ㅣ"]
+  })
+}
+
+test "a review holds its times, in one recording of one library, until it's replaced" {
+  with_studio(calm_a3, it => {
+    (soup, value) = soup_and_value(it)
+    expect it.review(soup, rejecting_soup(100, 900)).status() == 200
+    expect it.review(value, accepting_value(900, 1_500)).status() == 200
+    expect it.review(soup, rejecting_soup(200, 900)).status() == 200
+    expect it.review(soup, accepting_nothing).status() == 200
+    expect it.review(value, accepting_value(100, 700)).status() == 200
+
+    kill()
+    scenarios.start([])
+    expect it.review(soup, rejecting_soup(100, 900)).status() == 409
+    expect it.engineer.get("{it.library}/takes/{soup}").int_at("review.parts.size") == 0
+    for name in ["002.wav", "001.WAV", "001.wav ", "001.wa", "001.wav\u{0}"] {
+      expect it.review(soup, rejecting_soup(100, 900, recording: name)).status() == 200
+    }
+
+    second_id = new_library(it.producer, it.performer_id, calm_a3).text_at("id")
+    second = Studio { ..it, library: "/libraries/{second_id}" }
+    expect second.review(soup_and_value(second).1, accepting_value(100, 700)).status() == 200
+  })
+}
+
+test "of clashing reviews that are sent at once, only one is stored" {
+  with_studio(calm_a3, it => {
+    line = it.add_line("가치")
+    take_ids = [0, 1, 2].map(_ => it.start_take(line, "A3").text_at("id"))
+    statuses = simulate(only: [], () => {
+      tasks.map_index(3, at => it.review(take_ids[at], accepting_value(at, 700)).status())
+    })
+
+    expect statuses.sorted() == [200, 409, 409]
+    expect it.engineer.get("{it.library}/index").int_at("items.size") == 1
   })
 }
 
