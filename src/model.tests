@@ -66,7 +66,7 @@ data SeenEntry is Json {
 // ## The model
 
 data ModelLine { id: Text, script: Script }
-data ModelReview { recording: Text, clips: List<SeenClip> }
+data ModelReview { recording: Text, judged_ms: Set<Int>, clips: List<SeenClip> }
 data ModelTake { id: Text, line: ModelLine, manner: Manner, review: ModelReview? = none }
 
 data Marks is Json { pitches: List<Text> = [], moods: List<Text> = [] }
@@ -236,10 +236,17 @@ type Hearing = good | bad | unjudged | heard_as(manner: Few) | other_pitch | oth
 // The next `extra + 1` sounds of a take.
 data Stretch { extra: Few, hearing: Hearing }
 
+// Where a take lies in one of the two recordings that any take may name. Its first sound may begin
+// just before another take's first sound ends, just as it ends, or well after.
+data Placing { is_second_file: Bool, offset: Few }
+
+const offsets_ms: List<Int> = [0, 79, 80, 400]
+
 type Step =
   | follow_prompt
   | record(line: Few, manner: Few)
-  | judge(Few, List<Stretch>)
+  | judge(Few, List<Stretch>, Placing?)
+  | judge_all(List<Stretch>, [Placing; 3])
   | accept_waiting
   | supply(Script)
   | withdraw(Few)
@@ -310,12 +317,12 @@ data SentPart is Json {
   mood: Text? = none,
 }
 
-fn parts_of(stretches: [Stretch], final_sound: Int) -> List<SentPart> {
+fn parts_of(stretches: [Stretch], final_sound: Int, offset_ms: Int) -> List<SentPart> {
   var parts = List<SentPart>(), first_sound = 0
   for stretch in stretches {
     if first_sound > final_sound { break }
     last_sound = min(first_sound + stretch.extra, final_sound)
-    (start_ms, end_ms) = (first_sound * 100 + 10, last_sound * 100 + 90)
+    (start_ms, end_ms) = (offset_ms + first_sound * 100 + 10, offset_ms + last_sound * 100 + 90)
     part = SentPart { verdict: "accepted", first_sound, last_sound, start_ms, end_ms }
     match stretch.hearing {
       :good => parts.push(part)
@@ -335,17 +342,40 @@ fn parts_of(stretches: [Stretch], final_sound: Int) -> List<SentPart> {
   parts
 }
 
-fn ModelTake.judge(edit self, server: Studio, stretches: [Stretch]) {
-  pairs = @line.script.pairs()
-  parts = parts_of(stretches, final_sound: pairs.size)
-  recording = "{@review?.recording else @id}.wav"  // Each review names another file.
+fn ModelLibrary.judge(edit self, take_at: Size, stretches: [Stretch], placing: Placing?) {
+  made = @takes[take_at]
+  pairs = made.line.script.pairs()
+  (recording, offset_ms) = match placing {
+    some(shared) =>
+      (if shared.is_second_file { "b.wav" } else { "a.wav" }, offsets_ms[shared.offset])
+    none => ("{made.review?.recording else ""}{made.id}.wav", 0)  // No review has named this file.
+  }
+
+  parts = parts_of(stretches, final_sound: pairs.size, offset_ms: offset_ms)
+  var judged_ms = Set<Int>()
+  for part in parts {
+    for ms in part.start_ms..part.end_ms { judged_ms.add(ms) }
+  }
+
   body = json.object().put("recording", recording).put("parts", parts).finish()
-  expect server.review(@id, body).status() == 200
+  reply = @server.review(made.id, body)
+  clashing = @takes.filter(other => {
+    review = other.review else return false
+    other.id != made.id and review.recording == recording and review.judged_ms.has_any(judged_ms)
+  })
+
+  if not clashing.is_empty() {
+    expect reply.status() == 409 and reply.text_at("error") == "recording_overlap"
+    expect clashing.any(other => reply.text_at("message").contains(other.id))
+    return
+  }
+
+  expect reply.status() == 200
 
   var clips = List<SeenClip>()
   for SentPart { verdict, first_sound, last_sound, start_ms, end_ms, pitch, mood } in parts {
     is_as_asked =
-      (pitch is none or pitch == @manner.pitch) and (mood is none or mood == @manner.mood)
+      (pitch is none or pitch == made.manner.pitch) and (mood is none or mood == made.manner.mood)
     if verdict != "accepted" or not is_as_asked { continue }
     for position in first_sound..last_sound {
       transition = pairs[position] else continue
@@ -353,7 +383,7 @@ fn ModelTake.judge(edit self, server: Studio, stretches: [Stretch]) {
     }
   }
 
-  @review = ModelReview { recording, clips }
+  @takes[take_at].review = ModelReview { recording, judged_ms, clips }
 }
 
 // A scene begins at 09:00 UTC.
@@ -376,12 +406,15 @@ fn Model.apply(edit self, library_at: Size, step: Step) {
       line = library.lines[at % library.lines.size]
       library.record(edit performer, line, manner_of(number), @now)
     }
-    :judge(back, stretches) => if not library.takes.is_empty() {
-      library.takes[library.takes.size - 1 - back % library.takes.size].judge(server, stretches)
+    :judge(back, stretches, placing) => if not library.takes.is_empty() {
+      library.judge(library.takes.size - 1 - back % library.takes.size, stretches, placing)
     }
-    :accept_waiting => for edit made in library.takes {
-      if made.review is none {
-        made.judge(server, [Stretch { extra: 3, hearing: :good }; 2])
+    :judge_all(stretches, placings) => for at in 0..library.takes.size {
+      library.judge(at, stretches, placings[at % placings.size])
+    }
+    :accept_waiting => for at in 0..library.takes.size {
+      if library.takes[at].review is none {
+        library.judge(at, [Stretch { extra: 3, hearing: :good }; 2], none)
       }
     }
     :supply(script) => library.lines.push(ModelLine { id: server.add_line(script.text), script })

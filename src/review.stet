@@ -40,6 +40,13 @@ pub fn Review.fits(self, spoken: Pronunciation) -> Bool {
   @parts.all(part => part.last_sound < spoken.sounds.size)
 }
 
+// Whether both give a verdict on some instant of one recording.
+pub spec fn Review.shares_audio_with(self, other: Review) -> Bool {
+  @recording == other.recording and any ours in @parts {
+    any theirs in other.parts { ours.start_ms < theirs.end_ms and theirs.start_ms < ours.end_ms }
+  }
+}
+
 // A usable transition. `position` is that of its first sound, and the times are those of the whole
 // part that it lies in.
 pub data Clip { transition: Transition, position: Size, start_ms: Size, end_ms: Size }

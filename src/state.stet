@@ -138,6 +138,16 @@ pub State is saved_state.Stored {
     kept_only_engineers = tx.keeps_rule("only an engineer reviews a take", only_engineers)
     proved require kept_only_engineers
 
+    // Reviews that were stored before this rule may overlap, so it's about those that change.
+    if not tx.skips_proof {
+      proved require every library_id: Text, id: Text {
+        if takes.row((library_id, id))?.review is some(review) {
+          before.takes.row((library_id, id))?.review == review
+            or not after.is_judged_elsewhere(library_id, id, review)
+        }
+      }
+    }
+
     takes_fit =
       takes.all_changes(before.takes, ((id, _), _, _) => takes.count_under(id) <= max_takes)
     tx.guard_rule("the takes fit", takes_fit, message: "A library has at most 50,000 takes.")
@@ -152,6 +162,15 @@ fn State.may_start(self, library_id: Str, attempt: Take, now: Moment) -> Bool {
     and attempt.started_at == now
     and attempt.is_demanding == allowance.is_demanding(library.needs, attempt.style)
     and (allowance.used < allowance.limit.demanding_takes or not attempt.is_demanding)
+}
+
+// Whether another take in the library has a verdict on any of this review's audio.
+spec fn State.is_judged_elsewhere(self, library_id: Text, take_id: Text, review: Review) -> Bool {
+  any id: Text {
+    id != take_id
+      and @takes.row((library_id, id))?.review is some(other)
+      and review.shares_audio_with(other)
+  }
 }
 
 // ## Changing rows
