@@ -15,6 +15,8 @@ None.
 8. A performer's libraries and limit are seen only by them, the producers and the engineers.
 9. A demanding mark is removed only by a request that sends its list without it.
 10. Nobody is prompted for, or put through, a demanding take while unable to change their own limit.
+11. No review is ever stored that gives a verdict on audio that another take in its library has a
+    verdict on.
 
 ## Other rules
 - A take is demanding if its pitch or its mood is marked as demanding, by the producer for the
@@ -52,8 +54,8 @@ None.
   That field is ignored in a request.
 - Gb4 and F#4 are one pitch. Moods that differ only in case or in the spaces around them are one mood.
 - A review's parts are listed in order, and share no sound and no time. A sound in no part isn't
-  accepted. The latest review of a take replaces the one before. Reviews of different takes aren't
-  compared, even if they name the same recording.
+  accepted. The latest review of a take replaces the one before. One that names a sound past its
+  line's end gets `bad_part`, even if it also overlaps another take's.
 - The index gives a transition the times of the whole accepted part that it lies in.
 - A removed line's takes stay usable. Takes at a pitch or mood that's no longer needed leave the
   index, and come back if it's needed again.

@@ -51,6 +51,12 @@ A line's sounds are numbered from 0, and each prompt and take lists them. `_` ma
 ends a syllable. A part may also give the `pitch` and `mood` that the engineer heard, and counts for
 nothing if they aren't the take's.
 
+One recording can hold many takes, and a part may begin on the millisecond where another ends. A
+review gets 409 `recording_overlap`, with the other take's id in its message, if one of its parts
+shares time with a part of another take's current review, whatever their verdicts. Only reviews in
+one library, under exactly the same recording name, are compared. Overlaps that were stored before
+this rule stay, and so does what they put in the index, until one of those takes is reviewed again.
+
 ## Routes
 
 | Route | Who | What it does |
@@ -71,7 +77,7 @@ nothing if they aren't the take's.
 | `GET /libraries/:id/prompt` | crew | Has the `status` `record` with a `prompt`, or else `daily_limit_reached`, `awaiting_review` or `complete` |
 | `POST /libraries/:id/takes` | engineer, its performer | Starts a take, or gets 409 `daily_limit_reached` |
 | `GET /libraries/:id/takes`, `…/takes/:take_id` | crew | Shows takes. `?awaiting_review=true` lists only those |
-| `PUT /libraries/:id/takes/:take_id/review` | engineer | Replaces a take's review. `{"parts": []}` accepts nothing |
+| `PUT /libraries/:id/takes/:take_id/review` | engineer | Replaces a take's review. `{"parts": []}` accepts nothing, and frees its times |
 | `GET /libraries/:id/index` | crew | Lists each take's usable transitions. Search it by `?transition=`, `pitch=` and `mood=` |
 | `GET /libraries/:id/progress` | crew | Shows what's missing at each pitch and mood |
 
@@ -87,6 +93,9 @@ A library may have 256 pairs of pitch and mood, 10,000 lines (1,000 in a batch) 
 line's text may have 400 characters, and its pronunciation 200. A prompt takes about 20 ms with 2,000
 lines and 2,000 takes. With all of those limits reached and one part in each review, it takes 3 to 5 s
 and the server uses 0.5 GB, as slow/largest.py measures. A review of 600 parts takes 50 KB more.
+
+Storing a review takes about 2 ms, even with 50,000 takes in one recording. It's slower only where
+takes lie between each other's parts, and takes 0.1 to 0.4 s if all 50,000 do.
 
 ## What's proved, and what's tested
 
@@ -110,7 +119,8 @@ Proved, for any stored lines and takes:
   today's date in their time zone. A take is demanding if its pitch or mood was marked when it started.
 - **Takes and reviews.** From a caller who's allowed, and within the quotas, a take is accepted exactly
   when its line exists, its pitch and mood are needed and the limit allows it. A well-formed review is
-  accepted exactly when its take exists and has the sounds that it names.
+  accepted exactly when its take exists and has the sounds that it names, and no other take in the
+  library has a verdict on its audio.
 - **Privacy.** To someone outside its crew, asking for a library is just as if it didn't exist, and
   asking for a performer's limit tells nothing of it.
 
@@ -119,6 +129,7 @@ Proved for every route, and also checked at each change:
 - Only the performer changes their limit, only the admin gives roles, only a producer changes
   libraries and lines, only an engineer or its performer starts a take, and only an engineer changes
   a review.
+- No review is stored that shares time in a recording with that of another take in its library.
 - A take is never removed, and only its review ever changes.
 
 Checked at each change and tested, but not proved:
@@ -139,4 +150,5 @@ Only tested:
   limits and the time zones as they go.
 - That no other reply, such as a list or the answer to a write, tells a performer of another's work.
   How long a reply takes isn't tested.
+- That `recording_overlap` puts the id of the take that was found in its message.
 - That takes survive crashes and disk faults, and that retries and races don't get past the limit.

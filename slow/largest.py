@@ -62,9 +62,12 @@ def slate(number):
     return {"line_id": line_ids[number % LINES], "pitch": PITCHES[number % 4], "mood": moods[number // 4 % MOODS]}
 
 
-def review_in_parts(size):
+def review_in_parts(number, size):
+    """The takes lie end to end in one recording, and each sound lasts 1 ms."""
+    start = number * 3 * SYLLABLES
     parts = [
-        {"verdict": "accepted", "first_sound": at, "last_sound": at + size - 1, "start_ms": at, "end_ms": at + size}
+        {"verdict": "accepted", "first_sound": at, "last_sound": at + size - 1}
+        | {"start_ms": start + at, "end_ms": start + at + size}
         for at in range(0, 3 * SYLLABLES, size)
     ]
     return {"recording": "a" * 1000, "parts": parts}
@@ -74,8 +77,8 @@ def start_take(number):
     return call("POST", f"{library}/takes", slate(number))["id"]
 
 
-def accept(take_id):
-    call("PUT", f"{library}/takes/{take_id}/review", review_in_parts(3 * SYLLABLES))
+def accept(number):
+    call("PUT", f"{library}/takes/{take_ids[number]}/review", review_in_parts(number, 3 * SYLLABLES))
 
 
 def time_reads(title):
@@ -112,8 +115,10 @@ with tempfile.TemporaryDirectory() as data:
         time_reads("With every take awaiting review:")
 
         with ThreadPoolExecutor(8) as pool:
-            list(pool.map(accept, take_ids))
-        timed("PUT", f"/takes/{take_ids[0]}/review", review_in_parts(1))
+            list(pool.map(accept, random.sample(range(TAKES), TAKES)))
+        timed("PUT", f"/takes/{take_ids[0]}/review", review_in_parts(0, 1))
+        refusal = timed("PUT", f"/takes/{take_ids[0]}/review", review_in_parts(TAKES - 1, 1), expected=[409])
+        assert take_ids[-1] in refusal["message"], refusal
         time_reads("With every take reviewed:")
 
         server.kill()

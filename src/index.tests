@@ -27,7 +27,8 @@ test "a search finds every place that a transition was recorded" {
     line = it.add_line("나나")
     for pitch in ["C4", "F#4"] {
       for mood in ["calm", "슬픔"] {
-        _ = it.review(it.start_take(line, pitch, mood).text_at("id"), accepting(0, 3))
+        take_id = it.start_take(line, pitch, mood).text_at("id")
+        _ = it.review(take_id, accepting(0, 3, "{take_id}.wav"))
       }
     }
 
@@ -99,7 +100,7 @@ test "a review that changes between two pages makes the index skip no other take
   with_studio(calm_c4, it => {
     line = it.add_line("가")
     take_ids = [0, 1, 2].map(_ => it.start_take(line, "C4").text_at("id"))
-    for take_id in take_ids { _ = it.review(take_id, accepting(0, 1)) }
+    for take_id in take_ids { _ = it.review(take_id, accepting(0, 1, "{take_id}.wav")) }
 
     cursor = it.producer.get("{it.library}/index?limit=1").text_at("next")
     _ = it.review(take_ids[0], accepting_nothing)

@@ -7,6 +7,8 @@
 //   library with a gap is called complete. The claims on `prompts.reply_for` rule those out.
 // - The index lists what was rejected, or leaves out what's usable. The claims on `index.entry_of`
 //   rule those out for each take, and index.tests reads every page.
+// - Two takes have a verdict on the same audio, so that one's rejected audio is in the index as the
+//   other's. `State.rules` refuses such a review, and overlaps.stet proves that none is missed.
 // - A demanding take is started past the limit, someone else sets a performer's limit, or someone
 //   plans, records or reviews without the role. `State.rules` refuses those, whichever route tries.
 //   The claims on `State.demanding_takes` say which takes count toward the limit.

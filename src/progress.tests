@@ -27,7 +27,7 @@ test "a transition stays usable until its last accepted part is withdrawn" {
     take_ids = ["가", "가!"].map(text => it.start_take(it.add_line(text), "C4").text_at("id"))
     expect it.producer.get("{it.library}/progress").int_at("needed") == 1
     for take_id in take_ids {
-      _ = it.review(take_id, accepting(0, 1))
+      _ = it.review(take_id, accepting(0, 1, "{take_id}.wav"))
       expect standing(it, style: 0) == (1, 0, "[]")
     }
 

@@ -36,10 +36,10 @@ test "a line is prompted again only for what the engineer didn't accept" {
     expect it.prompt().json_at("prompt.adds") == `["ㅊ>ㅣ"]`
 
     // The last transition's two sounds are now both accepted, but in different takes.
-    _ = it.review(it.start_take(line, "C4").text_at("id"), accepting(3, 3))
+    _ = it.review(it.start_take(line, "C4").text_at("id"), accepting(3, 3, "b.wav"))
     expect it.prompt().json_at("prompt.adds") == `["ㅊ>ㅣ"]`
 
-    _ = it.review(it.start_take(line, "C4").text_at("id"), accepting(2, 3))
+    _ = it.review(it.start_take(line, "C4").text_at("id"), accepting(2, 3, "c.wav"))
     expect prompted(it) == "complete"
   })
 }

@@ -40,11 +40,62 @@ pub fn Review.fits(self, spoken: Pronunciation) -> Bool {
   @parts.all(part => part.last_sound < spoken.sounds.size)
 }
 
+spec fn Part.shares_time_with(self, other: Part) -> Bool {
+  @start_ms < other.end_ms and other.start_ms < @end_ms
+}
+
+proof fn are_in_order(parts: Parts) {
+  claim every later in 0..parts.size {
+    every earlier in 0..later { parts[earlier].end_ms <= parts[later].start_ms }
+  }
+}
+
 // Whether both give a verdict on some instant of one recording.
 pub spec fn Review.shares_audio_with(self, other: Review) -> Bool {
   @recording == other.recording and any ours in @parts {
-    any theirs in other.parts { ours.start_ms < theirs.end_ms and theirs.start_ms < ours.end_ms }
+    any theirs in other.parts { ours.shares_time_with(theirs) }
   }
+}
+
+pub fn Review.overlaps(self, other: Review) -> Bool {
+  claim result == @shares_audio_with(other)
+
+  if @recording != other.recording { return false }
+
+  proof are_in_order(@parts)
+  proof are_in_order(other.parts)
+
+  var ours = 0, theirs = 0
+  while ours < @parts.size and theirs < other.parts.size {
+    // No part that's been passed shares time with any of the other review's.
+    invariant every i, our_part in @parts {
+      every j, their_part in other.parts {
+        if i < ours or j < theirs { not our_part.shares_time_with(their_part) }
+      }
+    }
+
+    if @parts[ours].end_ms <= other.parts[theirs].start_ms {
+      ours += 1
+    } else if other.parts[theirs].end_ms <= @parts[ours].start_ms {
+      theirs += 1
+    } else {
+      return true
+    }
+  }
+
+  false
+}
+
+// The stretch of its recording that a review's parts lie in, with any gaps between them.
+pub data Span { start_ms: Size, end_ms: Size }
+
+pub fn Review.span(self) -> Span? {
+  claim every part in @parts {
+    result is some(span) and span.start_ms <= part.start_ms and part.end_ms <= span.end_ms
+  }
+
+  proof are_in_order(@parts)
+  Span { start_ms: (try @parts.first()).start_ms, end_ms: (try @parts.last()).end_ms }
 }
 
 // A usable transition. `position` is that of its first sound, and the times are those of the whole

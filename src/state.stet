@@ -1,6 +1,6 @@
 // The stored data, and the rules that every change to it has to follow. The tables are private, so
 // routes get their rows through access.stet.
-part access, privacy
+part access, overlaps, privacy
 
 import error
 import server/http
@@ -8,7 +8,7 @@ import server/saved_state { Tx }
 import server/store
 import ./daily_limit { Allowance, DailyLimit, Day }
 import ./pronunciation { Pronunciation }
-import ./review { Review }
+import ./review { Review, Span }
 import ./styles { Needs, Style }
 
 // The library's own role for the studio's admin, who hands out the roles below.
@@ -42,11 +42,12 @@ pub data Take {
 
 const max_takes = 50_000
 
-data TakeIndexes { demanding: store.Index<(Text, Moment)> }
+data TakeIndexes { demanding: store.Index<(Text, Moment)>, spans: store.Index<(Text, Int)> }
 
 TakeIndexes is store.Indexes<(Text, Text), Take> {
-  fn add_keys(edit self, _key: (Text, Text), attempt: Take) {
+  fn add_keys(edit self, key: (Text, Text), attempt: Take) {
     if attempt.is_demanding { @demanding.add((attempt.performer_id, attempt.started_at)) }
+    if span_key_of(key.0, attempt) is some(span_key) { @spans.add(span_key) }
   }
 }
 
@@ -139,14 +140,13 @@ pub State is saved_state.Stored {
     proved require kept_only_engineers
 
     // Reviews that were stored before this rule may overlap, so it's about those that change.
-    if not tx.skips_proof {
-      proved require every library_id: Text, id: Text {
-        if takes.row((library_id, id))?.review is some(review) {
-          before.takes.row((library_id, id))?.review == review
-            or not after.is_judged_elsewhere(library_id, id, review)
-        }
-      }
-    }
+    one_verdict = takes.all_changes(before.takes, ((library_id, id), _, new_take) => {
+      review = new_take?.review else return true
+      after.overlapping_take(library_id, id, review) is none
+    })
+
+    kept_one_verdict = tx.keeps_rule("no two takes have a verdict on the same audio", one_verdict)
+    proved require kept_one_verdict
 
     takes_fit =
       takes.all_changes(before.takes, ((id, _), _, _) => takes.count_under(id) <= max_takes)
@@ -162,15 +162,6 @@ fn State.may_start(self, library_id: Str, attempt: Take, now: Moment) -> Bool {
     and attempt.started_at == now
     and attempt.is_demanding == allowance.is_demanding(library.needs, attempt.style)
     and (allowance.used < allowance.limit.demanding_takes or not attempt.is_demanding)
-}
-
-// Whether another take in the library has a verdict on any of this review's audio.
-spec fn State.is_judged_elsewhere(self, library_id: Text, take_id: Text, review: Review) -> Bool {
-  any id: Text {
-    id != take_id
-      and @takes.row((library_id, id))?.review is some(other)
-      and review.shares_audio_with(other)
-  }
 }
 
 // ## Changing rows
@@ -246,6 +237,7 @@ pub fn State.start_take(
 pub fn State.set_review(edit self, library: OpenLibrary, take_id: Str, review: Review) {
   claim succeeds
     == ((old self).stored_take(library, take_id) is some(judged)
+      and not (old self).is_judged_elsewhere(library.id, take_id, review)
       and every part in review.parts { part.last_sound < judged.line.pronunciation.sounds.size })
   claim if succeeds { @stored_take(library, take_id)?.review == review }
   claim @takes.differs_only_at(old @takes, (library.id, take_id))
@@ -256,6 +248,13 @@ pub fn State.set_review(edit self, library: OpenLibrary, take_id: Str, review: R
     "a part goes past the line's last sound",
     code: "bad_part",
   )
+
+  if @overlapping_take(library.id, take_id, review) is some(other_id) {
+    reason =
+      error.any_text("take {other_id} has a verdict on some of those times in that recording")
+    fail error.conflict(reason, code: "recording_overlap")
+  }
+
   attempt.review = review
   @takes.put((library.id, take_id), attempt)
 }

@@ -129,7 +129,12 @@ pub fn judging(verdict: Str, sounds: (Int, Int), ms: (Int, Int), recording: Str)
 
 // A review that accepts one run of sounds, each of which lasts 100 ms.
 pub fn accepting(first: Int, last: Int, recording: Str = "a.wav") -> Text {
-  judging("accepted", sounds: (first, last), ms: (first * 100, (last + 1) * 100), recording: recording)
+  judging(
+    "accepted",
+    sounds: (first, last),
+    ms: (first * 100, (last + 1) * 100),
+    recording: recording,
+  )
 }
 
 pub const accepting_nothing = `{"parts":[]}`

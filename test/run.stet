@@ -66,13 +66,15 @@ fn record(api: web.Client, id: Str, prompt: json.Node) {
     .put("line_id", prompt.at("line").at("id").text())
     .put("pitch", prompt.at("pitch").text())
     .put("mood", prompt.at("mood").text())
-  started = send(api, "POST", "/libraries/{id}/takes", slate.finish())
+  take_id: Text = send(api, "POST", "/libraries/{id}/takes", slate.finish()).at("id").text()
 
   last_sound = prompt.at("line").at("sounds").items().count() - 1
-  review = `{"recording":"a.wav","parts":[{"verdict":"accepted","start_ms":0,"end_ms":900,`
+  review = `{"recording":"`
+    + take_id
+    + `.wav","parts":[{"verdict":"accepted","start_ms":0,"end_ms":900,`
     + `"first_sound":0,"last_sound":`
     + "{last_sound}}]}"
-  _ = send(api, "PUT", "/libraries/{id}/takes/{started.at("id").text()}/review", review)
+  _ = send(api, "PUT", "/libraries/{id}/takes/{take_id}/review", review)
 }
 
 fn main() {
