@@ -89,6 +89,9 @@ A time zone or a list of marks that's left out stays as it was. To clear a list,
 `"demanding": {"moods": []}`. Needs that drop a marked pitch or mood must also drop its mark, or they
 get 400 `bad_needs`.
 
+Someone who has lost the performer's role can't lower their limit, so they have no demanding takes
+left until it's given back.
+
 A library may have 256 pairs of pitch and mood, 10,000 lines (1,000 in a batch) and 50,000 takes. A
 line's text may have 400 characters, and its pronunciation 200. A prompt takes about 20 ms with 2,000
 lines and 2,000 takes. With all of those limits reached and one part in each review, it takes 3 to 5 s
@@ -110,6 +113,7 @@ Proved, for any stored lines and takes:
   missing transitions that they'd add. It always adds something, and is demanding only while the
   performer has demanding takes left. Nothing within the limit adds more per syllable, and there's a
   prompt whenever something within the limit would add anything.
+- **A performer without the role** is shown no demanding takes left. With it, their stored limit applies.
 - **With no prompt,** the status is `daily_limit_reached` if anything is missing, or else
   `awaiting_review` if anything that's needed is waiting, or else `complete`.
 - **The index.** A take's entry has exactly its usable transitions that match the search, with its
@@ -125,7 +129,8 @@ Proved, for any stored lines and takes:
   asking for a performer's limit tells nothing of it.
 
 Proved for every route, and also checked at each change:
-- A demanding take starts only while the day's count is under the performer's limit.
+- A demanding take starts only while the day's count is under the performer's limit, and they have
+  the role that lets them change it.
 - Only the performer changes their limit, only the admin gives roles, only a producer changes
   libraries and lines, only an engineer or its performer starts a take, and only an engineer changes
   a review.

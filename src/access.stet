@@ -144,6 +144,14 @@ fn State.limit_of(self, performer_id: Str) -> DailyLimit {
   @limits.get(performer_id) else DailyLimit.unset()
 }
 
+// Whether they'd be allowed to, if they asked now.
+pub fn State.can_set_limit(self, performer_id: Str) -> Bool {
+  claim result == (@roles.row(performer_id) is some(given) and given.has(:performer))
+
+  performer = Viewer { id: performer_id, roles: @roles_of(performer_id), is_admin: false }
+  performer.may(:set_limit_of(performer_id))
+}
+
 pub fn State.allowance(self, library: OpenLibrary, now: Moment) -> Allowance {
   @allowance_of(library.performer_id, now)
 }
@@ -176,10 +184,20 @@ fn State.demanding_takes(self, performer_id: Str, day: Day) -> TakesByTime {
 // doesn't know what `count` returns for a range of an index, so state.tests compares that with a
 // scan. It knows more of `keys`, but that would copy the whole day's keys for each take.
 fn State.allowance_of(self, performer_id: Str, now: Moment) -> Allowance {
-  claim result.limit == @limit_of(performer_id)
+  claim result.limit
+    == if @can_set_limit(performer_id) {
+      @limit_of(performer_id)
+    } else {
+      DailyLimit { ..@limit_of(performer_id), demanding_takes: 0 }
+    }
+
   claim result.used == @demanding_takes(performer_id, result.limit.day_of(now)).count()
 
-  limit = @limit_of(performer_id)
+  var limit = @limit_of(performer_id)
+
+  // Someone who can't lower their limit has no demanding takes left. Their marks still apply.
+  if not @can_set_limit(performer_id) { limit.demanding_takes = 0 }
+
   used = @demanding_takes(performer_id, limit.day_of(now)).count()
   Allowance { limit, used }
 }

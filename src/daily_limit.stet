@@ -41,7 +41,7 @@ pub fn DailyLimit.day_of(self, now: Moment) -> Day {
   Day { start: zone.start_of_day(date), end: zone.start_of_day(next_date) }
 }
 
-// A performer's limit, and how many demanding takes they've started today.
+// The limit that's in force for a performer, and how many demanding takes they've started today.
 pub data Allowance { limit: DailyLimit, used: Size }
 
 pub fn Allowance.is_demanding(self, needs: Needs, style: Style) -> Bool {

@@ -12,6 +12,8 @@
 // - A demanding take is started past the limit, someone else sets a performer's limit, or someone
 //   plans, records or reviews without the role. `State.rules` refuses those, whichever route tries.
 //   The claims on `State.demanding_takes` say which takes count toward the limit.
+// - Someone who can't change their own limit is prompted for a demanding take, or put through one.
+//   A claim on `prompts.reply_for` rules out the first, and `State.rules` refuses the second.
 // - A change to a limit or to the needs drops a demanding mark that nobody asked to remove. Marks
 //   change through `Demanding.changed_by`, and model.tests leaves out each optional field.
 // - A performer sees another's work. Lines and takes are reached only through an `OpenLibrary`, and

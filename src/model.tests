@@ -1,8 +1,8 @@
 // Runs generated sessions on the server and on a slow model, which is written from SPEC.md and
 // NOTES.md and calls none of the server's code.
 import json { Json }
-import server/scenarios { kill, move_clock, start }
-import ./studio { Studio, all_pages, new_library, with_studio }
+import server/scenarios { TestClient, kill, move_clock, start }
+import ./studio { Studio, all_pages, log_in, new_library, with_studio }
 
 // Each line's sounds are written out by hand, and the lines share many transitions. A comma marks a
 // sound that's followed by a pause.
@@ -86,9 +86,11 @@ data ModelPerformer {
   home: Home = :seoul,
   marks: Marks = Marks {},
   demanding_times: List<Int> = [],
+  has_role: Bool = true,
 }
 
 fn ModelPerformer.left(self, now: Int) -> Int {
+  if not @has_role { return 0 }
   max(@limit - @demanding_times.count(time => @day_of(time) == @day_of(now)), 0)
 }
 
@@ -252,6 +254,7 @@ type Step =
   | withdraw(Few)
   | set_needs(needed: Picks, demanding: Marking?)
   | set_limit(Few, Home?, demanding: Marking?)
+  | set_role(Bool)
   | search(transition: Few?, pitch: Few?, mood: Few?)
   | pass_time(Few)
   | crash
@@ -296,12 +299,16 @@ fn ModelLibrary.set_needs(edit self, needed: Marks, marks: SentMarks?) {
 data SentLimit is Json { demanding_takes: Int, time_zone: Text?, demanding: SentMarks? }
 
 fn ModelPerformer.set_limit(edit self, server: Studio, limit: Int, home: Home?, marks: SentMarks?) {
+  sent = SentLimit { demanding_takes: limit, time_zone: home?.zone, demanding: marks }
+  reply = server.performer.put("/performers/{server.performer_id}/limit", json.encode(sent))
+  if not @has_role {
+    expect reply.status() == 403
+    return
+  }
+
   @limit = limit
   @home = home else @home
   @marks = @marks.after(marks)
-
-  sent = SentLimit { demanding_takes: limit, time_zone: home?.zone, demanding: marks }
-  reply = server.performer.put("/performers/{server.performer_id}/limit", json.encode(sent))
   expect reply.status() == 200 and reply.int_at("demanding_takes") == @limit
   expect reply.text_at("time_zone") == @home.zone
   expect reply.json_at("demanding") == json.encode(@marks)
@@ -388,6 +395,7 @@ fn ModelLibrary.judge(edit self, take_at: Size, stretches: [Stretch], placing: P
 
 // A scene begins at 09:00 UTC.
 data Model {
+  admin: TestClient,
   libraries: List<ModelLibrary>,
   performers: Map<Text, ModelPerformer> = Map(),
   now: Int = 9 * 60,
@@ -425,6 +433,10 @@ fn Model.apply(edit self, library_at: Size, step: Step) {
     :set_needs(needed, demanding) => library.set_needs(needed.marks(), demanding?.sent())
     :set_limit(limit, home, demanding) =>
       performer.set_limit(server, limit, home, demanding?.sent())
+    :set_role(has_role) => {
+      server.set_performer_roles(@admin, if has_role { ["performer"] } else { [] })
+      performer.has_role = has_role
+    }
     :search(number, pitch, mood) => library.compare_index(ModelSearch {
       transition: number.map(at => distinct_pairs(Script.all)[at]),
       pitch: pitch.map(at => all_pitches[at % 2]),
@@ -441,6 +453,7 @@ fn Model.apply(edit self, library_at: Size, step: Step) {
 fn Model.pass_hours(edit self, hours: Int) {
   move_clock(1h * hours)
   @now += hours * 60
+  @admin = log_in("admin").client
   for edit library in @libraries { library.server.log_in_again() }
 }
 
@@ -458,7 +471,13 @@ fn Model.compare(self) {
   for library in @libraries {
     server = library.server
     performer = @performers.get(server.performer_id) else ModelPerformer {}
-    expect json.decode<SeenReply>(server.prompt().body) == library.reply(performer, @now)
+    prompt = if performer.has_role {
+      server.prompt()
+    } else {
+      server.engineer.get("{server.library}/prompt")
+    }
+
+    expect json.decode<SeenReply>(prompt.body) == library.reply(performer, @now)
 
     progress = server.producer.get("{server.library}/progress")
     expect json.decode<SeenProgress>(progress.body) == library.progress()
@@ -472,7 +491,10 @@ fn Model.new(first: Studio) -> Model {
   second = Studio { ..first, library: "/libraries/{second_id}" }
   needs = json.decode<ModelNeeds>(opening_needs)
   servers = [first, second, Studio("other", opening_needs)]
-  Model { libraries: servers.map(server => ModelLibrary { server, needs }) }
+  Model {
+    admin: log_in("admin").client,
+    libraries: servers.map(server => ModelLibrary { server, needs }),
+  }
 }
 
 const opening_needs =

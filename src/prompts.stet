@@ -60,6 +60,9 @@ fn reply_for(state: State, library: OpenLibrary, now: Moment) -> PromptReply {
         and (result.demanding_takes_left > 0 or not prompt.is_demanding)
     }
 
+  // Nothing demanding is asked of someone who can't lower their limit.
+  claim succeeds and (state.can_set_limit(library.performer_id) or result.demanding_takes_left == 0)
+
   // If anything within the limit would add something, there's a prompt that's at least as good.
   claim succeeds and every id: Text, style: Style {
     is_open =

@@ -115,6 +115,14 @@ pub State is saved_state.Stored {
     kept_within_limit = tx.keeps_rule("demanding takes stop at the performer's limit", within_limit)
     proved require kept_within_limit
 
+    has_a_say = takes.all_changes(before.takes, (_, old_take, new_take) => {
+      started = new_take else return true
+      old_take is not none or not started.is_demanding or before.can_set_limit(started.performer_id)
+    })
+
+    kept_has_a_say = tx.keeps_rule("a demanding take's performer can change their limit", has_a_say)
+    proved require kept_has_a_say
+
     only_recorders = takes.all_changes(before.takes, (_, old_take, new_take) => {
       is_own = own_roles.has(:performer) and new_take?.performer_id == tx.user_id
       old_take is not none or own_roles.has(:engineer) or is_own

@@ -12,6 +12,8 @@ fn library_for(performer_id: Str) -> Library {
   Library { name: "Voice", performer_id, needs }
 }
 
+fn easy_needs() -> Needs { json.decode<Needs>(`{"pitches":["C4"],"moods":["calm"]}`) }
+
 // A studio with a library, and one person in each role, whose id is the role's name.
 fn staffed() -> State {
   var state = State {}
@@ -143,7 +145,16 @@ test "only an engineer or its performer starts a take" {
     == ["engineer", "performer"]
 
   before.set_roles("performer", [])
-  expect who_may(before, state => state.takes.insert(("voice", "1"), attempt)) == ["engineer"]
+  before.libraries.put("voice", Library { ..library_for("performer"), needs: easy_needs() })
+  easy = Take { ..attempt, is_demanding: false }
+  expect who_may(before, state => state.takes.insert(("voice", "1"), easy)) == ["engineer"]
+}
+
+test "a demanding take's performer can change their limit" {
+  attempt = demanding_take()
+  var before = after_one_take(limit: 2)
+  before.set_roles("performer", each([], [:producer, :engineer]))
+  expect who_may(before, state => state.takes.insert(("voice", "1"), attempt)).is_empty()
 }
 
 test "a take is never removed or rewritten" {

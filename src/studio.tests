@@ -111,6 +111,10 @@ pub fn Studio.set_limit(self, demanding_takes: Int) {
   expect @performer.put("/performers/{@performer_id}/limit", body).status() == 200
 }
 
+pub fn Studio.set_performer_roles(self, admin: TestClient, roles: [Str]) {
+  expect give_roles(admin, Person { id: @performer_id, client: @performer }, roles).status() == 200
+}
+
 pub fn take_body(line_id: Str, pitch: Str, mood: Str = "calm") -> Text {
   json.object().put("line_id", line_id).put("pitch", pitch).put("mood", mood).finish()
 }

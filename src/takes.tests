@@ -1,8 +1,8 @@
 import tasks
 import server/scenarios { kill, move_clock }
 import ./studio {
-  Studio, accepting, accepting_nothing, calm_a3, calm_c4, hard_c5, hire, judging, new_library,
-  take_body, with_studio,
+  Studio, accepting, accepting_nothing, calm_a3, calm_c4, hard_c5, hire, judging, log_in,
+  new_library, take_body, with_studio,
 }
 
 with scenarios
@@ -214,6 +214,39 @@ test "a producer who adds a mood keeps the library's marks" {
     line = it.add_line("가치")
     expect it.prompt().text_at("prompt.pitch") == "C4"
     expect it.start_take(line, "C5", "sad").status() == 409
+  })
+}
+
+test "without the performer's role there are no demanding takes left, until it returns" {
+  with_studio(`{"pitches":["E5"],"moods":["calm"],"demanding":{"pitches":["E5"]}}`, it => {
+    (soup, value, admin) = (it.add_line("궁물"), it.add_line("가치"), log_in("admin").client)
+    it.set_limit(5)
+    take_id = it.start_take(soup, "E5").text_at("id")
+
+    it.set_performer_roles(admin, [])
+    without = it.engineer.get("{it.library}/prompt")
+    expect without.text_at("status") == "daily_limit_reached"
+    expect without.int_at("demanding_takes_left") == 0
+    refusal = it.start_take(value, "E5")
+    expect refusal.status() == 409 and refusal.text_at("error") == "daily_limit_reached"
+    expect it.review(take_id, accepting(0, 5)).status() == 200
+
+    it.set_performer_roles(admin, ["performer"])
+    restored = it.engineer.get("{it.library}/prompt")
+    expect restored.text_at("prompt.line.text") == "가치"
+    expect restored.int_at("demanding_takes_left") == 4
+  })
+}
+
+test "without the performer's role their own marks still apply, and easy takes go on" {
+  with_studio(`{"pitches":["C4"],"moods":["angry","calm"]}`, it => {
+    limit = `{"demanding_takes":5,"demanding":{"moods":["angry"]}}`
+    expect it.performer.put("/performers/{it.performer_id}/limit", limit).status() == 200
+    it.set_performer_roles(log_in("admin").client, ["producer", "engineer"])
+
+    line = it.add_line("가치")
+    expect it.prompt().text_at("prompt.mood") == "calm"
+    expect ["angry", "calm"].map(mood => it.start_take(line, "C4", mood).status()) == [409, 201]
   })
 }
 
