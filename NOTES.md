@@ -37,7 +37,8 @@ None.
 - A pronunciation with a final other than ㄱ ㄴ ㄷ ㄹ ㅁ ㅂ ㅇ is refused. So is a new line in which
   a final other than ㅇ comes directly before an initial ㅇ, with no space or pause between them. A
   stored line like that can still be recorded. Otherwise a pronunciation is taken as written, and no
-  sound change is applied to it.
+  sound change is applied to it. If a line also has a character that's refused by itself, that one is
+  named first.
 - A transition that comes twice in a line adds one, and is in the index twice.
 - A tie for the prompt goes to the line that adds more, then to the pitch and the mood that the
   producer listed first, and then to the older line.

@@ -51,6 +51,10 @@ A line's sounds are numbered from 0, and each prompt and take lists them. `_` ma
 ends a syllable. A part may also give the `pitch` and `mood` that the engineer heard, and counts for
 nothing if they aren't the take's.
 
+A pronunciation gets 400 `bad_pronunciation` if it has a final that's never spoken, as 같이 does, or
+a final other than ㅇ directly before an initial ㅇ, as 국어 does. No other sound change is detected, so
+국물 passes, though it's said 궁물. Lines that are already stored aren't checked again.
+
 One recording can hold many takes, and a part may begin on the millisecond where another ends. A
 review gets 409 `recording_overlap`, with the other take's id in its message, if one of its parts
 shares time with a part of another take's current review, whatever their verdicts. Only reviews in
@@ -139,6 +143,7 @@ Proved for every route, and also checked at each change:
 
 Checked at each change and tested, but not proved:
 - The quotas of 10,000 lines and 50,000 takes in a library.
+- That no new line has a final other than ㅇ directly before an initial ㅇ.
 
 Only tested:
 - Splitting pronunciations into sounds, and counting their syllables. All 11,172 syllables are
@@ -156,4 +161,5 @@ Only tested:
 - That no other reply, such as a list or the answer to a write, tells a performer of another's work.
   How long a reply takes isn't tested.
 - That `recording_overlap` puts the id of the take that was found in its message.
+- That data from before spellings and overlaps were refused opens unchanged.
 - That takes survive crashes and disk faults, and that retries and races don't get past the limit.

@@ -83,14 +83,25 @@ fn parse_lines(batch: [NewLine]) -> List<Line> {
   var lines = List<Line>()
   for index, line in batch {
     parsed = pronunciation.parse(line.pronunciation) catch problem {
-      refusal = error.bad_request(explain(problem), code: "bad_pronunciation")
-      fail error.with_field(refusal, "lines[{index}].pronunciation")
+      fail bad_pronunciation(index, explain(problem))
+    }
+
+    if parsed.carried_final() is some(number) {
+      fail bad_pronunciation(
+        index,
+        "character {number} has a final that moves to the next syllable, so spell it as it sounds",
+      )
     }
 
     lines.push(Line { text: line.text, pronunciation: parsed })
   }
 
   lines
+}
+
+fn bad_pronunciation(index: Int, take reason: error.Sentence) -> error.Error {
+  refusal = error.bad_request(reason, code: "bad_pronunciation")
+  error.with_field(refusal, "lines[{index}].pronunciation")
 }
 
 fn explain(problem: PronunciationError) -> error.Sentence {

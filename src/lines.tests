@@ -23,6 +23,22 @@ test "one bad pronunciation refuses its whole batch, and is pointed out" {
   })
 }
 
+test "a spelling whose final would move to the next syllable is refused, and is pointed out" {
+  with_studio(calm_c4, it => {
+    path = "{it.library}/lines"
+    for (spelling, number) in [("한국어", 2), ("밥을", 1), ("일요일", 1)] {
+      reply = it.producer.post(path, lines_body(["가치", spelling]))
+      expect reply.status() == 400 and reply.text_at("error") == "bad_pronunciation"
+      expect reply.text_at("field") == "lines[1].pronunciation"
+      expect reply.contains("character {number} ")
+    }
+
+    expect it.producer.get(path).int_at("items.size") == 0
+    spoken = lines_body(["구거", "강아지", "아이", "밥 안", "밥,아"])
+    expect it.producer.post(path, spoken).status() == 201
+  })
+}
+
 test "a batch has up to 1,000 lines, and a pronunciation up to 200 characters" {
   with_studio(calm_c4, it => {
     path = "{it.library}/lines"

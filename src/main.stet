@@ -9,6 +9,8 @@
 //   rule those out for each take, and index.tests reads every page.
 // - Two takes have a verdict on the same audio, so that one's rejected audio is in the index as the
 //   other's. `State.rules` refuses such a review, and overlaps.stet proves that none is missed.
+// - A spelling such as 국어 is added as a pronunciation, so that a library needs a transition that
+//   nobody says there. `State.rules` refuses a new line with a final that would move.
 // - A demanding take is started past the limit, someone else sets a performer's limit, or someone
 //   plans, records or reviews without the role. `State.rules` refuses those, whichever route tries.
 //   The claims on `State.demanding_takes` say which takes count toward the limit.

@@ -51,6 +51,18 @@ pub fn parse(text: Str) -> Pronunciation {
   Pronunciation { spelling, syllables: count, sounds: spoken }
 }
 
+// The number of the first character whose final would move to the next syllable, which shows that
+// this is a spelling. `parse` lets that pass, because it also reads lines that were stored with
+// one.
+pub fn Pronunciation.carried_final(self) -> Int? {
+  characters = @spelling.char_list()
+  for next in 1..characters.size {
+    if sounds.carries_over(characters[next - 1], characters[next]) { return next }
+  }
+
+  none
+}
+
 // Only the spelling is saved.
 pub Pronunciation is Shown {
   fn text(self) -> Text { @spelling }

@@ -22,6 +22,18 @@ test "a refusal says which character is at fault" {
   expect parse("3시") fails :bad_character(1, :not_hangul)
 }
 
+fn carried_in(text: Str) -> Int? { parse(text).carried_final() }
+
+test carried_in {
+  "국어"                                       => 1
+  "나, 한국어 밥을"                            => 5
+  "가\u{1100}\u{116e}\u{11a8}\u{110b}\u{1165}" => 2
+  "국 어"                                      => none
+  "국…어"                                      => none
+  "강아지"                                     => none
+  "궁물"                                       => none
+}
+
 test "a pronunciation has a syllable, and up to 200 characters" {
   expect parse(each("", " ", "?!")) fails :no_syllables
   expect parse("강".repeat(200)).sounds.size == 600

@@ -57,6 +57,8 @@ pub table Sound | label: Str {
 const initials: List<Sound?> = of_letters("ㄱㄲㄴㄷㄸㄹㅁㅂㅃㅅㅆㅇㅈㅉㅊㅋㅌㅍㅎ")
 const vowels: List<Sound?> = of_letters("ㅏㅐㅑㅒㅓㅔㅕㅖㅗㅘㅙㅚㅛㅜㅝㅞㅟㅠㅡㅢㅣ")
 const final_count = 28
+const no_final = 0
+const final_ng = 21
 
 // An initial ㅇ is silent, so it has no sound.
 fn of_letters(letters: Str) -> List<Sound?> {
@@ -89,6 +91,16 @@ fn final_sound(number: Int) -> Sound? {
     21 => :final_ng
     else => fail SyllableError.unspoken_final
   }
+}
+
+// Whether `syllable` has a final that would be spoken as the initial of `next`, as 국어 is said
+// 구거. A silent initial draws over any final but ㅇ.
+pub fn carries_over(syllable: Char, next: Char) -> Bool {
+  if syllable is not '가'..='힣' or next is not '가'..='힣' { return false }
+
+  final = (Int(syllable) - Int('가')) % final_count
+  initial = initials[(Int(next) - Int('가')) / final_count / vowels.size]
+  final != no_final and final != final_ng and initial is none
 }
 
 // ## Transitions

@@ -41,6 +41,15 @@ test "every syllable splits into the letters that Unicode gives it" {
   }
 }
 
+test "a final carries over just where Unicode has one other than ㅇ before an initial ㅇ" {
+  for code in 0xac00..=0xd7a3 {
+    syllable = Char.of(u32(code)) else panic("the range has only syllables")
+    letters = unicode.nfd("{syllable}").char_list()
+    expect carries_over(syllable, '아') == (letters.size == 3 and letters[2] != '\u{11bc}')
+    expect carries_over('국', syllable) == (letters[0] == '\u{110b}')
+  }
+}
+
 test "a transition reads back from its text" (transition: Transition) {
   expect Transition.read("{transition}") == transition
 }

@@ -67,7 +67,7 @@ pub State is saved_state.Stored {
   keeps_members = true
 
   // This runs after every change, whichever route made it. If a rule is broken, nothing is saved.
-  // Apart from the two quotas, it's also proved that no route breaks one.
+  // Where one has a `proved require`, it's also proved that no route breaks it.
   fn rules(before: State, after: State, edit tx: Tx) {
     // A new table won't compile until it's listed here.
     State { roles, libraries, lines, limits, takes } = after
@@ -91,6 +91,14 @@ pub State is saved_state.Stored {
     producers_lines = lines.all_changes(before.lines, (_, _, _) => own_roles.has(:producer))
     kept_producers_lines = tx.keeps_rule("only a producer supplies lines", producers_lines)
     proved require kept_producers_lines
+
+    // Lines that were stored before this rule may break it, and so may the takes of those.
+    as_spoken = lines.all_new_values(
+      before.lines,
+      line => line.pronunciation,
+      spoken => spoken.carried_final() is none,
+    )
+    tx.guard_rule("a new line has no final that moves to the next syllable", as_spoken)
 
     lines_fit = lines.all_changes(
       before.lines,
