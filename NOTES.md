@@ -52,7 +52,7 @@ None.
   new day.
 - A performer may mark any pitch or mood, even one that no library has. Their limit is shown with
   `unmatched_moods`: the marked moods that none of their own libraries needs now, in the order marked.
-  That field is ignored in a request.
+  A mood that's marked twice is listed twice. That field is ignored in a request, whatever it holds.
 - Gb4 and F#4 are one pitch. Moods that differ only in case or in the spaces around them are one mood.
 - A review's parts are listed in order, and share no sound and no time. A sound in no part isn't
   accepted. The latest review of a take replaces the one before. One that names a sound past its

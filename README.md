@@ -71,7 +71,7 @@ this rule stay, and so does what they put in the index, until one of those takes
 | `GET /people` | admin, producer | Lists people and their roles |
 | `PUT /people/:id/roles` | admin | Replaces someone's roles |
 | `PUT /performers/:id/limit` | that performer | Sets their daily limit, and any `time_zone` or `demanding` marks that are sent |
-| `GET /performers/:id/limit` | crew | Shows it |
+| `GET /performers/:id/limit` | crew | Shows it, with `unmatched_moods` |
 | `POST /libraries` | producer | Makes a library |
 | `GET /libraries`, `GET /libraries/:id` | crew | Shows libraries |
 | `PUT /libraries/:id/needs` | producer | Replaces its pitches and moods, and any `demanding` marks that are sent |
@@ -92,6 +92,9 @@ Send an `Idempotency-Key` header to make a POST safe to retry.
 A time zone or a list of marks that's left out stays as it was. To clear a list, send it empty, as in
 `"demanding": {"moods": []}`. Needs that drop a marked pitch or mood must also drop its mark, or they
 get 400 `bad_needs`.
+
+A performer may mark any mood, so check `unmatched_moods` in the reply for a mistyped one. It lists the
+marked moods that none of their own libraries needs now, and is ignored if it's sent back.
 
 Someone who has lost the performer's role can't lower their limit, so they have no demanding takes
 left until it's given back.
@@ -150,6 +153,7 @@ Only tested:
   compared with Unicode's tables.
 - Reading and writing pitches, moods and transitions, including which spellings mean the same one.
 - That a limit, a time zone, needs and marks are stored as they were sent, and kept if they're left out.
+- Which moods are listed in `unmatched_moods`.
 - That the store adds up the day's count correctly, and that no take falls outside its day where
   clocks go back at midnight.
 - That the reply settles a tie as NOTES.md says. Only the step that compares the choices is proved to.

@@ -134,6 +134,12 @@ pub fn State.limit(self, viewer: Viewer, performer_id: Str) -> DailyLimit {
   @limit_of(performer_id)
 }
 
+// The moods that a performer has marked and none of their libraries needs, which may be mistyped.
+pub fn State.unmatched_moods(self, viewer: Viewer, performer_id: Str) -> List<Mood> {
+  marked = @limit(viewer, performer_id).demanding.moods
+  marked.filter(mood => @libraries.count_by(it => it.moods, (performer_id, "{mood}")) == 0)
+}
+
 fn State.limit_of(self, performer_id: Str) -> DailyLimit {
   claim if @limits.row(performer_id) is some(chosen) {
     result == chosen

@@ -1,5 +1,4 @@
 // A performer's own limit on demanding takes, which covers all of their libraries together.
-import json { Json }
 import tzdata
 import ./styles { Demanding, Needs, Style }
 
@@ -12,8 +11,6 @@ pub data DailyLimit {
   time_zone: ZoneName = "Asia/Seoul",
   demanding: Demanding = Demanding {},
 }
-
-pub DailyLimit is Json
 
 // Until a performer has chosen a limit, nothing demanding is asked of them.
 pub fn DailyLimit.unset() -> DailyLimit { DailyLimit { demanding_takes: 0 } }

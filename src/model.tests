@@ -479,6 +479,13 @@ fn Model.compare(self) {
 
     expect json.decode<SeenReply>(prompt.body) == library.reply(performer, @now)
 
+    if performer.has_role {
+      own = @libraries.filter(other => other.server.performer_id == server.performer_id)
+      unmatched = performer.marks.moods.filter(mood => not own.any(it => it.needs.moods.has(mood)))
+      limit = server.performer.get("/performers/{server.performer_id}/limit")
+      expect limit.json_at("unmatched_moods") == json.encode(unmatched)
+    }
+
     progress = server.producer.get("{server.library}/progress")
     expect json.decode<SeenProgress>(progress.body) == library.progress()
     library.compare_index(ModelSearch {})

@@ -3,16 +3,33 @@ import json { Json }
 import server/http { Request, Response, SignedIn }
 import server/verbs { Verbs }
 import ./daily_limit { DailyLimit, ZoneName }
-import ./state { database }
-import ./styles { DemandingChange }
+import ./state { database, State, Viewer }
+import ./styles { Demanding, DemandingChange, Mood }
 
 pub fn add_routes(edit router: http.Router<Text>) {
   router.read("GET /performers/:id/limit", show_limit)
-  router.write("PUT /performers/:id/limit", set_limit)
+
+  // A reply may be sent back, and it can list each of 256 long moods twice.
+  router.with(http.Options { max_body: 128 << 10 }, group => {
+    group.write("PUT /performers/:id/limit", set_limit)
+  })
 }
 
-fn show_limit(caller: SignedIn<Text>, request: Request, id: Str) -> DailyLimit {
-  database.read(request, state => state.limit(state.viewer(caller), id))
+data LimitView is Json {
+  demanding_takes: Size,
+  time_zone: Text,
+  demanding: Demanding,
+  unmatched_moods: List<Mood>,
+}
+
+fn view_of(state: State, viewer: Viewer, id: Str) -> LimitView {
+  DailyLimit { demanding_takes, time_zone, demanding } = state.limit(viewer, id)
+  unmatched_moods = state.unmatched_moods(viewer, id)
+  LimitView { demanding_takes, time_zone, demanding, unmatched_moods }
+}
+
+fn show_limit(caller: SignedIn<Text>, request: Request, id: Str) -> LimitView {
+  database.read(request, state => view_of(state, state.viewer(caller), id))
 }
 
 // What's left out stays as it was.
@@ -20,6 +37,7 @@ data NewLimit {
   demanding_takes: Size,
   time_zone: ZoneName? = none,
   demanding: DemandingChange = DemandingChange {},
+  unmatched_moods: json.RawJson? = none,  // This is ignored, so that a reply can be sent back.
 }
 
 NewLimit is Json { null_is_none = false }
@@ -37,6 +55,6 @@ fn set_limit(caller: SignedIn<Text>, request: Request, id: Str, new: NewLimit) -
     }
 
     state.set_limit(id, limit)
-    http.json_of(200, limit)
+    http.json_of(200, view_of(state, writer, id))
   })
 }

@@ -17,8 +17,14 @@ fn State.try_library(self, caller: http.SignedIn<Text>, id: Str) -> Outcome<(Tex
   :shown((library.name, library.performer_id, library.needs))
 }
 
-fn State.try_limit(self, caller: http.SignedIn<Text>, id: Str) -> Outcome<DailyLimit> {
-  :shown(@limit(@viewer(caller), id) catch refusal { return :refused(refusal) })
+fn State.try_limit(
+  self,
+  caller: http.SignedIn<Text>,
+  id: Str,
+) -> Outcome<(DailyLimit, List<Mood>)> {
+  limit = @limit(@viewer(caller), id) catch refusal { return :refused(refusal) }
+  unmatched = @unmatched_moods(@viewer(caller), id) catch refusal { return :refused(refusal) }
+  :shown((limit, unmatched))
 }
 
 // Whatever library an outsider asks for, it's just as if the hidden one didn't exist.

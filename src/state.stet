@@ -9,7 +9,7 @@ import server/store
 import ./daily_limit { Allowance, DailyLimit, Day }
 import ./pronunciation { Pronunciation }
 import ./review { Review, Span }
-import ./styles { Needs, Style }
+import ./styles { Mood, Needs, Style }
 
 // The library's own role for the studio's admin, who hands out the roles below.
 pub const admin_role = 1
@@ -20,6 +20,14 @@ pub type LibraryName = Text
   where not it.is_blank() and it.char_count() <= 200, "must have 1 to 200 characters"
 
 pub data Library { name: LibraryName, performer_id: Text, needs: Needs }
+
+data LibraryIndexes { moods: store.Index<(Text, Text)> }  // by performer and mood
+
+LibraryIndexes is store.Indexes<Text, Library> {
+  fn add_keys(edit self, _id: Text, library: Library) {
+    for mood in library.needs.moods { @moods.add((library.performer_id, "{mood}")) }
+  }
+}
 
 pub type LineText = Text
   where not it.is_blank() and it.char_count() <= 400, "must have 1 to 400 characters"
@@ -53,7 +61,7 @@ TakeIndexes is store.Indexes<(Text, Text), Take> {
 
 pub type State {
   roles: store.Table<Text, List<Role>> = store.Table(),  // by person
-  libraries: store.Table<Text, Library> = store.Table(),
+  libraries: store.Table<Text, Library, store.InMemory, LibraryIndexes> = store.Table(),
   lines: store.Table<(Text, Text), Line> = store.Table(),  // by library and id
   limits: store.Table<Text, DailyLimit> = store.Table(),   // by performer
   takes: store.Table<(Text, Text), Take, store.InMemory, TakeIndexes> = store.Table(),
