@@ -1,5 +1,10 @@
+import json
+import server/saved_state
 import server/scenarios { move_clock }
-import ./studio { Studio, accepting, calm_c4, hard_c5, with_studio }
+import ./state { Library, staffed }
+import ./styles { Needs }
+import ./studio { Studio, accepting, calm_a3, calm_c4, hard_c5, with_studio }
+import ./pronunciation
 
 with scenarios
 
@@ -115,4 +120,51 @@ test "a mood that the producer or the performer marked is prompted only up to th
     move_clock(24h)
     expect follow_prompts(it) == ["가 C4 sad", "awaiting_review"]
   })
+}
+
+// ## A full library
+// These edit a State directly, since 50,000 requests would be slow.
+
+// A library with the lines 궁물 and 가치, and 49,999 unreviewed takes of 궁물 at A3.
+fn nearly_full(needs: Str) -> (State, OpenLibrary) {
+  var state = staffed()
+  state.add_library("full", Library {
+    name: "Voice",
+    performer_id: "performer",
+    needs: json.decode<Needs>(needs),
+  })
+
+  library = state.library(state.writer(saved_state.fake_tx("engineer", Moment.epoch(), 0)), "full")
+  for text in ["궁물", "가치"] {
+    state.add_line(library, text, Line { text, pronunciation: pronunciation.parse(text) })
+  }
+
+  for id in 1..=49_999 { record_soup(edit state, library, "{id}") }
+  (state, library)
+}
+
+fn record_soup(edit state: State, library: OpenLibrary, id: Str) {
+  state.start_take(library, id, "궁물", library.needs.styles()[0], Moment.epoch())
+}
+
+test "a full library prompts nothing, and says so while anything is missing" {
+  var (state, library) = nearly_full(calm_a3)
+  expect reply_for(state, library, Moment.epoch()).prompt?.line.text == "가치"
+
+  record_soup(edit state, library, "last")
+  full = reply_for(state, library, Moment.epoch())
+  expect full.status == "library_full" and full.prompt is none
+
+  state.remove_line(library, "가치")
+  expect reply_for(state, library, Moment.epoch()).status == "awaiting_review"
+}
+
+test "a full library says so, even if the daily limit also stops what's missing" {
+  var (state, library) =
+    nearly_full(`{"pitches":["A3","E5"],"moods":["calm"],"demanding":{"pitches":["E5"]}}`)
+  state.remove_line(library, "가치")
+  expect reply_for(state, library, Moment.epoch()).status == "daily_limit_reached"
+
+  record_soup(edit state, library, "last")
+  expect reply_for(state, library, Moment.epoch()).status == "library_full"
 }

@@ -15,7 +15,7 @@ fn library_for(performer_id: Str) -> Library {
 fn easy_needs() -> Needs { json.decode<Needs>(`{"pitches":["C4"],"moods":["calm"]}`) }
 
 // A studio with a library, and one person in each role, whose id is the role's name.
-fn staffed() -> State {
+pub fn staffed() -> State {
   var state = State {}
   for role in Role.all { state.set_roles(role.name, [role]) }
   state.add_library("voice", library_for("performer"))
