@@ -51,6 +51,13 @@ fn reply_for(state: State, library: OpenLibrary, now: Moment) -> PromptReply {
         and not prompt.adds.is_empty()
     }
 
+  // Nobody is prompted for a take that would then be refused.
+  claim succeeds
+    and if result.prompt is some(prompt) {
+      style = Style { pitch: prompt.pitch, mood: prompt.mood }
+      state.accepts_take(library, prompt.line.id, style, now)
+    }
+
   // It's demanding only while the performer has takes left.
   claim succeeds and result.demanding_takes_left == state.allowance(library, now).left()
   claim succeeds

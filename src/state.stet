@@ -216,6 +216,20 @@ pub fn State.set_limit(edit self, performer_id: Str, take limit: DailyLimit) {
   @limits.put(performer_id, limit)
 }
 
+// Whether this take would be started and saved, for a caller who may record.
+pub spec fn State.accepts_take(
+  self,
+  library: OpenLibrary,
+  line_id: Text,
+  style: Style,
+  now: Moment,
+) -> Bool {
+  @stored_line(library, line_id) is not none
+    and library.needs.has(style)
+    and @allowance_of(library.performer_id, now).permits(library.needs, style)
+    and @takes.count_under(library.id) < 50_000
+}
+
 pub fn State.start_take(
   edit self,
   library: OpenLibrary,
@@ -230,6 +244,12 @@ pub fn State.start_take(
     == ((old self).stored_line(library, line_id) is not none
       and library.needs.has(style)
       and today.permits(library.needs, style))
+
+  // The prompt is held to `accepts_take`, so that has to have every reason for a refusal. The quota
+  // is left to the rules.
+  claim (succeeds and (old @takes).count_under(library.id) < max_takes)
+    == (old self).accepts_take(library, line_id, style, now)
+
   claim if succeeds {
     @stored_take(library, id) is some(started)
       and started.line_id == line_id
