@@ -43,6 +43,8 @@ None.
 - A tie for the prompt goes to the line that adds more, then to the pitch and the mood that the
   producer listed first, and then to the older line.
 - A library whose lines have no transitions, or that has no lines, is complete.
+- A library that has 50,000 takes and is missing anything has the status `library_full` and no prompt,
+  whatever the daily limit. It still shows the performer's `demanding_takes_left`.
 - Reading the prompt reserves nothing. Any line may be recorded, prompted or not, at a pitch and mood
   that the library needs.
 - Whether a take is demanding is settled when it's started. It counts toward the limit from then,

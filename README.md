@@ -78,7 +78,7 @@ this rule stay, and so does what they put in the index, until one of those takes
 | `POST /libraries/:id/lines` | producer | Adds a batch of lines: all of them, or none |
 | `GET /libraries/:id/lines` | crew | Lists lines and their sounds |
 | `DELETE /libraries/:id/lines/:line_id` | producer | Removes a line |
-| `GET /libraries/:id/prompt` | crew | Has the `status` `record` with a `prompt`, or else `daily_limit_reached`, `awaiting_review` or `complete` |
+| `GET /libraries/:id/prompt` | crew | Has the `status` `record` with a `prompt`, or else `library_full`, `daily_limit_reached`, `awaiting_review` or `complete` |
 | `POST /libraries/:id/takes` | engineer, its performer | Starts a take, or gets 409 `daily_limit_reached` |
 | `GET /libraries/:id/takes`, `…/takes/:take_id` | crew | Shows takes. `?awaiting_review=true` lists only those |
 | `PUT /libraries/:id/takes/:take_id/review` | engineer | Replaces a take's review. `{"parts": []}` accepts nothing, and frees its times |
@@ -118,11 +118,13 @@ Proved, for any stored lines and takes:
   there. Each of the library's takes is counted, and each of its pitches is needed in each of its moods.
 - **The prompt** names one of the library's lines, a pitch and mood that it needs, and exactly the
   missing transitions that they'd add. It always adds something, and is demanding only while the
-  performer has demanding takes left. Nothing within the limit adds more per syllable, and there's a
-  prompt whenever something within the limit would add anything.
+  performer has demanding takes left. The library has room for its take. Nothing within the limit adds
+  more per syllable, and unless the library is full there's a prompt whenever something within the
+  limit would add anything.
 - **A performer without the role** is shown no demanding takes left. With it, their stored limit applies.
-- **With no prompt,** the status is `daily_limit_reached` if anything is missing, or else
-  `awaiting_review` if anything that's needed is waiting, or else `complete`.
+- **With no prompt,** if anything is missing, the status is `library_full` at 50,000 takes and
+  otherwise `daily_limit_reached`. If nothing is, it's `awaiting_review` if anything that's needed is
+  waiting, or else `complete`.
 - **The index.** A take's entry has exactly its usable transitions that match the search, with its
   recording and their parts' times. None shares a sound or an instant with a rejected part of that
   take. A page has only the library's own takes, at pitches and moods that it needs.

@@ -126,6 +126,13 @@ pub fn State.takes_of(self, library: OpenLibrary) -> store.Iter<(Text, Text), Ta
   @takes.all().under(library.id)
 }
 
+// No take is ever removed, so a library that's full stays so.
+pub fn State.is_full(self, library: OpenLibrary) -> Bool {
+  claim result == (@takes.count_under(library.id) >= 50_000)
+
+  @takes.count_under(library.id) >= max_takes
+}
+
 // ## Daily limits
 
 pub fn State.limit(self, viewer: Viewer, performer_id: Str) -> DailyLimit {

@@ -23,7 +23,7 @@ fn Choice.beats(self, other: Choice) -> Bool {
   ours > theirs or (ours == theirs and @gain > other.gain)
 }
 
-pub type Next = record(Choice) | daily_limit_reached | awaiting_review | complete
+pub type Next = record(Choice) | library_full | daily_limit_reached | awaiting_review | complete
 
 pub spec fn gain_of(line: Candidate, covered: Coverage) -> Int {
   line.transitions.count(transition => covered.status(transition) == :missing)
@@ -71,7 +71,13 @@ pub spec fn is_anything(lines: [Candidate], coverages: [Coverage], status: Statu
   }
 }
 
-pub fn next(lines: [Candidate], coverages: [Coverage], needs: Needs, allowance: Allowance) -> Next {
+pub fn next(
+  lines: [Candidate],
+  coverages: [Coverage],
+  needs: Needs,
+  allowance: Allowance,
+  is_full: Bool,
+) -> Next {
   // What's prompted adds something, and is within the performer's limit.
   claim if result is :record(chosen) {
     chosen.line_at < lines.size
@@ -82,10 +88,10 @@ pub fn next(lines: [Candidate], coverages: [Coverage], needs: Needs, allowance: 
       and allowance.permits(needs, coverages[chosen.style_at].style)
   }
 
-  // Nothing within the limit is better, and there's a prompt whenever anything would be added.
+  // Nothing within the limit is better, and there's a prompt whenever anything could be added.
   claim every covered in coverages {
     every line in lines {
-      if allowance.permits(needs, covered.style) and gain_of(line, covered) > 0 {
+      if not is_full and allowance.permits(needs, covered.style) and gain_of(line, covered) > 0 {
         result is :record(chosen) and not is_better(line, covered, chosen)
       }
     }
@@ -102,8 +108,11 @@ pub fn next(lines: [Candidate], coverages: [Coverage], needs: Needs, allowance: 
     }
   }
 
-  // With no prompt, the limit is the reason if anything is missing, and otherwise the reviews are.
-  claim (result is :record(_) | :daily_limit_reached) == is_anything(lines, coverages, :missing)
+  // With no prompt, a full library or else the limit is the reason if anything is missing, and
+  // otherwise the reviews are.
+  claim (result is :library_full) == (is_full and is_anything(lines, coverages, :missing))
+  claim (result is :record(_) | :daily_limit_reached)
+    == (not is_full and is_anything(lines, coverages, :missing))
   claim if result is :awaiting_review { is_anything(lines, coverages, :awaiting_review) }
 
   // A performer who has takes left is never told that they've reached their limit.
@@ -115,6 +124,8 @@ pub fn next(lines: [Candidate], coverages: [Coverage], needs: Needs, allowance: 
       every transition in line.transitions { covered.status(transition) == :usable }
     }
   }
+
+  if is_full and has_any(lines, coverages, :missing) { return :library_full }
 
   var best: Choice? = none
   for style_at, covered in coverages {

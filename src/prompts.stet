@@ -70,11 +70,12 @@ fn reply_for(state: State, library: OpenLibrary, now: Moment) -> PromptReply {
   // Nothing demanding is asked of someone who can't lower their limit.
   claim succeeds and (state.can_set_limit(library.performer_id) or result.demanding_takes_left == 0)
 
-  // If anything within the limit would add something, there's a prompt that's at least as good.
+  // If anything within the limit would add something, there's a prompt that's at least as good,
+  // unless the library is full.
   claim succeeds and every id: Text, style: Style {
     is_open =
       library.needs.has(style) and state.allowance(library, now).permits(library.needs, style)
-    if is_open and state.stored_line(library, id) is some(line) {
+    if is_open and not state.is_full(library) and state.stored_line(library, id) is some(line) {
       gain = would_add(state, library, line, style).size
       gain == 0
         or (result.prompt is some(prompt)
@@ -87,7 +88,7 @@ fn reply_for(state: State, library: OpenLibrary, now: Moment) -> PromptReply {
       == if result.prompt is not none {
         "record"
       } else if needs_any(state, library, :missing) {
-        "daily_limit_reached"
+        if state.is_full(library) { "library_full" } else { "daily_limit_reached" }
       } else if needs_any(state, library, :awaiting_review) {
         "awaiting_review"
       } else {
@@ -112,7 +113,7 @@ fn reply_for(state: State, library: OpenLibrary, now: Moment) -> PromptReply {
   proof statuses_agree(state, library, candidates, coverages, :awaiting_review)
 
   allowance = state.allowance(library, now)
-  next = planner.next(candidates, coverages, library.needs, allowance)
+  next = planner.next(candidates, coverages, library.needs, allowance, state.is_full(library))
 
   var reply = PromptReply {
     status: status_of(next),
@@ -178,6 +179,7 @@ fn candidates_of(state: State, library: OpenLibrary) -> List<Candidate> {
 
 table status_of(next: planner.Next) -> Str {
   :record(_)           => "record"
+  :library_full        => "library_full"
   :daily_limit_reached => "daily_limit_reached"
   :awaiting_review     => "awaiting_review"
   :complete            => "complete"
