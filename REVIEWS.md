@@ -20,10 +20,12 @@ three years, and that moods read back as they're saved, over the first two plane
    and got 500 "it may have been done". So did a review with such a mood. With 32 of those at a time,
    starting a take took about 400 ms and not 2.
 
-### For the owner to decide
-Each of these was tried. SPEC.md doesn't settle them, so they stay as they are.
+### Choices, all since settled by the owner
+Each of these was tried, and SPEC.md didn't settle them. The owner had five changed: the mistyped
+mark, the lost role, the overlapping reviews, the full library's status and the spelling. README.md
+and NOTES.md say what happens now. The rest stay as they were.
 
-| Today | The alternative |
+| At the review | The alternative |
 |-|-|
 | A performer who marks a mood as demanding after five takes in it gets their whole limit on top | Count the day's takes by the marks as they are now |
 | A performer's mistyped mark, such as "angy", is accepted and protects nothing | Refuse a mood that none of their libraries has |
