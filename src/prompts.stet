@@ -109,6 +109,7 @@ fn reply_for(state: State, library: OpenLibrary, now: Moment) -> PromptReply {
     gains_agree(state, library, candidate, covered)
   }
 
+  // The status rests on what's missing and on what's waiting.
   proof statuses_agree(state, library, candidates, coverages, :missing)
   proof statuses_agree(state, library, candidates, coverages, :awaiting_review)
 

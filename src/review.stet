@@ -62,6 +62,7 @@ pub fn Review.overlaps(self, other: Review) -> Bool {
 
   if @recording != other.recording { return false }
 
+  // Both lists are in order, so the part that ends first can be passed.
   proof are_in_order(@parts)
   proof are_in_order(other.parts)
 
