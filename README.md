@@ -104,8 +104,8 @@ line's text may have 400 characters, and its pronunciation 200. A prompt takes a
 lines and 2,000 takes. With all of those limits reached and one part in each review, it takes 3 to 5 s
 and the server uses 0.5 GB, as slow/largest.py measures. A review of 600 parts takes 50 KB more.
 
-Storing a review takes about 2 ms, even with 50,000 takes in one recording. It's slower only where
-takes lie between each other's parts, and takes 0.1 to 0.4 s if all 50,000 do.
+A review takes a few milliseconds, even with 50,000 takes end to end in one recording. It's slower
+where many takes lie between each other's parts, and takes up to 0.4 s if all 50,000 do.
 
 ## What's proved, and what's tested
 
@@ -121,7 +121,8 @@ Proved, for any stored lines and takes:
   performer has demanding takes left. The library has room for its take. Nothing within the limit adds
   more per syllable, and unless the library is full there's a prompt whenever something within the
   limit would add anything.
-- **A performer without the role** is shown no demanding takes left. With it, their stored limit applies.
+- **A performer without the role** has no demanding takes left in the prompt. With the role, their
+  stored limit applies.
 - **With no prompt,** if anything is missing, the status is `library_full` at 50,000 takes and
   otherwise `daily_limit_reached`. If nothing is, it's `awaiting_review` if anything that's needed is
   waiting, or else `complete`.
@@ -163,7 +164,7 @@ Only tested:
 - That each route passes its caller, its inputs and the time to the proved code and sends its answer,
   and how progress is added up. Generated sessions compare the prompt, progress and every page of the
   index with a slow model. They have three libraries and two performers, and change the needs, the
-  limits and the time zones as they go.
+  limits, the time zones and the performers' roles as they go. Their takes may share a recording.
 - That no other reply, such as a list or the answer to a write, tells a performer of another's work.
   How long a reply takes isn't tested.
 - That `recording_overlap` puts the id of the take that was found in its message.
