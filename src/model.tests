@@ -78,6 +78,7 @@ data ModelLibrary {
   needs: ModelNeeds,
   lines: List<ModelLine> = [],
   takes: List<ModelTake> = [],
+  reviews_sent: Int = 0,
 }
 
 // Times are in minutes from the first day's midnight in UTC.
@@ -350,12 +351,13 @@ fn parts_of(stretches: [Stretch], final_sound: Int, offset_ms: Int) -> List<Sent
 }
 
 fn ModelLibrary.judge(edit self, take_at: Size, stretches: [Stretch], placing: Placing?) {
+  @reviews_sent += 1
   made = @takes[take_at]
   pairs = made.line.script.pairs()
   (recording, offset_ms) = match placing {
     some(shared) =>
       (if shared.is_second_file { "b.wav" } else { "a.wav" }, offsets_ms[shared.offset])
-    none => ("{made.review?.recording else ""}{made.id}.wav", 0)  // No review has named this file.
+    none => ("{@reviews_sent}.wav", 0)  // No review has named this file.
   }
 
   parts = parts_of(stretches, final_sound: pairs.size, offset_ms: offset_ms)
