@@ -17,6 +17,9 @@ None.
 10. Nobody is prompted for, or put through, a demanding take while unable to change their own limit.
 11. No review is ever stored that gives a verdict on audio that another take in its library has a
     verdict on.
+12. The cut list has exactly one cut for each transition, pitch and mood in the index, and no others.
+13. Every cut, pinned or not, lies within one part that's accepted now, at that pitch and mood.
+14. A pinned place stays the cut until an engineer unpins it, pins another, or reviews it as unusable.
 
 ## Other rules
 - A take is demanding if its pitch or its mood is marked as demanding, by the producer for the
@@ -59,7 +62,22 @@ None.
 - A review's parts are listed in order, and share no sound and no time. A sound in no part isn't
   accepted. The latest review of a take replaces the one before. One that names a sound past its
   line's end gets `bad_part`, even if it also overlaps another take's.
-- The index gives a transition the times of the whole accepted part that it lies in.
+- An accepted part may have timings, one for each of its sounds. Each ends after it begins, lies
+  within the part, and begins no earlier than the one before ends. A rejected part may have none, not
+  even an empty list. `"timings": null` is the same as leaving them out.
+- The index gives a transition in a timed part the times from its first sound's start to its second
+  sound's end, and a boundary where the second starts. One in an untimed part has the whole part's.
+- A cut is the pinned place, or else the timed place whose shorter sound lasts longest, or else the
+  place in the shortest part. A gap between two sounds belongs to neither. A tie goes to the take that
+  was started first, even if the clock has been set back since, and then to the lower position.
+- Cuts go by pitch and then mood, as the producer listed them, and then by the code points of the
+  written transition, so those that begin with `_` come first.
+- If the needs change between two pages of cuts, no cut that's there throughout is skipped. One may
+  come twice if the pitches or moods were reordered. A cursor that isn't from that library's cut list
+  gets the first page.
+- A library has at most one pin for a transition, pitch and mood. A review that leaves a pinned place
+  unusable removes the pin for good, even while its pitch or mood isn't needed.
+- Unpinning gets 404 for an unknown take, as pinning does, and 204 for any whole number as a position.
 - A removed line's takes stay usable. Takes at a pitch or mood that's no longer needed leave the
   index, and come back if it's needed again.
 - Accounts and libraries are never deleted, and a library never changes its performer. Someone who
