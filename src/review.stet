@@ -6,6 +6,13 @@ import ./styles { Mood, Pitch, Style }
 
 pub type Verdict = accepted | rejected
 
+// When one sound is heard in the recording.
+pub data Timing { start_ms: Size, end_ms: Size } where start_ms < end_ms, "must end after it begins"
+
+pub type Timings = List<Timing>
+  where every i in 1..it.size { it[i - 1].end_ms <= it[i].start_ms },
+    "must be in order, with no time in common"
+
 // A run of sounds, including both ends, and where it is in the recording. `pitch` and `mood` are
 // what the engineer heard, and can be left out if that's what the take was for.
 pub data Part {
@@ -16,7 +23,15 @@ pub data Part {
   end_ms: Size,
   pitch: Pitch? = none,
   mood: Mood? = none,
-} where first_sound <= last_sound and start_ms < end_ms, "must end after it begins"
+  timings: Timings? = none,
+}
+  where first_sound <= last_sound and start_ms < end_ms, "must end after it begins",
+    timings is none or verdict is :accepted, "can't have timings unless it's accepted",
+    if timings is some(timed) { timed.size == last_sound - first_sound + 1 },
+    "must have one timing for each of its sounds",
+    if timings is some(timed) {
+      every timing in timed { start_ms <= timing.start_ms and timing.end_ms <= end_ms }
+    }, "must have its timings within its own times"
 
 // No sound and no instant has two verdicts.
 pub type Parts = List<Part>

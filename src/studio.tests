@@ -127,8 +127,8 @@ pub fn Studio.start_take(self, line_id: Str, pitch: Str, mood: Str = "calm") -> 
 pub fn judging(verdict: Str, sounds: (Int, Int), ms: (Int, Int), recording: Str) -> Text {
   untimed =
     json.object().put("verdict", verdict).put("first_sound", sounds.0).put("last_sound", sounds.1)
-  timed = untimed.put("start_ms", ms.0).put("end_ms", ms.1).finish()
-  `{"recording":` + json.quote(recording) + `,"parts":[` + timed + "]}"
+  part = untimed.put("start_ms", ms.0).put("end_ms", ms.1).finish()
+  `{"recording":` + json.quote(recording) + `,"parts":[` + part + "]}"
 }
 
 // A review that accepts one run of sounds, each of which lasts 100 ms.
@@ -139,6 +139,16 @@ pub fn accepting(first: Int, last: Int, recording: Str = "a.wav") -> Text {
     ms: (first * 100, (last + 1) * 100),
     recording: recording,
   )
+}
+
+pub fn timings_of(sounds: [(Int, Int)]) -> Text {
+  timings = sounds.map(ms => json.object().put("start_ms", ms.0).put("end_ms", ms.1).finish())
+  "[{timings.join(",")}]"
+}
+
+// Gives the last part of a review a start and an end for each sound.
+pub fn timed(review: Str, sounds: [(Int, Int)]) -> Text {
+  review.trim_suffix("}]}") + `,"timings":` + timings_of(sounds) + "}]}"
 }
 
 pub const accepting_nothing = `{"parts":[]}`

@@ -2,7 +2,7 @@ import tasks
 import server/scenarios { kill, move_clock }
 import ./studio {
   Studio, accepting, accepting_nothing, calm_a3, calm_c4, hard_c5, hire, judging, log_in,
-  new_library, take_body, with_studio,
+  new_library, take_body, timed, timings_of, with_studio,
 }
 
 with scenarios
@@ -66,6 +66,65 @@ test "a review has to fit its take" {
     }
 
     expect it.review("nothing", accepting(0, 3)).status() == 404
+  })
+}
+
+// ## Timings
+
+const aligned: List<(Int, Int)> = [(100, 160), (160, 400), (420, 500), (500, 950)]
+
+test "a take shows its timings as they were sent, until a review leaves them out" {
+  with_studio(calm_a3, it => {
+    take_id = it.start_take(it.add_line("가치"), "A3").text_at("id")
+    review = accepting_value(each(0, 100), each(950, 1_000))
+    expect it.review(take_id, timed(review, aligned)).status() == 200
+
+    kill()
+    scenarios.start([])
+    shown = it.performer.get("{it.library}/takes/{take_id}")
+    expect shown.json_at("review.parts.0.timings") == timings_of(aligned)
+    expect it.review(take_id, review).json_at("review") == review
+    expect it.review(take_id, review.replace("}]}", `,"timings":null}]}`)).json_at("review")
+      == review
+  })
+}
+
+test "timings that don't fit are refused by their part's name, and change nothing" {
+  with_studio(calm_a3, it => {
+    take_id = it.start_take(it.add_line("가치"), "A3").text_at("id")
+    (review, late) = (accepting_value(0, 1_000), accepting_value(101, 1_000))
+    stored = it.review(take_id, timed(review, aligned)).body
+    rejecting = review.replace("accepted", "rejected")
+    for body in [
+      timed(review, aligned[..3]),
+      timed(review, []),
+      timed(review, [(100, 160), (160, 400), (420, 500), (500, 950), (950, 960)]),
+      timed(review, [(100, 160), (150, 400), (420, 500), (500, 950)]),
+      timed(review, [(100, 160), (160, 160), (420, 500), (500, 950)]),
+      timed(review, [(100, 160), (160, 400), (420, 500), (500, 1_001)]),
+      timed(review, [(-1, 160), (160, 400), (420, 500), (500, 950)]),
+      timed(review, aligned.reversed()),
+      timed(late, aligned),
+      timed(rejecting, aligned),
+      timed(rejecting, []),
+    ] {
+      refusal = it.review(take_id, body)
+      expect refusal.status() == 400 and refusal.text_at("field").starts_with("parts[0]")
+      expect it.engineer.get("{it.library}/takes/{take_id}").body == stored
+    }
+
+    second = `{"verdict":"accepted","first_sound":2,"last_sound":3,"start_ms":400,"end_ms":1000}`
+    two_parts = accepting(0, 1).replace("]}", ",{second}]}")
+    expect it.review(take_id, timed(two_parts, aligned)).text_at("field") == "parts[1]"
+    expect it.review(take_id, timed(two_parts, aligned[2..])).status() == 200
+  })
+}
+
+test "overlaps are judged by the parts' times, and not by their timings" {
+  with_studio(calm_a3, it => {
+    (soup, value) = soup_and_value(it)
+    expect it.review(value, timed(accepting_value(0, 1_000), aligned)).status() == 200
+    expect it.review(soup, rejecting_soup(950, 2_000)).text_at("error") == "recording_overlap"
   })
 }
 
