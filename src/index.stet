@@ -71,9 +71,7 @@ fn page_of(state: State, library: OpenLibrary, query: PageQuery, search: Search)
 spec fn is_usable_in(attempt: Take, clip: Clip) -> Bool {
   review = attempt.review else return false
   attempt.line.pronunciation.has_at(clip.position, clip.transition) and any part in review.parts {
-    part.accepts(clip.position, attempt.style)
-      and clip.start_ms == part.start_ms
-      and clip.end_ms == part.end_ms
+    part.accepts(clip.position, attempt.style) and part.gives_times_of(clip)
   }
 }
 

@@ -7,8 +7,8 @@ import server/request_search
 import server/scenarios { Reply }
 import server/two_worlds
 import ./studio {
-  Studio, accepting, hard_c5, hire, join, lines_body, log_in, new_library, take_body, with_server,
-  with_studio,
+  Studio, accepting, hard_c5, hire, join, lines_body, log_in, new_library, take_body, timed,
+  with_server, with_studio,
 }
 
 with scenarios
@@ -48,7 +48,8 @@ fn set_up_performer(name: Str) -> Customer {
   line = it.producer.post("{it.library}/lines", lines).text_at("ids.0")
   take_id = it.performer.post("{it.library}/takes", take_body(line, "C4")).text_at("id")
   _ = it.start_take(line, "C5")
-  _ = it.review(take_id, accepting(0, 2, recording: "{name}.wav"))
+  review = accepting(0, 2, recording: "{name}.wav")
+  _ = it.review(take_id, timed(review, [(0, 90), (100, 190), (200, 290)]))
   _ = it.producer.put("{it.library}/needs", needs)
 
   (admin, spare) = (log_in("admin").client, log_in("{name}-performer").client)

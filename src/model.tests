@@ -51,7 +51,7 @@ data SeenReply is Json { status: Text, demanding_takes_left: Int, prompt: SeenPr
 data SeenStyle { pitch: Text, mood: Text, usable: Int, awaiting_review: Int, missing: List<Text> }
 data SeenProgress is Json { needed: Int, styles: List<SeenStyle> }
 
-data SeenClip { transition: Text, position: Int, start_ms: Int, end_ms: Int }
+data SeenClip { transition: Text, position: Int, start_ms: Int, boundary_ms: Int?, end_ms: Int }
 
 data SeenEntry is Json {
   take_id: Text,
@@ -236,8 +236,11 @@ fn manner_of(number: Few) -> Manner {
 // What the engineer says of some sounds. They may name the pitch and the mood that they heard.
 type Hearing = good | bad | unjudged | heard_as(manner: Few) | other_pitch | other_mood
 
-// The next `extra + 1` sounds of a take.
-data Stretch { extra: Few, hearing: Hearing }
+// The next `extra + 1` sounds of a take. If they're timed, each has one of `sound_shapes`.
+data Stretch { extra: Few, hearing: Hearing, shapes: [Few; 4]? = none }
+
+// Where a sound begins and ends, in the 100 ms that it's given. Two of them are equally long.
+const sound_shapes: List<(Int, Int)> = [(10, 90), (10, 30), (70, 90), (30, 80)]
 
 // Where a take lies in one of the two recordings that any take may name. Its first sound may begin
 // just before another take's first sound ends, just as it ends, or well after.
@@ -315,6 +318,8 @@ fn ModelPerformer.set_limit(edit self, server: Studio, limit: Int, home: Home?, 
   expect reply.json_at("demanding") == json.encode(@marks)
 }
 
+data SentTiming { start_ms: Int, end_ms: Int }
+
 data SentPart is Json {
   verdict: Text,
   first_sound: Int,
@@ -323,6 +328,7 @@ data SentPart is Json {
   end_ms: Int,
   pitch: Text? = none,
   mood: Text? = none,
+  timings: List<SentTiming>? = none,
 }
 
 fn parts_of(stretches: [Stretch], final_sound: Int, offset_ms: Int) -> List<SentPart> {
@@ -331,10 +337,15 @@ fn parts_of(stretches: [Stretch], final_sound: Int, offset_ms: Int) -> List<Sent
     if first_sound > final_sound { break }
     last_sound = min(first_sound + stretch.extra, final_sound)
     (start_ms, end_ms) = (offset_ms + first_sound * 100 + 10, offset_ms + last_sound * 100 + 90)
-    part = SentPart { verdict: "accepted", first_sound, last_sound, start_ms, end_ms }
+    timings = stretch.shapes.map(shapes => List.filled_by(last_sound - first_sound + 1, at => {
+      (shape, slot_ms) = (sound_shapes[shapes[at]], offset_ms + (first_sound + at) * 100)
+      SentTiming { start_ms: slot_ms + shape.0, end_ms: slot_ms + shape.1 }
+    }))
+
+    part = SentPart { verdict: "accepted", first_sound, last_sound, start_ms, end_ms, timings }
     match stretch.hearing {
       :good => parts.push(part)
-      :bad => parts.push(SentPart { ..part, verdict: "rejected" })
+      :bad => parts.push(SentPart { ..part, verdict: "rejected", timings: none })
       :unjudged => {}
       :heard_as(number) => {
         Manner { pitch, mood } = manner_of(number)
@@ -382,13 +393,30 @@ fn ModelLibrary.judge(edit self, take_at: Size, stretches: [Stretch], placing: P
   expect reply.status() == 200
 
   var clips = List<SeenClip>()
-  for SentPart { verdict, first_sound, last_sound, start_ms, end_ms, pitch, mood } in parts {
+  for SentPart {
+    verdict,
+    first_sound,
+    last_sound,
+    start_ms,
+    end_ms,
+    pitch,
+    mood,
+    timings,
+  } in parts {
     is_as_asked =
       (pitch is none or pitch == made.manner.pitch) and (mood is none or mood == made.manner.mood)
     if verdict != "accepted" or not is_as_asked { continue }
     for position in first_sound..last_sound {
       transition = pairs[position] else continue
-      clips.push(SeenClip { transition, position, start_ms, end_ms })
+      var clip = SeenClip { transition, position, start_ms, boundary_ms: none, end_ms }
+      if timings is some(sounds) {
+        (first, second) = (sounds[position - first_sound], sounds[position + 1 - first_sound])
+        clip.start_ms = first.start_ms
+        clip.boundary_ms = second.start_ms
+        clip.end_ms = second.end_ms
+      }
+
+      clips.push(clip)
     }
   }
 

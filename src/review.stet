@@ -114,9 +114,16 @@ pub fn Review.span(self) -> Span? {
   Span { start_ms: (try @parts.first()).start_ms, end_ms: (try @parts.last()).end_ms }
 }
 
-// A usable transition. `position` is that of its first sound, and the times are those of the whole
-// part that it lies in.
-pub data Clip { transition: Transition, position: Size, start_ms: Size, end_ms: Size }
+// A usable transition. `position` is that of its first sound. In a timed part, it runs from that
+// sound's start to the next one's end, and `boundary_ms` is where the next one starts. Otherwise
+// the times are those of the whole part.
+pub data Clip {
+  transition: Transition,
+  position: Size,
+  start_ms: Size,
+  boundary_ms: Size? = none,
+  end_ms: Size,
+}
 
 fn Part.is_usable(self, style: Style) -> Bool {
   @verdict is :accepted and style.matches(@pitch, @mood)
@@ -132,6 +139,35 @@ pub spec fn Part.accepts(self, position: Int, style: Style) -> Bool {
     and (@mood else style.mood) == style.mood
 }
 
+// Whether the clip has the times that this part gives to the two sounds at its position.
+pub spec fn Part.gives_times_of(self, clip: Clip) -> Bool {
+  timed = @timings
+    else return clip.start_ms == @start_ms and clip.boundary_ms is none and clip.end_ms == @end_ms
+  first = timed.get(clip.position - @first_sound) else return false
+  second = timed.get(clip.position - @first_sound + 1) else return false
+  clip.start_ms == first.start_ms
+    and clip.boundary_ms == second.start_ms
+    and clip.end_ms == second.end_ms
+}
+
+fn Part.clip_at(self, position: Size, transition: Transition) -> Clip {
+  require @first_sound <= position < @last_sound
+  claim every clip: Clip {
+    (result == clip)
+      == (clip.transition == transition and clip.position == position and @gives_times_of(clip))
+  }
+
+  timed = @timings else return Clip { transition, position, start_ms: @start_ms, end_ms: @end_ms }
+  (first, second) = (timed[position - @first_sound], timed[position - @first_sound + 1])
+  Clip {
+    transition,
+    position,
+    start_ms: first.start_ms,
+    boundary_ms: second.start_ms,
+    end_ms: second.end_ms,
+  }
+}
+
 pub spec fn Part.touches(self, clip: Clip) -> Bool {
   shares_a_sound = @first_sound <= clip.position + 1 and clip.position <= @last_sound
   shares_a_sound or (@start_ms < clip.end_ms and clip.start_ms < @end_ms)
@@ -139,13 +175,11 @@ pub spec fn Part.touches(self, clip: Clip) -> Bool {
 
 // The usable transitions of a take of `spoken` that was meant to be in `style`.
 pub fn Review.clips(self, spoken: Pronunciation, style: Style) -> List<Clip> {
-  // Each is really there, inside one accepted part, whose times it has.
+  // Each is really there, inside one accepted part, which gives it its times.
   claim every clip in result { spoken.has_at(clip.position, clip.transition) }
   claim every clip in result {
     any part in @parts {
-      part.accepts(clip.position, style)
-        and clip.start_ms == part.start_ms
-        and clip.end_ms == part.end_ms
+      part.accepts(clip.position, style) and part.gives_times_of(clip)
     }
   }
 
@@ -153,7 +187,7 @@ pub fn Review.clips(self, spoken: Pronunciation, style: Style) -> List<Clip> {
   claim every part in @parts {
     every position: Size, transition: Transition {
       if part.accepts(position, style) and spoken.has_at(position, transition) {
-        result.has(Clip { transition, position, start_ms: part.start_ms, end_ms: part.end_ms })
+        result.has(part.clip_at(position, transition))
       }
     }
   }
@@ -170,7 +204,7 @@ pub fn Review.clips(self, spoken: Pronunciation, style: Style) -> List<Clip> {
     if not part.is_usable(style) { continue }
     for position in part.first_sound..part.last_sound {
       transition = spoken.transition_at(position) else continue
-      clips.push(Clip { transition, position, start_ms: part.start_ms, end_ms: part.end_ms })
+      clips.push(part.clip_at(position, transition))
     }
   }
 
