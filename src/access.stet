@@ -126,6 +126,25 @@ pub fn State.takes_of(self, library: OpenLibrary) -> store.Iter<(Text, Text), Ta
   @takes.all().under(library.id)
 }
 
+// The ids of its takes in one style.
+pub fn State.takes_in(self, library: OpenLibrary, style: Style) -> List<Text> {
+  claim every id: Text {
+    result.has(id) == (@stored_take(library, id)?.style == style)
+  }
+
+  @takes.all_with_key(it => it.styles, style_key_of(library.id, style)).keys().map(key => key.1)
+}
+
+// Unlike `find_take`, this doesn't copy the take.
+pub fn State.clips_of(self, library: OpenLibrary, take_id: Str) -> List<Clip> {
+  claim succeeds == (@stored_take(library, take_id) is not none)
+  claim if succeeds and @stored_take(library, take_id) is some(attempt) {
+    every clip: Clip { result.has(clip) == index.is_usable_in(attempt, clip) }
+  }
+
+  error.found(@takes.read((library.id, take_id), attempt => attempt.clips()))
+}
+
 // No take is ever removed, so a library that's full stays so.
 pub fn State.is_full(self, library: OpenLibrary) -> Bool {
   claim result == (@takes.count_under(library.id) >= 50_000)

@@ -68,7 +68,7 @@ fn page_of(state: State, library: OpenLibrary, query: PageQuery, search: Search)
   Page { items: page.items, next: page.next }
 }
 
-spec fn is_usable_in(attempt: Take, clip: Clip) -> Bool {
+pub spec fn is_usable_in(attempt: Take, clip: Clip) -> Bool {
   review = attempt.review else return false
   attempt.line.pronunciation.has_at(clip.position, clip.transition) and any part in review.parts {
     part.accepts(clip.position, attempt.style) and part.gives_times_of(clip)

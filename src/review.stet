@@ -123,7 +123,11 @@ pub data Clip {
   start_ms: Size,
   boundary_ms: Size? = none,
   end_ms: Size,
+  // The other times don't give this, since there may be a gap before the boundary.
+  shorter_sound_ms: Size? = none,
 }
+
+pub Clip is Json { skip shorter_sound_ms }
 
 fn Part.is_usable(self, style: Style) -> Bool {
   @verdict is :accepted and style.matches(@pitch, @mood)
@@ -141,13 +145,18 @@ pub spec fn Part.accepts(self, position: Int, style: Style) -> Bool {
 
 // Whether the clip has the times that this part gives to the two sounds at its position.
 pub spec fn Part.gives_times_of(self, clip: Clip) -> Bool {
-  timed = @timings
-    else return clip.start_ms == @start_ms and clip.boundary_ms is none and clip.end_ms == @end_ms
+  timed = @timings else {
+    is_untimed = clip.boundary_ms is none and clip.shorter_sound_ms is none
+    return is_untimed and clip.start_ms == @start_ms and clip.end_ms == @end_ms
+  }
+
   first = timed.get(clip.position - @first_sound) else return false
   second = timed.get(clip.position - @first_sound + 1) else return false
   clip.start_ms == first.start_ms
     and clip.boundary_ms == second.start_ms
     and clip.end_ms == second.end_ms
+    and clip.shorter_sound_ms is some(shorter)
+    and shorter == min(first.end_ms - first.start_ms, second.end_ms - second.start_ms)
 }
 
 fn Part.clip_at(self, position: Size, transition: Transition) -> Clip {
@@ -165,6 +174,7 @@ fn Part.clip_at(self, position: Size, transition: Transition) -> Clip {
     start_ms: first.start_ms,
     boundary_ms: second.start_ms,
     end_ms: second.end_ms,
+    shorter_sound_ms: min(first.end_ms - first.start_ms, second.end_ms - second.start_ms),
   }
 }
 

@@ -7,8 +7,9 @@ import server/http
 import server/saved_state { Tx }
 import server/store
 import ./daily_limit { Allowance, DailyLimit, Day }
+import ./index
 import ./pronunciation { Pronunciation }
-import ./review { Review, Span }
+import ./review { Clip, Review, Span }
 import ./styles { Mood, Needs, Style }
 
 // The library's own role for the studio's admin, who hands out the roles below.
@@ -48,14 +49,31 @@ pub data Take {
   review: Review? = none,
 }
 
+// Its usable transitions, whether or not the library still needs its style.
+pub fn Take.clips(self) -> List<Clip> {
+  claim every clip: Clip { result.has(clip) == index.is_usable_in(self, clip) }
+
+  review = @review else return []
+  review.clips(@line.pronunciation, @style)
+}
+
 const max_takes = 50_000
 
-data TakeIndexes { demanding: store.Index<(Text, Moment)>, spans: store.Index<(Text, Int)> }
+data TakeIndexes {
+  demanding: store.Index<(Text, Moment)>,
+  spans: store.Index<(Text, Int)>,
+  styles: store.Index<(Text, Int, Text)>,
+}
+
+fn style_key_of(library_id: Str, style: Style) -> (Text, Int, Text) {
+  (library_id, style.pitch.semitones_above_c0, "{style.mood}")
+}
 
 TakeIndexes is store.Indexes<(Text, Text), Take> {
   fn add_keys(edit self, key: (Text, Text), attempt: Take) {
     if attempt.is_demanding { @demanding.add((attempt.performer_id, attempt.started_at)) }
     if span_key_of(key.0, attempt) is some(span_key) { @spans.add(span_key) }
+    @styles.add(style_key_of(key.0, attempt.style))
   }
 }
 
