@@ -73,8 +73,8 @@ None.
 - Cuts go by pitch and then mood, as the producer listed them, and then by the code points of the
   written transition, so those that begin with `_` come first.
 - If the needs change between two pages of cuts, no cut that's there throughout is skipped. One may
-  come twice if the pitches or moods were reordered. A cursor that isn't from that library's cut list
-  gets the first page.
+  come twice if pitches or moods were added or reordered. A cursor that isn't from that library's cut
+  list gets the first page.
 - A library has at most one pin for a transition, pitch and mood. A review that leaves a pinned place
   unusable removes the pin for good, even while its pitch or mood isn't needed.
 - Unpinning gets 404 for an unknown take, as pinning does, and 204 for any whole number as a position.

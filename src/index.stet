@@ -22,7 +22,8 @@ data Entry is Json {
   transitions: List<Clip>,
 }
 
-data Search is http.Query { transition: Transition?, pitch: Pitch?, mood: Mood? }
+pub data Search { transition: Transition?, pitch: Pitch?, mood: Mood? }
+pub Search is http.Query
 
 fn show(
   caller: SignedIn<Text>,

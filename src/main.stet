@@ -38,6 +38,7 @@ import ./lines
 import ./performers
 import ./takes
 import ./index
+import ./cuts
 import ./progress
 import ./prompts
 import ./state { database }
@@ -50,6 +51,7 @@ fn add_routes(edit router: http.Router<Text>) {
   performers.add_routes(edit router)
   takes.add_routes(edit router)
   index.add_routes(edit router)
+  cuts.add_routes(edit router)
   progress.add_routes(edit router)
   prompts.add_routes(edit router)
   router.health("/healthz", () => true)

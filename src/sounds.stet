@@ -112,6 +112,9 @@ pub Transition is Shown {
   fn text(self) -> Text { "{@first.label}>{@second.label}" }
 }
 
+// These sort as the written transitions do, since no label begins with another.
+pub fn Transition.labels(self) -> (Str, Str) { (@first.label, @second.label) }
+
 pub Transition is FromText {
   misfit = "must be two sounds with > between them"
 

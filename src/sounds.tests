@@ -55,3 +55,8 @@ test "a transition reads back from its text" (transition: Transition) {
 }
 
 expect Transition.read(each("", "ㄱ", "ㄱ>", "ㅇ>ㅏ", "ㄱ>ㅏ>ㄴ")) is none
+
+test "transitions sort by their labels as they do by the code points of their text" {
+  all = Sound.all.flat_map(first => Sound.all.map(second => Transition { first, second }))
+  expect all.sorted_by(it => it.labels()) == all.sorted_by(it => "{it}".char_list())
+}

@@ -1,0 +1,90 @@
+// The cut list, which has one place for each transition, pitch and mood in the index.
+import json { Json }
+import server/http { Request, SignedIn }
+import server/verbs { Verbs }
+import ./bookmark
+import ./index { Search }
+import ./paging { Page, PageQuery }
+import ./places { Place }
+import ./sounds { Transition }
+import ./state { database, OpenLibrary, State }
+import ./styles { Mood, Pitch, Style }
+
+pub fn add_routes(edit router: http.Router<Text>) { router.read("GET /libraries/:id/cuts", list) }
+
+data Cut is Json {
+  transition: Transition,
+  pitch: Pitch,
+  mood: Mood,
+  take_id: Text,
+  recording: Text,
+  position: Int,
+  start_ms: Int,
+  boundary_ms: Int?,
+  end_ms: Int,
+}
+
+fn Cut.style(self) -> Style { Style { pitch: @pitch, mood: @mood } }
+
+fn cut_at(state: State, library: OpenLibrary, place: Place) -> Cut {
+  attempt = state.find_take(library, place.take_id)
+  Cut {
+    transition: place.clip.transition,
+    pitch: attempt.style.pitch,
+    mood: attempt.style.mood,
+    take_id: place.take_id,
+    recording: attempt.review?.recording else panic("a usable place has been reviewed"),
+    position: place.clip.position,
+    start_ms: place.clip.start_ms,
+    boundary_ms: place.clip.boundary_ms,
+    end_ms: place.clip.end_ms,
+  }
+}
+
+data CutFilter is http.Query { untimed: Bool = false }
+
+fn list(
+  caller: SignedIn<Text>,
+  request: Request,
+  id: Str,
+  query: PageQuery,
+  search: Search,
+  only: CutFilter,
+) -> Page<Cut> {
+  database.read(request, state => {
+    page_of(state, state.library(state.viewer(caller), id), query, search, only)
+  })
+}
+
+// A page reads the takes of just the styles that it reaches, or a full library would take hours.
+fn page_of(
+  state: State,
+  library: OpenLibrary,
+  query: PageQuery,
+  search: Search,
+  only: CutFilter,
+) -> Page<Cut> {
+  so_far = bookmark.read(library, query.from)
+  var items = List<Cut>()
+  for style in library.needs.styles() {
+    if not style.matches(search.pitch, search.mood) { continue }
+    if so_far?.has_finished(style) == true { continue }
+
+    chosen = places.choose(state, library, style).values()
+    for place in chosen.sorted_by(it => it.clip.transition.labels()) {
+      transition = place.clip.transition
+      if search.transition is some(wanted) and transition != wanted { continue }
+      if only.untimed and place.clip.boundary_ms is not none { continue }
+      if so_far?.has_passed(style, transition) == true { continue }
+
+      if items.size == query.limit {
+        last = items[items.size - 1]
+        return Page { items, next: bookmark.cursor_after(library, last.style(), last.transition) }
+      }
+
+      items.push(cut_at(state, library, place))
+    }
+  }
+
+  Page { items, next: none }
+}

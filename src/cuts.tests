@@ -1,0 +1,186 @@
+import server/scenarios
+import ./studio { Studio, accepting, all_pages, calm_a3, judging, new_library, timed, with_studio }
+
+with scenarios
+
+const calm_and_sad = `{"pitches":["A3"],"moods":["calm","sad"]}`
+
+// Each take here has its own recording, so that names it.
+fn Cut.summary(self) -> Text {
+  boundary = if @boundary_ms is some(ms) { "/{ms}/" } else { "-" }
+  "{@transition} {@recording} {@position} {@start_ms}{boundary}{@end_ms}"
+}
+
+fn pages_of(it: Studio, query: Str) -> List<List<Text>> {
+  all_pages<Cut>(it.producer, "{it.library}/cuts?{query}")
+    .map(page => page.map(cut => cut.summary()))
+}
+
+fn cuts_of(it: Studio, query: Str = "") -> List<Text> { pages_of(it, query).flat_map(page => page) }
+
+fn searching(transition: Str) -> Text { "transition={transition.percent_encode()}" }
+
+fn set_needs(it: Studio, needs: Str) {
+  expect it.producer.put("{it.library}/needs", needs).status() == 200
+}
+
+// ## One session, in which each case goes on from the one before
+
+// `a` is a take of 가치 in calm, and `b` is one of 가가.
+data Session { it: Studio, value_line: Text, go_line: Text, a: Text, b: Text }
+
+const whole_a: Text = judging("accepted", sounds: (0, 3), ms: (0, 1_000), recording: "a.wav")
+const whole_b: Text = judging("accepted", sounds: (0, 3), ms: (0, 900), recording: "b.wav")
+const timings_a: List<(Int, Int)> = [(100, 160), (160, 400), (420, 500), (500, 950)]
+
+fn Session.review(self, take_id: Str, body: Str) {
+  expect @it.review(take_id, body).status() == 200
+}
+
+fn accept_untimed(it: Studio) -> Session {
+  (value_line, go_line) = (it.add_line("가치"), it.add_line("가가"))
+  expect it.producer.get("{it.library}/cuts").body == `{"items":[],"next":null}`
+
+  a = it.start_take(value_line, "A3").text_at("id")
+  session = Session { it, value_line, go_line, a, b: it.start_take(go_line, "A3").text_at("id") }
+  session.review(session.a, whole_a)
+  session.review(session.b, whole_b)
+  expect cuts_of(it) == [
+    "ㄱ>ㅏ b.wav 0 0-900",
+    "ㅊ>ㅣ a.wav 2 0-1000",
+    "ㅏ>ㄱ b.wav 1 0-900",
+    "ㅏ>ㅊ a.wav 1 0-1000",
+  ]
+  expect it.producer.get("{it.library}/cuts").json_at("items.1")
+    == `{"transition":"ㅊ>ㅣ","pitch":"A3","mood":"calm","take_id":"`
+      + a
+      + `","recording":"a.wav","position":2,"start_ms":0,"end_ms":1000}`
+  session
+}
+
+fn Session.send_timings(self) {
+  @review(@a, timed(whole_a, timings_a))
+  expect cuts_of(@it)[0] == "ㄱ>ㅏ a.wav 0 100/160/400"
+  expect cuts_of(@it, "untimed=true") == ["ㅏ>ㄱ b.wav 1 0-900"]
+
+  @review(@b, timed(whole_b, [(0, 50), (50, 450), (450, 510), (510, 620)]))
+  expect cuts_of(@it)[0] == "ㄱ>ㅏ a.wav 0 100/160/400"
+  @review(@b, timed(whole_b, [(0, 50), (50, 450), (450, 530), (530, 620)]))
+  expect cuts_of(@it)[0] == "ㄱ>ㅏ b.wav 2 450/530/620"
+}
+
+fn Session.send_bad_timings(self) {
+  before = cuts_of(@it)
+  for body in [
+    timed(whole_a, timings_a[..3]),
+    timed(whole_a, []),
+    timed(whole_a, [(100, 160), (150, 400), (420, 500), (500, 950)]),
+    timed(whole_a, [(100, 160), (160, 160), (420, 500), (500, 950)]),
+    timed(whole_a, [(100, 160), (160, 400), (420, 500), (500, 1_001)]),
+    timed(whole_a.replace("accepted", "rejected"), timings_a),
+  ] {
+    expect @it.review(@a, body).status() == 400
+    expect cuts_of(@it) == before
+  }
+}
+
+test "the cuts follow the reviews" {
+  with_studio(calm_and_sad, it => {
+    session = accept_untimed(it)
+    session.send_timings()
+    session.send_bad_timings()
+  })
+}
+
+// ## Order and pages
+
+// Records a line, and accepts its first sounds in a recording that's named for the style.
+fn record(it: Studio, line_id: Str, last_sound: Int, pitch: Str, mood: Str) {
+  take_id = it.start_take(line_id, pitch, mood).text_at("id")
+  expect it.review(take_id, accepting(0, last_sound, "{pitch}-{mood}")).status() == 200
+}
+
+test "a final's transitions come first, since _ comes before any letter" {
+  with_studio(calm_a3, it => {
+    record(it, it.add_line("한가"), 4, "A3", "calm")
+    expect cuts_of(it).map(cut => cut.cut(' ').0) == ["_ㄴ>ㄱ", "ㄱ>ㅏ", "ㅎ>ㅏ", "ㅏ>_ㄴ"]
+  })
+}
+
+fn needs_of(pitches: [Str], moods: [Str]) -> Text {
+  json.object().put("pitches", pitches).put("moods", moods).finish()
+}
+
+// A library with the cuts ㄱ>ㅏ and ㅏ>ㅊ in each of four styles.
+fn with_four_styles(scene: fn(Studio)) {
+  with_studio(needs_of(["C5", "C4"], ["sad", "calm"]), it => {
+    line = it.add_line("가치")
+    for pitch in ["C4", "C5"] {
+      for mood in ["calm", "sad"] { record(it, line, 2, pitch, mood) }
+    }
+
+    scene(it)
+  })
+}
+
+fn both_cuts_of(recordings: [Str]) -> List<Text> {
+  recordings.flat_map(name => ["ㄱ>ㅏ {name} 0 0-300", "ㅏ>ㅊ {name} 1 0-300"])
+}
+
+test "cuts go by pitch and then mood as the producer listed them, in pages of any size" {
+  with_four_styles(it => {
+    all = both_cuts_of(["C5-sad", "C5-calm", "C4-sad", "C4-calm"])
+    for limit in 1..=9 {
+      expect pages_of(it, "limit={limit}") == all.chunks(limit).map(page => copy page)
+    }
+
+    expect cuts_of(it, "limit=1&pitch=C4") == all[4..]
+    expect cuts_of(it, "limit=1&mood=Calm&{searching("ㅏ>ㅊ")}") == [all[3], all[7]]
+    expect pages_of(it, "pitch=D4") == [[]]
+    for query in ["limit=0", "limit=201", "transition=na", "untimed=perhaps"] {
+      expect it.producer.get("{it.library}/cuts?{query}").status() == 400
+    }
+  })
+}
+
+fn page_from(it: Studio, cursor: Str) -> List<Text> {
+  page = it.producer.get("{it.library}/cuts?from={cursor}")
+  json.decode<List<Cut>>(page.json_at("items")).map(cut => cut.summary())
+}
+
+test "needs that change between two pages make the list skip no cut" {
+  with_four_styles(it => {
+    // This has read C5 in sad, and the first cut of C5 in calm.
+    cursor = it.producer.get("{it.library}/cuts?limit=3").text_at("next")
+    set_needs(it, needs_of(["C5", "C4"], ["calm"]))
+    expect page_from(it, cursor) == both_cuts_of(["C5-calm", "C4-calm"])[1..]
+    set_needs(it, needs_of(["C5", "C4"], ["sad"]))
+    expect page_from(it, cursor) == both_cuts_of(["C4-sad"])
+    set_needs(it, needs_of(["C4", "C5"], ["calm", "sad"]))
+    expect page_from(it, cursor) == both_cuts_of(["C4-calm", "C4-sad"]) + ["ㅏ>ㅊ C5-calm 1 0-300"]
+  })
+}
+
+test "a cursor from anywhere else gets the first page" {
+  with_four_styles(it => {
+    second_id = new_library(it.producer, it.performer_id, needs_of(["C5"], ["sad"])).text_at("id")
+    second = Studio { ..it, library: "/libraries/{second_id}" }
+    record(second, second.add_line("가치"), 2, "C5", "sad")
+    for list in ["{second.library}/cuts", "{it.library}/index"] {
+      expect page_from(it, it.producer.get("{list}?limit=1").text_at("next")) == cuts_of(it)
+    }
+
+    expect page_from(it, "%21") == cuts_of(it)
+  })
+}
+
+test "a cursor fits in a URL, even after 255 of the longest moods" {
+  moods = List.filled_by(256, number => "😢".repeat(37) + number.zero_pad(3))
+  with_studio(needs_of(["C4"], moods.map(mood => mood[..])), it => {
+    record(it, it.add_line("가치"), 2, "C4", moods[255])
+
+    // a usual limit
+    expect it.producer.get("{it.library}/cuts?limit=1").text_at("next").size < 8_000
+    expect pages_of(it, "limit=1").size == 2
+  })
+}
