@@ -28,6 +28,7 @@ pub type Action =
   | list_people
   | plan
   | review
+  | pin
   | see_work_of(Text)
   | set_limit_of(Text)
   | record(Text)
@@ -37,7 +38,7 @@ fn Viewer.may(self, action: Action) -> Bool {
     :give_roles => @is_admin
     :list_people => @is_admin or @roles.has(:producer)
     :plan => @roles.has(:producer)
-    :review => @roles.has(:engineer)
+    :review | :pin => @roles.has(:engineer)
     :see_work_of(performer_id) =>
       @roles.has(:producer) or @roles.has(:engineer) or @is_performer(performer_id)
     :record(performer_id) => @roles.has(:engineer) or @is_performer(performer_id)

@@ -1,6 +1,7 @@
-// The cut list, which has one place for each transition, pitch and mood in the index.
+// The cut list, which has one place for each transition, pitch and mood in the index, and the
+// pins that overrule its choices.
 import json { Json }
-import server/http { Request, SignedIn }
+import server/http { Request, Response, SignedIn }
 import server/verbs { Verbs }
 import ./bookmark
 import ./index { Search }
@@ -10,7 +11,11 @@ import ./sounds { Transition }
 import ./state { database, OpenLibrary, State }
 import ./styles { Mood, Pitch, Style }
 
-pub fn add_routes(edit router: http.Router<Text>) { router.read("GET /libraries/:id/cuts", list) }
+pub fn add_routes(edit router: http.Router<Text>) {
+  router.read("GET /libraries/:id/cuts", list)
+  router.write("PUT /libraries/:id/takes/:take_id/pins/:position", pin)
+  router.write("DELETE /libraries/:id/takes/:take_id/pins/:position", unpin)
+}
 
 data Cut is Json {
   transition: Transition,
@@ -19,6 +24,7 @@ data Cut is Json {
   take_id: Text,
   recording: Text,
   position: Int,
+  is_pinned: Bool,
   start_ms: Int,
   boundary_ms: Int?,
   end_ms: Int,
@@ -35,6 +41,7 @@ fn cut_at(state: State, library: OpenLibrary, place: Place) -> Cut {
     take_id: place.take_id,
     recording: attempt.review?.recording else panic("a usable place has been reviewed"),
     position: place.clip.position,
+    is_pinned: place.is_pinned,
     start_ms: place.clip.start_ms,
     boundary_ms: place.clip.boundary_ms,
     end_ms: place.clip.end_ms,
@@ -87,4 +94,32 @@ fn page_of(
   }
 
   Page { items, next: none }
+}
+
+// ## Pins
+
+fn pin(caller: SignedIn<Text>, request: Request, id: Str, take_id: Str, position: Int) -> Response {
+  database.write(request, caller, (state, tx) => {
+    writer = state.writer(tx)
+    library = state.library(writer, id)
+    writer.permit(:pin)
+    clip = state.pin(library, take_id, position)
+    http.json_of(200, cut_at(state, library, Place { take_id, clip, is_pinned: true }))
+  })
+}
+
+fn unpin(
+  caller: SignedIn<Text>,
+  request: Request,
+  id: Str,
+  take_id: Str,
+  position: Int,
+) -> Response {
+  database.write(request, caller, (state, tx) => {
+    writer = state.writer(tx)
+    library = state.library(writer, id)
+    writer.permit(:pin)
+    state.unpin(library, take_id, position)
+    http.empty(204)
+  })
 }

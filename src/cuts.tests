@@ -1,5 +1,8 @@
-import server/scenarios
-import ./studio { Studio, accepting, all_pages, calm_a3, judging, new_library, timed, with_studio }
+import tasks
+import server/scenarios { kill }
+import ./studio {
+  Studio, accepting, all_pages, calm_a3, hire, judging, new_library, timed, with_studio,
+}
 
 with scenarios
 
@@ -8,7 +11,8 @@ const calm_and_sad = `{"pitches":["A3"],"moods":["calm","sad"]}`
 // Each take here has its own recording, so that names it.
 fn Cut.summary(self) -> Text {
   boundary = if @boundary_ms is some(ms) { "/{ms}/" } else { "-" }
-  "{@transition} {@recording} {@position} {@start_ms}{boundary}{@end_ms}"
+  mark = if @is_pinned { " pinned" } else { "" }
+  "{@transition} {@recording} {@position} {@start_ms}{boundary}{@end_ms}{mark}"
 }
 
 fn pages_of(it: Studio, query: Str) -> List<List<Text>> {
@@ -54,7 +58,7 @@ fn accept_untimed(it: Studio) -> Session {
   expect it.producer.get("{it.library}/cuts").json_at("items.1")
     == `{"transition":"ㅊ>ㅣ","pitch":"A3","mood":"calm","take_id":"`
       + a
-      + `","recording":"a.wav","position":2,"start_ms":0,"end_ms":1000}`
+      + `","recording":"a.wav","position":2,"is_pinned":false,"start_ms":0,"end_ms":1000}`
   session
 }
 
@@ -84,11 +88,79 @@ fn Session.send_bad_timings(self) {
   }
 }
 
-test "the cuts follow the reviews" {
+fn Session.pin_places(self) {
+  reply = @it.pin(@b, 0)
+  expect reply.status() == 200
+  expect json.decode<Cut>(reply.body).summary() == "ㄱ>ㅏ b.wav 0 0/50/450 pinned"
+  expect reply.body == @it.engineer.get("{@it.library}/cuts").json_at("items.0")
+  expect @it.pin(@a, 0).status() == 200
+  expect @it.unpin(@b, 0).status() == 204
+
+  kill()
+  scenarios.start([])
+  refusal = @it.pin(@a, 3)
+  expect refusal.status() == 409 and refusal.text_at("error") == "not_usable"
+
+  (cuts, pin) = ("{@it.library}/cuts", @it.pin_path(@a, 0))
+  statuses = [@it.producer, @it.performer, hire("bo", "performer").client].map(
+    by => (by.get(cuts).status(), by.put(pin, "").status(), by.delete(pin).status())
+  )
+  expect statuses == [(200, 403, 403), (200, 403, 403), (404, 404, 404)]
+  expect cuts_of(@it)[0] == "ㄱ>ㅏ a.wav 0 100/160/400 pinned"
+}
+
+test "the cuts follow the reviews and the pins" {
   with_studio(calm_and_sad, it => {
     session = accept_untimed(it)
     session.send_timings()
     session.send_bad_timings()
+    session.pin_places()
+  })
+}
+
+// ## Pins
+
+test "only a place that's in the index can be pinned, and any place in a take can be unpinned" {
+  with_studio(calm_a3, it => {
+    take_id = it.start_take(it.add_line("가, 치나"), "A3").text_at("id")
+    expect it.pin(take_id, 0).text_at("error") == "not_usable"
+
+    expect it.review(take_id, accepting(0, 3)).status() == 200
+    positions: List<Int> = [-1, 0, 1, 2, 3, 5, Int.max_value()]
+    expect positions.map(at => it.pin(take_id, at).status()) == [409, 200, 409, 200, 409, 409, 409]
+    expect positions.all(at => it.unpin(take_id, at).status() == 204)
+    expect cuts_of(it) == ["ㄱ>ㅏ a.wav 0 0-400", "ㅊ>ㅣ a.wav 2 0-400"]
+    expect it.pin("nothing", 0).status() == 404 and it.unpin("nothing", 0).status() == 404
+  })
+}
+
+test "a pin is for one place, and replaces only the pin for the same cut" {
+  with_studio(calm_and_sad, it => {
+    Session { b, go_line, .. } = accept_untimed(it)
+    sad = it.start_take(go_line, "A3", "sad").text_at("id")
+    expect it.review(sad, accepting(0, 1, "c.wav")).status() == 200
+    for (take_id, position) in [(sad, 0), (b, 1), (b, 0), (b, 2), (b, 2)] {
+      expect it.pin(take_id, position).status() == 200
+    }
+
+    expect it.unpin(b, 0).status() == 204  // The same take's pin for this transition stays.
+    expect cuts_of(it).filter(cut => cut.ends_with("pinned"))
+      == ["ㄱ>ㅏ b.wav 2 0-900 pinned", "ㅏ>ㄱ b.wav 1 0-900 pinned", "ㄱ>ㅏ c.wav 0 0-200 pinned"]
+  })
+}
+
+test "of pins for one cut that are sent at once, just one stays" {
+  with_studio(calm_a3, it => {
+    Session { a, b, .. } = accept_untimed(it)
+    rivals = [(a, 0), (b, 0), (b, 2)]
+    statuses = simulate(only: [], () => {
+      tasks.map_index(3, at => it.pin(rivals[at].0, rivals[at].1).status())
+    })
+
+    expect statuses == [200, 200, 200]
+    cut = json.decode<Cut>(it.engineer.get("{it.library}/cuts").json_at("items.0"))
+    expect cut.is_pinned and it.unpin(cut.take_id, cut.position).status() == 204
+    expect cuts_of(it)[0] == "ㄱ>ㅏ b.wav 0 0-900"
   })
 }
 

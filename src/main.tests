@@ -50,6 +50,7 @@ fn set_up_performer(name: Str) -> Customer {
   _ = it.start_take(line, "C5")
   review = accepting(0, 2, recording: "{name}.wav")
   _ = it.review(take_id, timed(review, [(0, 90), (100, 190), (200, 290)]))
+  _ = it.pin(take_id, 0)
   _ = it.producer.put("{it.library}/needs", needs)
 
   (admin, spare) = (log_in("admin").client, log_in("{name}-performer").client)
@@ -62,6 +63,7 @@ fn set_up_performer(name: Str) -> Customer {
       "PUT /libraries/:id/needs",
       "POST DELETE /libraries/:id/lines/*",
       "PUT /libraries/:id/takes/:take_id/review",
+      "/libraries/:id/takes/:take_id/pins/:position",
     ],
     leavers: [(spare, spare.new_request("POST", "/logout", ""))],
   }
@@ -77,13 +79,21 @@ test "no sequence of requests breaks a rule" (seed: request_search.Seed) {
   request_search.run(with_server, seed, set_up_performer)
 }
 
+// A search would try every id and word in all three of their inputs, which is more than a test has
+// room for. So the outsiders send these in the scene.
+const pin_routes: [Str; 2] = [
+  "PUT /libraries/:id/takes/:take_id/pins/:position",
+  "DELETE /libraries/:id/takes/:take_id/pins/:position",
+]
+
 // This would catch a leak through a count, a page's cursor or the wording of a refusal.
 test "neither another performer nor a newcomer can tell what a performer has done" {
   set_time_limit(10m)
-  two_worlds.run(with_server, worlds => {
+  two_worlds.run(with_server, except: pin_routes, worlds => {
     (ann, bo) = (Studio("ann", hard_c5), Studio("bo", hard_c5))
     for it in [ann, bo] { it.set_limit(2) }
-    _ = bo.review(bo.start_take(bo.add_line("가치"), "C5").text_at("id"), accepting(0, 1))
+    own_take = bo.start_take(bo.add_line("가치"), "C5").text_at("id")
+    _ = bo.review(own_take, accepting(0, 1))
     take_id = ann.start_take(ann.add_line("가치"), "C5").text_at("id")
 
     outsiders = [bo.performer, join("newcomer").client]
@@ -91,13 +101,21 @@ test "neither another performer nor a newcomer can tell what a performer has don
       ann.set_limit(7)
       expect ann.start_take(ann.add_line("강물"), "C5").status() == 201
       expect ann.review(take_id, accepting(0, 3)).status() == 200
+      expect ann.pin(take_id, 1).status() == 200
       expect ann.producer.put("{ann.library}/needs", hard_c5.replace("C4", "D4")).status() == 200
       new_library(ann.producer, ann.performer_id, hard_c5)
     })
 
     worlds.also_get(["/libraries?limit=1"])
+    hidden_library = "/libraries/{hidden.text_at("id")}"
     for outsider in outsiders {
-      _ = outsider.put("/libraries/{hidden.text_at("id")}/needs", hard_c5)
+      _ = outsider.put("{hidden_library}/needs", hard_c5)
+      for library in [ann.library, bo.library, hidden_library] {
+        for place in ["{take_id}/pins/1", "{take_id}/pins/2", "{own_take}/pins/0"] {
+          _ = outsider.put("{library}/takes/{place}", "")
+          _ = outsider.delete("{library}/takes/{place}")
+        }
+      }
     }
   })
 }

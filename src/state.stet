@@ -1,6 +1,6 @@
 // The stored data, and the rules that every change to it has to follow. The tables are private, so
 // routes get their rows through access.stet.
-part access, overlaps, privacy
+part access, overlaps, pins, privacy
 
 import error
 import server/http
@@ -10,6 +10,7 @@ import ./daily_limit { Allowance, DailyLimit, Day }
 import ./index
 import ./pronunciation { Pronunciation }
 import ./review { Clip, Review, Span }
+import ./sounds { Transition }
 import ./styles { Mood, Needs, Style }
 
 // The library's own role for the studio's admin, who hands out the roles below.
@@ -83,6 +84,7 @@ pub type State {
   lines: store.Table<(Text, Text), Line> = store.Table(),  // by library and id
   limits: store.Table<Text, DailyLimit> = store.Table(),   // by performer
   takes: store.Table<(Text, Text), Take, store.InMemory, TakeIndexes> = store.Table(),
+  pins: store.Table<PinKey, Pin, store.InMemory, PinIndexes> = store.Table(),
 }
 
 pub State is store.Tables
@@ -96,7 +98,7 @@ pub State is saved_state.Stored {
   // Where one has a `proved require`, it's also proved that no route breaks it.
   fn rules(before: State, after: State, edit tx: Tx) {
     // A new table won't compile until it's listed here.
-    State { roles, libraries, lines, limits, takes } = after
+    State { roles, libraries, lines, limits, takes, pins } = after
 
     only_admin = roles.all_changes(before.roles, (_, _, _) => tx.role >= admin_role)
     kept_only_admin = tx.keeps_rule("only the admin gives roles", only_admin)
@@ -193,6 +195,10 @@ pub State is saved_state.Stored {
     takes_fit =
       takes.all_changes(before.takes, ((id, _), _, _) => takes.count_under(id) <= max_takes)
     tx.guard_rule("the takes fit", takes_fit, message: "A library has at most 50,000 takes.")
+
+    engineers_pins = pins.all_changes(before.pins, (_, _, _) => own_roles.has(:engineer))
+    kept_engineers_pins = tx.keeps_rule("only an engineer pins or unpins", engineers_pins)
+    proved require kept_engineers_pins
   }
 }
 

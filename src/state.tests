@@ -186,6 +186,28 @@ test "only an engineer reviews a take" {
     == ["engineer"]
 }
 
+// ## Pins
+
+fn accepted_take() -> Take {
+  part = Part { verdict: :accepted, first_sound: 0, last_sound: 1, start_ms: 0, end_ms: 200 }
+  with_review(Review { recording: "a.wav", parts: [part] })
+}
+
+fn pin_for_go() -> Pin {
+  Pin { style: demanding_take().style, transition: Transition { first: :g, second: :a } }
+}
+
+test "only an engineer pins or unpins" {
+  key: PinKey = ("voice", "first", 0)
+  pin = pin_for_go()
+  var before = staffed()
+  before.takes.insert(("voice", "first"), accepted_take())
+  expect who_may(before, state => state.pins.put(key, pin)) == ["engineer"]
+
+  before.pins.put(key, pin)
+  expect who_may(before, state => state.pins.remove(key)) == ["engineer"]
+}
+
 // ## Takes that share a recording
 
 // Each part has one sound, and lies between a pair of these times.

@@ -157,4 +157,16 @@ pub fn Studio.review(self, take_id: Str, body: Str) -> Reply {
   @engineer.put("{@library}/takes/{take_id}/review", body)
 }
 
+pub fn Studio.pin_path(self, take_id: Str, position: Int) -> Text {
+  "{@library}/takes/{take_id}/pins/{position}"
+}
+
+pub fn Studio.pin(self, take_id: Str, position: Int) -> Reply {
+  @engineer.put(@pin_path(take_id, position), "")
+}
+
+pub fn Studio.unpin(self, take_id: Str, position: Int) -> Reply {
+  @engineer.delete(@pin_path(take_id, position))
+}
+
 pub fn Studio.prompt(self) -> Reply { @performer.get("{@library}/prompt") }
