@@ -109,12 +109,57 @@ fn Session.pin_places(self) {
   expect cuts_of(@it)[0] == "ㄱ>ㅏ a.wav 0 100/160/400 pinned"
 }
 
-test "the cuts follow the reviews and the pins" {
+const start_of_a: Text = judging("accepted", sounds: (0, 1), ms: (0, 400), recording: "a.wav")
+
+fn Session.review_pinned_place(self) {
+  @review(@a, start_of_a)
+  expect cuts_of(@it) == ["ㄱ>ㅏ a.wav 0 0-400 pinned", "ㅏ>ㄱ b.wav 1 50/450/530"]
+  expect cuts_of(@it, "untimed=true") == ["ㄱ>ㅏ a.wav 0 0-400 pinned"]
+
+  for body in [start_of_a.replace("}]}", `,"mood":"sad"}]}`), start_of_a] {
+    @review(@a, body)
+    expect cuts_of(@it) == ["ㄱ>ㅏ b.wav 2 450/530/620", "ㅏ>ㄱ b.wav 1 50/450/530"]
+  }
+}
+
+const only_sad = `{"pitches":["A3"],"moods":["sad"]}`
+
+fn Session.drop_calm(self) {
+  expect @it.pin(@b, 0).status() == 200
+  set_needs(@it, only_sad)
+  expect cuts_of(@it).is_empty()
+  refusal = @it.pin(@b, 2)
+  expect refusal.status() == 409 and refusal.text_at("error") == "not_usable"
+
+  set_needs(@it, calm_and_sad)
+  restored = cuts_of(@it)
+  expect restored[0] == "ㄱ>ㅏ b.wav 0 0/50/450 pinned"
+  expect @it.producer.delete("{@it.library}/lines/{@go_line}").status() == 204
+  expect cuts_of(@it) == restored
+  expect @it.unpin(@b, 0).status() == 204
+  expect cuts_of(@it)[0] == "ㄱ>ㅏ b.wav 2 450/530/620"
+}
+
+fn Session.record_sad(self) {
+  c = @it.start_take(@value_line, "A3", "sad").text_at("id")
+  @review(c, judging("accepted", sounds: (0, 1), ms: (0, 300), recording: "c.wav"))
+  (first, second, sad) =
+    ("ㄱ>ㅏ b.wav 2 450/530/620", "ㅏ>ㄱ b.wav 1 50/450/530", "ㄱ>ㅏ c.wav 0 0-300")
+  expect pages_of(@it, "limit=1") == [[first], [second], [sad]]
+  expect cuts_of(@it, searching("ㄱ>ㅏ")) == [first, sad]
+  set_needs(@it, needs_of(["A3"], ["sad", "calm"]))
+  expect cuts_of(@it) == [sad, first, second]
+}
+
+test "the cuts follow the reviews, the pins and the needs" {
   with_studio(calm_and_sad, it => {
     session = accept_untimed(it)
     session.send_timings()
     session.send_bad_timings()
     session.pin_places()
+    session.review_pinned_place()
+    session.drop_calm()
+    session.record_sad()
   })
 }
 
@@ -144,8 +189,55 @@ test "a pin is for one place, and replaces only the pin for the same cut" {
     }
 
     expect it.unpin(b, 0).status() == 204  // The same take's pin for this transition stays.
-    expect cuts_of(it).filter(cut => cut.ends_with("pinned"))
+    expect pinned_cuts(it)
       == ["ㄱ>ㅏ b.wav 2 0-900 pinned", "ㅏ>ㄱ b.wav 1 0-900 pinned", "ㄱ>ㅏ c.wav 0 0-200 pinned"]
+  })
+}
+
+fn pinned_cuts(it: Studio) -> List<Text> { cuts_of(it).filter(cut => cut.ends_with("pinned")) }
+
+test "a review removes just the pins that it leaves unusable, and a refused one removes none" {
+  with_studio(calm_a3, it => {
+    Session { a, b, .. } = accept_untimed(it)
+    for (take_id, position) in [(a, 0), (b, 1), (a, 2)] { _ = it.pin(take_id, position) }
+    before = pinned_cuts(it)
+    expect it.review(a, accepting(0, 1, "b.wav")).text_at("error") == "recording_overlap"
+    expect it.review(a, accepting(3, 4)).text_at("error") == "bad_part"
+    expect before.size == 3 and pinned_cuts(it) == before
+
+    // The same transition is still usable in this take, but at another place.
+    expect it.pin(b, 0).status() == 200
+    for body in [accepting(1, 3, "b.wav"), accepting(0, 3, "d.wav")] {
+      expect it.review(b, body).status() == 200
+    }
+
+    expect pinned_cuts(it) == ["ㅊ>ㅣ a.wav 2 0-1000 pinned", "ㅏ>ㄱ d.wav 1 0-400 pinned"]
+  })
+}
+
+test "a hidden pin returns, unless a review or an engineer has removed it meanwhile" {
+  with_studio(calm_and_sad, it => {
+    Session { a, .. } = accept_untimed(it)
+    for position in 0..3 { expect it.pin(a, position).status() == 200 }
+    set_needs(it, only_sad)
+    expect it.unpin(a, 0).status() == 204
+    for body in [accepting(0, 2), whole_a] { expect it.review(a, body).status() == 200 }
+
+    set_needs(it, calm_and_sad)
+    expect pinned_cuts(it) == ["ㅏ>ㅊ a.wav 1 0-1000 pinned"]
+  })
+}
+
+test "a pin that races a rejection doesn't come back with its place" {
+  with_studio(calm_a3, it => {
+    Session { a, .. } = accept_untimed(it)
+    statuses = simulate(only: [], () => tasks.map_index(2, at => {
+      if at == 0 { it.pin(a, 0).status() } else { it.review(a, accepting(1, 3)).status() }
+    }))
+
+    expect statuses == [200, 200] or statuses == [409, 200]
+    expect it.review(a, whole_a).status() == 200
+    expect pinned_cuts(it).is_empty()
   })
 }
 

@@ -38,3 +38,17 @@ pub fn State.unpin(edit self, library: OpenLibrary, take_id: Str, position: Int)
   if not @takes.has((library.id, take_id)) { fail error.not_found() }
   @pins.remove((library.id, take_id, position))
 }
+
+// A take's pins whose places aren't usable. The needs have no say, so a hidden pin can return.
+fn State.stale_pins(self, library_id: Str, take_id: Str) -> List<PinKey> {
+  pinned = @pins.all().under((library_id, take_id)).keys()
+  if pinned.is_empty() { return [] }  // This spares most reviews the rest.
+
+  attempt = @takes.get((library_id, take_id)) else return pinned
+  clips = attempt.clips()
+  pinned.filter(key => {
+    pin = @pins.get(key)
+    is_usable = clips.any(clip => clip.position == key.2 and clip.transition == pin?.transition)
+    not is_usable or pin?.style != attempt.style
+  })
+}

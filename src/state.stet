@@ -199,6 +199,17 @@ pub State is saved_state.Stored {
     engineers_pins = pins.all_changes(before.pins, (_, _, _) => own_roles.has(:engineer))
     kept_engineers_pins = tx.keeps_rule("only an engineer pins or unpins", engineers_pins)
     proved require kept_engineers_pins
+
+    // A new pin could break this, and so could a new review.
+    pins_usable = pins.all_changes(before.pins, (key, _, new_pin) => {
+      new_pin is none or not after.stale_pins(key.0, key.1).has(key)
+    })
+      and takes.all_changes(before.takes, ((library_id, id), old_take, _) => {
+        old_take is none or after.stale_pins(library_id, id).is_empty()
+      })
+
+    kept_pins_usable = tx.keeps_rule("a pin is on a usable place", pins_usable)
+    proved require kept_pins_usable
   }
 }
 
@@ -301,7 +312,7 @@ pub fn State.start_take(
   @takes.insert((library.id, id), attempt)
 }
 
-// This replaces any earlier review.
+// This replaces any earlier review, and removes the pins that it leaves unusable.
 pub fn State.set_review(edit self, library: OpenLibrary, take_id: Str, review: Review) {
   claim succeeds
     == ((old self).stored_take(library, take_id) is some(judged)
@@ -325,4 +336,5 @@ pub fn State.set_review(edit self, library: OpenLibrary, take_id: Str, review: R
 
   attempt.review = review
   @takes.put((library.id, take_id), attempt)
+  for key in @stale_pins(library.id, take_id) { @pins.remove(key) }
 }

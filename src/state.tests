@@ -208,6 +208,25 @@ test "only an engineer pins or unpins" {
   expect who_may(before, state => state.pins.remove(key)) == ["engineer"]
 }
 
+test "a pin is on a usable place" {
+  var before = staffed()
+  before.takes.insert(("voice", "first"), accepted_take())
+  pin = pin_for_go()
+  sad = json.decode<Needs>(`{"pitches":["C4"],"moods":["sad"]}`).styles()[0]
+  expect who_may(before, state => state.pins.put(("voice", "first", 1), pin)).is_empty()
+  expect who_may(before, state => state.pins.put(("voice", "nothing", 0), pin)).is_empty()
+  for misfiled in [
+    Pin { ..pin, style: sad },
+    Pin { ..pin, transition: Transition { first: :n, second: :a } },
+  ] {
+    expect who_may(before, state => state.pins.put(("voice", "first", 0), misfiled)).is_empty()
+  }
+
+  before.pins.put(("voice", "first", 0), pin)
+  rejected = with_review(judged("a.wav", [(0, 200)]))
+  expect who_may(before, state => state.takes.put(("voice", "first"), rejected)).is_empty()
+}
+
 // ## Takes that share a recording
 
 // Each part has one sound, and lies between a pair of these times.
