@@ -63,10 +63,30 @@ data SeenEntry is Json {
   transitions: List<SeenClip>,
 }
 
+data SeenCut is Json {
+  transition: Text,
+  pitch: Text,
+  mood: Text,
+  take_id: Text,
+  recording: Text,
+  position: Int,
+  is_pinned: Bool,
+  start_ms: Int,
+  boundary_ms: Int?,
+  end_ms: Int,
+}
+
 // ## The model
 
 data ModelLine { id: Text, script: Script }
-data ModelReview { recording: Text, judged_ms: Set<Int>, clips: List<SeenClip> }
+
+data ModelReview {
+  recording: Text,
+  judged_ms: Set<Int>,
+  clips: List<SeenClip>,
+  sound_ms: Map<Int, Int>,  // how long each timed sound lasts, by position
+}
+
 data ModelTake { id: Text, line: ModelLine, manner: Manner, review: ModelReview? = none }
 
 data Marks is Json { pitches: List<Text> = [], moods: List<Text> = [] }
@@ -79,6 +99,7 @@ data ModelLibrary {
   lines: List<ModelLine> = [],
   takes: List<ModelTake> = [],
   reviews_sent: Int = 0,
+  pins: List<(Text, Int)> = [],  // by take and position
 }
 
 // Times are in minutes from the first day's midnight in UTC.
@@ -190,6 +211,53 @@ fn ModelLibrary.index(self, search: ModelSearch) -> List<SeenEntry> {
     .filter(entry => not entry.transitions.is_empty())
 }
 
+// Every place in the index, by take and then by position.
+fn ModelLibrary.places(self, search: ModelSearch) -> List<SeenCut> {
+  @index(search).flat_map(entry => entry.transitions.map(clip => SeenCut {
+    transition: clip.transition,
+    pitch: entry.pitch,
+    mood: entry.mood,
+    take_id: entry.take_id,
+    recording: entry.recording,
+    position: clip.position,
+    is_pinned: @pins.has((entry.take_id, clip.position)),
+    start_ms: clip.start_ms,
+    boundary_ms: clip.boundary_ms,
+    end_ms: clip.end_ms,
+  }))
+}
+
+fn SeenCut.rivals(self) -> ModelSearch {
+  ModelSearch { transition: @transition, pitch: @pitch, mood: @mood }
+}
+
+fn ModelLibrary.shorter_sound_ms(self, place: SeenCut) -> Int {
+  review = @takes.first_where(made => made.id == place.take_id)?.review else panic("it's reviewed")
+  lengths = [0, 1].map(next => review.sound_ms.get(place.position + next) else panic("it's timed"))
+  min(lengths[0], lengths[1])
+}
+
+// The sorts are stable, which settles ties.
+fn ModelLibrary.cut_among(self, places: [SeenCut]) -> SeenCut {
+  if places.first_where(place => place.is_pinned) is some(pinned) { return pinned }
+
+  timed = places.filter(place => place.boundary_ms is not none)
+  if timed.is_empty() {
+    places.sorted_by(place => place.end_ms - place.start_ms)[0]
+  } else {
+    timed.sorted_by(place => -@shorter_sound_ms(place))[0]
+  }
+}
+
+fn ModelLibrary.cuts(self, search: ModelSearch) -> List<SeenCut> {
+  found = @places(search)
+  @manners().flat_map(manner => {
+    places = found.filter(place => place.pitch == manner.pitch and place.mood == manner.mood)
+    pairs = Set.of(places.map(place => place.transition)).keys().sorted_by(pair => pair.char_list())
+    pairs.map(pair => @cut_among(places.filter(place => place.transition == pair)))
+  })
+}
+
 // ## Taking a step on both
 
 type Few = Int where 0 <= it <= 3
@@ -254,6 +322,9 @@ type Step =
   | judge(Few, List<Stretch>, Placing?)
   | judge_all(List<Stretch>, [Placing; 3])
   | accept_waiting
+  | pin(back: Few, position: Few)
+  | pin_losers
+  | unpin(back: Few, position: Few)
   | supply(Script)
   | withdraw(Few)
   | set_needs(needed: Picks, demanding: Marking?)
@@ -392,7 +463,7 @@ fn ModelLibrary.judge(edit self, take_at: Size, stretches: [Stretch], placing: P
 
   expect reply.status() == 200
 
-  var clips = List<SeenClip>()
+  var clips = List<SeenClip>(), sound_ms = Map<Int, Int>()
   for SentPart {
     verdict,
     first_sound,
@@ -414,13 +485,38 @@ fn ModelLibrary.judge(edit self, take_at: Size, stretches: [Stretch], placing: P
         clip.start_ms = first.start_ms
         clip.boundary_ms = second.start_ms
         clip.end_ms = second.end_ms
+        sound_ms[position] = first.end_ms - first.start_ms
+        sound_ms[position + 1] = second.end_ms - second.start_ms
       }
 
       clips.push(clip)
     }
   }
 
-  @takes[take_at].review = ModelReview { recording, judged_ms, clips }
+  @takes[take_at].review = ModelReview { recording, judged_ms, clips, sound_ms }
+  @pins.retain(((id, position)) => id != made.id or clips.any(clip => clip.position == position))
+}
+
+fn ModelLibrary.pin(edit self, take_id: Str, position: Int) {
+  reply = @server.pin(take_id, position)
+  found = @places(ModelSearch {}).filter(it => it.take_id == take_id and it.position == position)
+  [place] = found else {
+    expect reply.status() == 409 and reply.text_at("error") == "not_usable"
+    return
+  }
+
+  expect reply.status() == 200
+  expect json.decode<SeenCut>(reply.body) == SeenCut { ..place, is_pinned: true }
+  for rival in @places(place.rivals()) { @forget_pin(rival.take_id, rival.position) }
+  @pins.push((take_id, position))
+}
+
+fn ModelLibrary.forget_pin(edit self, take_id: Str, position: Int) {
+  @pins.retain(pin => pin.0 != take_id or pin.1 != position)
+}
+
+fn ModelLibrary.recent_take(self, back: Few) -> Text? {
+  if @takes.is_empty() { none } else { @takes[@takes.size - 1 - back % @takes.size].id }
 }
 
 // A scene begins at 09:00 UTC.
@@ -455,6 +551,17 @@ fn Model.apply(edit self, library_at: Size, step: Step) {
         library.judge(at, [Stretch { extra: 3, hearing: :good }; 2], none)
       }
     }
+    :pin(back, position) => if library.recent_take(back) is some(id) { library.pin(id, position) }
+    :pin_losers => {
+      cuts = library.cuts(ModelSearch {})
+      for place in library.places(ModelSearch {}).filter(it => not cuts.has(it)) {
+        library.pin(place.take_id, place.position)
+      }
+    }
+    :unpin(back, position) => if library.recent_take(back) is some(id) {
+      expect server.unpin(id, position).status() == 204
+      library.forget_pin(id, position)
+    }
     :supply(script) => library.lines.push(ModelLine { id: server.add_line(script.text), script })
     :withdraw(at) => if at < library.lines.size {
       line = library.lines.remove(at)
@@ -467,7 +574,7 @@ fn Model.apply(edit self, library_at: Size, step: Step) {
       server.set_performer_roles(@admin, if has_role { ["performer"] } else { [] })
       performer.has_role = has_role
     }
-    :search(number, pitch, mood) => library.compare_index(ModelSearch {
+    :search(number, pitch, mood) => library.compare_lists(ModelSearch {
       transition: number.map(at => distinct_pairs(Script.all)[at]),
       pitch: pitch.map(at => all_pitches[at % 2]),
       mood: mood.map(at => all_moods[at % 2]),
@@ -489,12 +596,21 @@ fn Model.pass_hours(edit self, hours: Int) {
 
 // ## Comparing them
 
-fn ModelLibrary.compare_index(self, search: ModelSearch) {
+fn ModelLibrary.compare_lists(self, search: ModelSearch) {
   // An empty value filters nothing.
   query = "transition={(search.transition else "").percent_encode()}"
     + "&pitch={search.pitch else ""}&mood={search.mood else ""}"
   pages = all_pages<SeenEntry>(@server.producer, "{@server.library}/index?limit=2&{query}")
   expect pages.flat_map(page => page) == @index(search)
+
+  cuts = @cuts(search)
+  expect @served_cuts(query) == cuts
+  expect @served_cuts("{query}&untimed=true") == cuts.filter(cut => cut.boundary_ms is none)
+}
+
+fn ModelLibrary.served_cuts(self, query: Str) -> List<SeenCut> {
+  all_pages<SeenCut>(@server.producer, "{@server.library}/cuts?limit=3&{query}")
+    .flat_map(page => page)
 }
 
 fn Model.compare(self) {
@@ -518,7 +634,7 @@ fn Model.compare(self) {
 
     progress = server.producer.get("{server.library}/progress")
     expect json.decode<SeenProgress>(progress.body) == library.progress()
-    library.compare_index(ModelSearch {})
+    library.compare_lists(ModelSearch {})
   }
 }
 
@@ -537,7 +653,7 @@ fn Model.new(first: Studio) -> Model {
 const opening_needs =
   `{"pitches":["C5","C4"],"moods":["angry","calm"],"demanding":{"pitches":["C5"]}}`
 
-test "the prompt, progress and the index agree with a slow model" (
+test "the prompt, progress, the index and the cuts agree with a slow model" (
   first: Script,
   second: Script,
   steps: [(Few, Step); 50],
