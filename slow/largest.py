@@ -1,7 +1,9 @@
 #!/usr/bin/env python3
 """Fills one library to every limit at once, and times each route on it.
 
-Usage: slow/largest.py PROGRAM [LINES SYLLABLES MOODS TAKES]
+Usage: slow/largest.py PROGRAM [LINES SYLLABLES STYLES TAKES]
+
+Run it with 1 for STYLES too, since each page of cuts then has to read every take.
 """
 import http.client
 import json
@@ -15,10 +17,11 @@ import time
 from concurrent.futures import ThreadPoolExecutor
 
 PROGRAM = os.path.abspath(sys.argv[1])
-LINES, SYLLABLES, MOODS, TAKES = map(int, sys.argv[2:] or [10_000, 200, 64, 50_000])
+LINES, SYLLABLES, STYLES, TAKES = map(int, sys.argv[2:] or [10_000, 200, 256, 50_000])
 PORT = os.environ.get("PORT", "8097")
 LOGIN = {"name": "admin", "password": "a long password"}
-PITCHES = ["A3", "D4", "G4", "C5"]
+PITCHES = ["A3", "D4", "G4", "C5"][:STYLES]
+MOODS = STYLES // len(PITCHES)
 local = threading.local()
 
 
@@ -30,7 +33,7 @@ def call(method, path, body=None, expected=(200, 201)):
     response = local.connection.getresponse()
     reply = response.read()
     assert response.status in expected, (method, path, response.status, reply[:200])
-    return json.loads(reply)
+    return json.loads(reply or "null")
 
 
 def timed(method, path, body=None, **options):
@@ -59,15 +62,16 @@ def random_line():
 
 
 def slate(number):
-    return {"line_id": line_ids[number % LINES], "pitch": PITCHES[number % 4], "mood": moods[number // 4 % MOODS]}
+    mood, pitch = divmod(number % STYLES, len(PITCHES))
+    return {"line_id": line_ids[number % LINES], "pitch": PITCHES[pitch], "mood": moods[mood]}
 
 
 def review_in_parts(number, size):
-    """The takes lie end to end in one recording, and each sound lasts 1 ms."""
-    start = number * 3 * SYLLABLES
+    """The takes lie end to end in one recording, and each sound has 100 ms."""
+    start = number * 300 * SYLLABLES
     parts = [
         {"verdict": "accepted", "first_sound": at, "last_sound": at + size - 1}
-        | {"start_ms": start + at, "end_ms": start + at + size}
+        | {"start_ms": start + at * 100, "end_ms": start + (at + size) * 100}
         for at in range(0, 3 * SYLLABLES, size)
     ]
     return {"recording": "a" * 1000, "parts": parts}
@@ -79,6 +83,32 @@ def start_take(number):
 
 def accept(number):
     call("PUT", f"{library}/takes/{take_ids[number]}/review", review_in_parts(number, 3 * SYLLABLES))
+
+
+def send_timings(number):
+    review = review_in_parts(number, 3 * SYLLABLES)
+    [part] = review["parts"]
+    starts = range(part["start_ms"], part["end_ms"], 100)
+    lengths = random.choices(range(1, 101), k=len(starts))
+    part["timings"] = [{"start_ms": start, "end_ms": start + length} for start, length in zip(starts, lengths)]
+    call("PUT", f"{library}/takes/{take_ids[number]}/review", review)
+
+
+def time_cuts(query):
+    """Reads every page, and returns how many cuts there are."""
+    local.__dict__.clear()
+    began, cursor, count = time.monotonic(), "", 0
+    while cursor is not None:
+        page = call("GET", f"{library}/cuts?{query}&from={cursor}")
+        cursor, count = page["next"], count + len(page["items"])
+    seconds = time.monotonic() - began
+    print(f"{seconds:7.3f} s  GET /cuts?{query}, all {count} of them", flush=True)
+    assert seconds < 120
+    return count
+
+
+def show_memory():
+    print("Memory in KiB:", subprocess.check_output(["ps", "-o", "rss=", str(server.pid)], text=True))
 
 
 def time_reads(title):
@@ -120,13 +150,27 @@ with tempfile.TemporaryDirectory() as data:
         refusal = timed("PUT", f"/takes/{take_ids[0]}/review", review_in_parts(TAKES - 1, 1), expected=[409])
         assert take_ids[-1] in refusal["message"], refusal
         time_reads("With every take reviewed:")
+        untimed = time_cuts("limit=200&untimed=true")
+        show_memory()
+
+        with ThreadPoolExecutor(8) as pool:
+            list(pool.map(send_timings, range(TAKES)))
+            pins = [f"{library}/takes/{take_ids[0]}/pins/{at}" for at in range(3 * SYLLABLES - 1)]
+            list(pool.map(lambda path: call("PUT", path), pins))
+        time_reads("With every sound timed:")
+        assert time_cuts("limit=200") == time_cuts("limit=50") == untimed
+        assert time_cuts("untimed=true") == 0
+        timed("PUT", f"/takes/{take_ids[1]}/pins/0")
+        timed("DELETE", f"/takes/{take_ids[1]}/pins/0", expected=[204])
+        timed("PUT", f"/takes/{take_ids[0]}/review", review_in_parts(0, 2))
+        show_memory()
 
         server.kill()
         server.wait()
         began = time.monotonic()
         server = start(data)
         time_reads(f"After a restart, which took {time.monotonic() - began:.1f} s:")
-        print("Memory in KiB:", subprocess.check_output(["ps", "-o", "rss=", str(server.pid)], text=True))
+        show_memory()
     finally:
         server.kill()
         server.wait()

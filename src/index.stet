@@ -37,6 +37,9 @@ fn show(
   })
 }
 
+// This is enough for a page of the usual size, even if every line is as long as it can be.
+const max_page_bytes = 2 << 20
+
 // The store decides which takes are on which page, so it's only tested that none is skipped.
 fn page_of(state: State, library: OpenLibrary, query: PageQuery, search: Search) -> Page<Entry> {
   claim every entry in result.items {
@@ -46,7 +49,7 @@ fn page_of(state: State, library: OpenLibrary, query: PageQuery, search: Search)
 
   page = state.takes_of(library).page(query.from, query.limit, ((_, take_id), attempt) => {
     entry_of(take_id, attempt, library.needs, search)
-  })
+  }, max_bytes: max_page_bytes)
 
   prove every entry in page.items {
     any key: (Text, Text) {

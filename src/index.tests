@@ -116,6 +116,18 @@ test "a page has 50 takes unless more are asked for, and at most 200" {
   })
 }
 
+test "a page has room for 50 takes of the longest line" {
+  set_time_limit(2m)
+  with_studio(calm_c4, it => {
+    line = it.add_line("강".repeat(200))
+    for number in 0..50 {
+      _ = it.review(it.start_take(line, "C4").text_at("id"), accepting(0, 599, "{number}"))
+    }
+
+    expect pages_of(it, "pitch=C4").size == 1
+  })
+}
+
 test "a review that changes between two pages makes the index skip no other take" {
   with_studio(calm_c4, it => {
     line = it.add_line("가")

@@ -322,6 +322,7 @@ type Step =
   | judge(Few, List<Stretch>, Placing?)
   | judge_all(List<Stretch>, [Placing; 3])
   | accept_waiting
+  | record_rivals(line: Few, shapes: [[Few; 4]?; 3])
   | pin(back: Few, position: Few)
   | pin_losers
   | unpin(back: Few, position: Few)
@@ -549,6 +550,17 @@ fn Model.apply(edit self, library_at: Size, step: Step) {
     :accept_waiting => for at in 0..library.takes.size {
       if library.takes[at].review is none {
         library.judge(at, [Stretch { extra: 3, hearing: :good }; 2], none)
+      }
+    }
+    // Other steps seldom give one transition several good places to choose from.
+    :record_rivals(at, shapes) => if not library.lines.is_empty() {
+      line = library.lines[at % library.lines.size]
+      for timed in shapes {
+        take_at = library.takes.size
+        library.record(edit performer, line, library.manners().reversed()[0], @now)
+        if take_at < library.takes.size {
+          library.judge(take_at, [Stretch { extra: 3, hearing: :good, shapes: timed }; 2], none)
+        }
       }
     }
     :pin(back, position) => if library.recent_take(back) is some(id) { library.pin(id, position) }
