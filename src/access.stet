@@ -138,12 +138,11 @@ pub fn State.takes_in(self, library: OpenLibrary, style: Style) -> List<Text> {
 
 // Unlike `find_take`, this doesn't copy the take.
 pub fn State.clips_of(self, library: OpenLibrary, take_id: Str) -> List<Clip> {
-  claim succeeds == (@stored_take(library, take_id) is not none)
-  claim if succeeds and @stored_take(library, take_id) is some(attempt) {
-    every clip: Clip { result.has(clip) == index.is_usable_in(attempt, clip) }
-  }
+  claim @stored_take(library, take_id) is some(attempt)
+    and every clip: Clip { result.has(clip) == index.is_usable_in(attempt, clip) }
 
-  error.found(@takes.read((library.id, take_id), attempt => attempt.clips()))
+  @takes.read((library.id, take_id), attempt => attempt.clips())
+    else panic("the id came from `takes_in`")
 }
 
 // No take is ever removed, so a library that's full stays so.

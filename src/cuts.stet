@@ -32,7 +32,38 @@ data Cut is Json {
 
 fn Cut.style(self) -> Style { Style { pitch: @pitch, mood: @mood } }
 
+spec fn Cut.shows(self, place: Place, state: State, library: OpenLibrary) -> Bool {
+  state.stored_take(library, place.take_id) is some(attempt)
+    and @transition == place.clip.transition
+    and @pitch == attempt.style.pitch
+    and @mood == attempt.style.mood
+    and @take_id == place.take_id
+    and @recording == attempt.review?.recording
+    and @position == place.clip.position
+    and @is_pinned == place.is_pinned
+    and @start_ms == place.clip.start_ms
+    and @boundary_ms == place.clip.boundary_ms
+    and @end_ms == place.clip.end_ms
+}
+
+// Whether the voice can safely be built from this audio.
+spec fn Cut.is_accepted(self, state: State, library: OpenLibrary) -> Bool {
+  attempt = state.stored_take(library, @take_id) else return false
+  review = attempt.review else return false
+  attempt.style == @style()
+    and attempt.line.pronunciation.has_at(@position, @transition)
+    and review.recording == @recording
+    and any part in review.parts {
+      part.accepts(@position, attempt.style) and part.start_ms <= @start_ms < @end_ms <= part.end_ms
+    }
+}
+
 fn cut_at(state: State, library: OpenLibrary, place: Place) -> Cut {
+  claim if succeeds { result.shows(place, state, library) }
+  claim if succeeds and place.is_usable(state, library, result.style()) {
+    result.is_accepted(state, library)
+  }
+
   attempt = state.find_take(library, place.take_id)
   Cut {
     transition: place.clip.transition,
@@ -71,6 +102,16 @@ fn page_of(
   search: Search,
   only: CutFilter,
 ) -> Page<Cut> {
+  claim if succeeds {
+    every cut in result.items {
+      library.needs.has(cut.style()) and any place: Place {
+        cut.shows(place, state, library) and place.is_best(state, library, cut.style())
+      }
+    }
+  }
+
+  claim if succeeds { result.items.all(cut => cut.is_accepted(state, library)) }
+
   so_far = bookmark.read(library, query.from)
   var items = List<Cut>()
   for style in library.needs.styles() {

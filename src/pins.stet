@@ -7,48 +7,132 @@ type PinKey = (Text, Text, Int)
 // Which cut the place is pinned for. The take says so too, but an index sees only this row.
 pub data Pin { style: Style, transition: Transition }
 
-data PinIndexes { cuts: store.Index<(Text, Int, Text, Text)> }
+// A library, a pitch, a mood and a transition's two sounds.
+type CutKey = (Text, Int, Text, Text, Text)
 
-fn cut_key_of(library_id: Str, pin: Pin) -> (Text, Int, Text, Text) {
-  (library_id, pin.style.pitch.semitones_above_c0, "{pin.style.mood}", "{pin.transition}")
+data PinIndexes { cuts: store.Index<CutKey> }
+
+fn cut_key_of(library_id: Str, pin: Pin) -> CutKey {
+  (first, second) = pin.transition.labels()
+  (library_id, pin.style.pitch.semitones_above_c0, pin.style.mood.name, first, second)
 }
 
 PinIndexes is store.Indexes<PinKey, Pin> {
   fn add_keys(edit self, key: PinKey, pin: Pin) { @cuts.add_unique(cut_key_of(key.0, pin)) }
 }
 
+pub spec fn State.stored_pin(self, library: OpenLibrary, take_id: Text, position: Int) -> Pin? {
+  @pins.row((library.id, take_id, position))
+}
+
+// Whether the take has this pin's transition at that position, and it's usable in the pin's style.
+spec fn Pin.fits(self, attempt: Take, position: Int) -> Bool {
+  review = attempt.review else return false
+  attempt.style == @style
+    and attempt.line.pronunciation.has_at(position, @transition)
+    and review.parts.any(part => part.accepts(position, @style))
+}
+
+fn Pin.is_usable_in(self, attempt: Take, position: Int) -> Bool {
+  claim result == @fits(attempt, position)
+
+  attempt.style == @style
+    and attempt.clips().any(clip => clip.position == position and clip.transition == @transition)
+}
+
 pub fn State.pinned_positions(self, library: OpenLibrary, take_id: Str) -> List<Int> {
+  claim every position: Int {
+    result.has(position) == (@stored_pin(library, take_id, position) is not none)
+  }
+
   @pins.all().under((library.id, take_id)).keys().map(key => key.2)
+}
+
+// The library's pins for the same cut. The index allows only one.
+fn State.pins_like(self, library_id: Str, pin: Pin) -> List<PinKey> {
+  claim every key: PinKey {
+    result.has(key) == (key.0 == library_id and @pins.row(key) == pin)
+  }
+
+  proof sounds.have_distinct_labels()
+  @pins.all_with_key(it => it.cuts, cut_key_of(library_id, pin)).keys()
 }
 
 // This replaces any other pin for the same cut, and returns what's at the place.
 pub fn State.pin(edit self, library: OpenLibrary, take_id: Str, position: Int) -> Clip {
+  claim succeeds
+    == (@stored_take(library, take_id) is some(judged)
+      and library.needs.has(judged.style)
+      and any found: Clip {
+        found.position == position and index.is_usable_in(judged, found)
+      })
+
+  claim if succeeds {
+    @stored_take(library, take_id) is some(judged)
+      and result.position == position
+      and index.is_usable_in(judged, result)
+      and @stored_pin(library, take_id, position)
+        == Pin { style: judged.style, transition: result.transition }
+  }
+
+  // Its rivals go, and every other pin stays.
+  claim every key: PinKey {
+    if succeeds and key != (library.id, take_id, position) {
+      was = (old @pins).row(key)
+      is_rival = key.0 == library.id and was == @stored_pin(library, take_id, position)
+      @pins.row(key) == if is_rival { none } else { was }
+    }
+  }
+
+  claim identical(self, State { ..old self, pins: @pins })
+
   attempt = @find_take(library, take_id)
   clips = if library.needs.has(attempt.style) { attempt.clips() } else { [] }
   clip = clips.first_where(it => it.position == position)
     else fail error.conflict("that place isn't in the index", code: "not_usable")
 
   pin = Pin { style: attempt.style, transition: clip.transition }
-  if @pins.find(it => it.cuts, cut_key_of(library.id, pin)) is some((key, _)) { @pins.remove(key) }
+  @remove_pins(@pins_like(library.id, pin))
   @pins.put((library.id, take_id, position), pin)
   clip
 }
 
 pub fn State.unpin(edit self, library: OpenLibrary, take_id: Str, position: Int) {
+  claim succeeds == (@stored_take(library, take_id) is not none)
+  claim if succeeds { @stored_pin(library, take_id, position) is none }
+  claim @pins.differs_only_at(old @pins, (library.id, take_id, position))
+  claim identical(self, State { ..old self, pins: @pins })
+
   if not @takes.has((library.id, take_id)) { fail error.not_found() }
   @pins.remove((library.id, take_id, position))
 }
 
 // A take's pins whose places aren't usable. The needs have no say, so a hidden pin can return.
 fn State.stale_pins(self, library_id: Str, take_id: Str) -> List<PinKey> {
-  pinned = @pins.all().under((library_id, take_id)).keys()
-  if pinned.is_empty() { return [] }  // This spares most reviews the rest.
+  claim every key: PinKey {
+    result.has(key)
+      == (key.0 == library_id
+        and key.1 == take_id
+        and @pins.row(key) is some(pin)
+        and not (@takes.row((library_id, take_id)) is some(judged) and pin.fits(judged, key.2)))
+  }
 
+  pinned = @pins.all().under((library_id, take_id)).keys()
   attempt = @takes.get((library_id, take_id)) else return pinned
-  clips = attempt.clips()
-  pinned.filter(key => {
-    pin = @pins.get(key)
-    is_usable = clips.any(clip => clip.position == key.2 and clip.transition == pin?.transition)
-    not is_usable or pin?.style != attempt.style
-  })
+  pinned.filter(key => @pins.get(key) is some(pin) and not pin.is_usable_in(attempt, key.2))
+}
+
+fn State.remove_pins(edit self, keys: [PinKey]) {
+  claim identical(self, State { ..old self, pins: @pins })
+  claim every key: PinKey {
+    @pins.row(key) == if keys.has(key) { none } else { (old @pins).row(key) }
+  }
+
+  for done, removed in keys {
+    invariant every key: PinKey {
+      @pins.row(key) == if keys[..done].has(key) { none } else { (old @pins).row(key) }
+    }
+
+    @pins.remove(removed)
+  }
 }

@@ -178,6 +178,11 @@ fn Part.clip_at(self, position: Size, transition: Transition) -> Clip {
   }
 }
 
+pub spec fn Part.encloses(self, clip: Clip) -> Bool {
+  @start_ms <= clip.start_ms < clip.end_ms <= @end_ms
+    and if clip.boundary_ms is some(boundary_ms) { clip.start_ms < boundary_ms < clip.end_ms }
+}
+
 pub spec fn Part.touches(self, clip: Clip) -> Bool {
   shares_a_sound = @first_sound <= clip.position + 1 and clip.position <= @last_sound
   shares_a_sound or (@start_ms < clip.end_ms and clip.start_ms < @end_ms)
@@ -200,6 +205,11 @@ pub fn Review.clips(self, spoken: Pronunciation, style: Style) -> List<Clip> {
         result.has(part.clip_at(position, transition))
       }
     }
+  }
+
+  // Its times never stray outside that part.
+  claim every clip in result {
+    any part in @parts { part.accepts(clip.position, style) and part.encloses(clip) }
   }
 
   // The studio is never sent to a sound or an instant that the engineer rejected.

@@ -51,6 +51,12 @@ pub table Sound | label: Str {
   final_ng      | "_ㅇ"
 }
 
+pub proof fn have_distinct_labels() {
+  claim every first: Sound, second: Sound {
+    if first.label == second.label { first == second }
+  }
+}
+
 // ## Syllables
 // Unicode numbers the syllables by their initial, then their vowel, and then their final.
 

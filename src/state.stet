@@ -67,14 +67,14 @@ data TakeIndexes {
 }
 
 fn style_key_of(library_id: Str, style: Style) -> (Text, Int, Text) {
-  (library_id, style.pitch.semitones_above_c0, "{style.mood}")
+  (library_id, style.pitch.semitones_above_c0, style.mood.name)
 }
 
 TakeIndexes is store.Indexes<(Text, Text), Take> {
   fn add_keys(edit self, key: (Text, Text), attempt: Take) {
+    @styles.add(style_key_of(key.0, attempt.style))
     if attempt.is_demanding { @demanding.add((attempt.performer_id, attempt.started_at)) }
     if span_key_of(key.0, attempt) is some(span_key) { @spans.add(span_key) }
-    @styles.add(style_key_of(key.0, attempt.style))
   }
 }
 
@@ -321,6 +321,18 @@ pub fn State.set_review(edit self, library: OpenLibrary, take_id: Str, review: R
   claim if succeeds { @stored_take(library, take_id)?.review == review }
   claim @takes.differs_only_at(old @takes, (library.id, take_id))
 
+  // A pin stays unless it's in this take and the new review leaves its place unusable.
+  claim every key: PinKey {
+    was = (old @pins).row(key)
+    is_lost = succeeds
+      and key.0 == library.id
+      and key.1 == take_id
+      and was is some(pin)
+      and @stored_take(library, take_id) is some(judged)
+      and not pin.fits(judged, key.2)
+    @pins.row(key) == if is_lost { none } else { was }
+  }
+
   var attempt = @find_take(library, take_id)
   error.check(
     review.fits(attempt.line.pronunciation),
@@ -336,5 +348,5 @@ pub fn State.set_review(edit self, library: OpenLibrary, take_id: Str, review: R
 
   attempt.review = review
   @takes.put((library.id, take_id), attempt)
-  for key in @stale_pins(library.id, take_id) { @pins.remove(key) }
+  @remove_pins(@stale_pins(library.id, take_id))
 }

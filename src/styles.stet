@@ -31,7 +31,7 @@ pub Pitch is FromText {
 
 // The studio's own word for a mood. Case and the spaces around it are dropped, so that a performer
 // who finds "Angry" demanding is protected in a library that says "angry".
-pub type Mood { name: Text }
+pub type Mood { pub readonly name: Text }
 
 pub Mood is Shown {
   fn text(self) -> Text { @name }
