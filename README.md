@@ -45,6 +45,13 @@ call PUT $LIBRARY/takes/$TAKE/review '{"recording": "day1/001.wav", "parts": [
   {"verdict": "accepted", "first_sound": 0, "last_sound": 2, "start_ms": 120, "end_ms": 610},
   {"verdict": "rejected", "first_sound": 3, "last_sound": 5, "start_ms": 610, "end_ms": 1150}]}'
 call GET $LIBRARY/index
+
+# With an aligner's timings, each cut is exact. The engineer then pins ㄱ>ㅜ to this take.
+call PUT $LIBRARY/takes/$TAKE/review '{"recording": "day1/001.wav", "parts": [
+  {"verdict": "accepted", "first_sound": 0, "last_sound": 2, "start_ms": 120, "end_ms": 610, "timings": [
+    {"start_ms": 130, "end_ms": 190}, {"start_ms": 190, "end_ms": 420}, {"start_ms": 440, "end_ms": 600}]}]}'
+call PUT $LIBRARY/takes/$TAKE/pins/0
+call GET $LIBRARY/cuts
 ```
 
 A line's sounds are numbered from 0, and each prompt and take lists them. `_` marks a consonant that
@@ -60,6 +67,24 @@ review gets 409 `recording_overlap`, with the other take's id in its message, if
 shares time with a part of another take's current review, whatever their verdicts. Only reviews in
 one library, under exactly the same recording name, are compared. Overlaps that were stored before
 this rule stay, and so does what they put in the index, until one of those takes is reviewed again.
+
+## Timings, cuts and pins
+
+An accepted part may have `timings`, one for each of its sounds, in order and within the part. Gaps
+are allowed. Any other list gets 400, with the part in `field`. A transition in a timed part runs from
+its first sound's start to its second sound's end, and has `boundary_ms` where the second starts. One
+in an untimed part has the whole part's times.
+
+The cut list has one cut for each transition, pitch and mood in the index. Its place is:
+1. the pinned one,
+2. or else the timed one whose shorter sound lasts longest,
+3. or else the one in the shortest part.
+
+A tie goes to the take that was started first, and then to the lower position.
+
+A pin lasts until an engineer removes it, pins another place for the same cut, or sends a review that
+leaves its place unusable. Accepting the place again doesn't bring it back. While its pitch or mood
+isn't needed, a pin is only hidden.
 
 ## Routes
 
@@ -83,6 +108,9 @@ this rule stay, and so does what they put in the index, until one of those takes
 | `GET /libraries/:id/takes`, `…/takes/:take_id` | crew | Shows takes. `?awaiting_review=true` lists only those |
 | `PUT /libraries/:id/takes/:take_id/review` | engineer | Replaces a take's review. `{"parts": []}` accepts nothing, and frees its times |
 | `GET /libraries/:id/index` | crew | Lists each take's usable transitions. Search it by `?transition=`, `pitch=` and `mood=` |
+| `GET /libraries/:id/cuts` | crew | Lists the cuts, and is searched like the index. `?untimed=true` lists only those that lack timings |
+| `PUT /libraries/:id/takes/:take_id/pins/:position` | engineer | Pins a place and gives its cut, or gets 409 `not_usable` |
+| `DELETE` on that path | engineer | Removes that place's pin, if it has one |
 | `GET /libraries/:id/progress` | crew | Shows what's missing at each pitch and mood |
 
 The *crew* is every producer, every engineer, and the performer concerned. A list comes as
@@ -107,6 +135,12 @@ and the server uses 0.5 GB, as slow/largest.py measures. A review of 600 parts t
 A review takes a few milliseconds, even with 50,000 takes end to end in one recording. It's slower
 where many takes lie between each other's parts, and takes up to 0.4 s if all 50,000 do.
 
+With all 30 million sounds of that full library timed, the server uses 1.1 GB. Reading every page of
+its 166,656 cuts takes 6 s at `limit=200`, and 17 s at the usual 50. Lines that have all 1,617 possible
+transitions make 413,000 cuts, which take 14 s and 42 s. Timed parts of two sounds each double the
+memory. A page reads every take at the pitches and moods that it reaches, which is nearly 1 s if all
+50,000 share one, so pages much smaller than 50 are a slow way to read the whole list.
+
 ## What's proved, and what's tested
 
 The proofs trust the store and the time zone library, and cover the calls that return. They start
@@ -127,8 +161,16 @@ Proved, for any stored lines and takes:
   otherwise `daily_limit_reached`. If nothing is, it's `awaiting_review` if anything that's needed is
   waiting, or else `complete`.
 - **The index.** A take's entry has exactly its usable transitions that match the search, with its
-  recording and their parts' times. None shares a sound or an instant with a rejected part of that
-  take. A page has only the library's own takes, at pitches and moods that it needs.
+  recording and their times, which are their sounds' if they're timed and otherwise their parts'.
+  None shares a sound or an instant with a rejected part of that take. A page has only the library's
+  own takes, at pitches and moods that it needs.
+- **The choice of cuts.** At each pitch and mood, one place is chosen for each usable transition and
+  for no other, and no usable place outranks it by the steps above. Each cut on a page is such a
+  place, with its take's recording and the index's times, at a pitch and mood that the library needs.
+  It lies within one part that's accepted now.
+- **Pins.** A place can be pinned exactly when it's in the index, and that removes just the other pins
+  for its cut. Unpinning removes just that place's pin. A review removes just those of its take's pins
+  that it leaves unusable, and one that's refused removes none.
 - **The day's count** covers just that performer's demanding takes, in all of their libraries, on
   today's date in their time zone. A take is demanding if its pitch or mood was marked when it started.
 - **Takes and reviews.** From a caller who's allowed, and within the quotas, a take is accepted exactly
@@ -143,12 +185,14 @@ Proved for every route, and also checked at each change:
   the role that lets them change it.
 - Only the performer changes their limit, only the admin gives roles, only a producer changes
   libraries and lines, only an engineer or its performer starts a take, and only an engineer changes
-  a review.
+  a review or a pin.
+- No change pins a place that isn't usable, or leaves a pin on one that it has made unusable.
 - No review is stored that shares time in a recording with that of another take in its library.
 - A take is never removed, and only its review ever changes.
 
 Checked at each change and tested, but not proved:
 - The quotas of 10,000 lines and 50,000 takes in a library.
+- That timings fit their part, and that a cut has at most one pin.
 - That no new line has a final other than ㅇ directly before an initial ㅇ.
 
 Only tested:
@@ -161,12 +205,17 @@ Only tested:
   clocks go back at midnight.
 - That the reply settles a tie as NOTES.md says. Only the step that compares the choices is proved to.
 - That the index's pages leave out no take, and repeat nothing.
+- That the pages of cuts are in order, follow the search, leave out no chosen place and repeat none.
+- That a take that was started earlier has a lower id, which is what settles a tie between cuts.
+- That changing the needs or the lines leaves pins alone.
 - That each route passes its caller, its inputs and the time to the proved code and sends its answer,
   and how progress is added up. Generated sessions compare the prompt, progress and every page of the
-  index with a slow model. They have three libraries and two performers, and change the needs, the
-  limits, the time zones and the performers' roles as they go. Their takes may share a recording.
+  index and the cuts with a slow model. They have three libraries and two performers, and change the
+  needs, the limits, the time zones, the pins and the performers' roles as they go. Their takes may
+  share a recording.
 - That no other reply, such as a list or the answer to a write, tells a performer of another's work.
   How long a reply takes isn't tested.
 - That `recording_overlap` puts the id of the take that was found in its message.
-- That data from before spellings and overlaps were refused opens unchanged.
+- That data from before spellings and overlaps were refused, or from before timings and pins, opens
+  unchanged.
 - That takes survive crashes and disk faults, and that retries and races don't get past the limit.

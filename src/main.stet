@@ -7,13 +7,18 @@
 //   library with a gap is called complete. The claims on `prompts.reply_for` rule those out.
 // - The index lists what was rejected, or leaves out what's usable. The claims on `index.entry_of`
 //   rule those out for each take, and index.tests reads every page.
+// - The cut list lacks a transition that's in the index, or has one twice, or a cut strays outside
+//   an accepted part. The claims on `places.choose` and `cuts.page_of` rule those out for each
+//   style and page, `Part` refuses timings that stray, and cuts.tests reads every page.
+// - A pin is lost or outranked, or outlasts a review that makes its place unusable. The claims in
+//   pins.stet and on `State.set_review` say which pins go, and `State.rules` refuses a stale one.
 // - Two takes have a verdict on the same audio, so that one's rejected audio is in the index as the
 //   other's. `State.rules` refuses such a review, and overlaps.stet proves that none is missed.
 // - A spelling such as 국어 is added as a pronunciation, so that a library needs a transition that
 //   nobody says there. `State.rules` refuses a new line with a final that would move.
 // - A demanding take is started past the limit, someone else sets a performer's limit, or someone
-//   plans, records or reviews without the role. `State.rules` refuses those, whichever route tries.
-//   The claims on `State.demanding_takes` say which takes count toward the limit.
+//   plans, records, reviews or pins without the role. `State.rules` refuses those, whichever route
+//   tries. The claims on `State.demanding_takes` say which takes count toward the limit.
 // - Someone who can't change their own limit is prompted for a demanding take, or put through one.
 //   A claim on `prompts.reply_for` rules out the first, and `State.rules` refuses the second.
 // - A change to a limit or to the needs drops a demanding mark that nobody asked to remove. Marks
