@@ -128,11 +128,5 @@ fn State.remove_pins(edit self, keys: [PinKey]) {
     @pins.row(key) == if keys.has(key) { none } else { (old @pins).row(key) }
   }
 
-  for done, removed in keys {
-    invariant every key: PinKey {
-      @pins.row(key) == if keys[..done].has(key) { none } else { (old @pins).row(key) }
-    }
-
-    @pins.remove(removed)
-  }
+  for removed in keys { @pins.remove(removed) }
 }

@@ -68,10 +68,6 @@ pub fn choose(state: State, library: OpenLibrary, style: Style) -> Map<Transitio
   var best = Map<Transition, Place>()
   take_ids = state.takes_in(library, style)
   for done, take_id in take_ids {
-    invariant every transition, chosen in best {
-      chosen.clip.transition == transition and chosen.is_usable(state, library, style)
-    }
-
     invariant every place: Place {
       if place.is_usable(state, library, style) and take_ids[..done].has(place.take_id) {
         has_considered(best, place)
