@@ -136,10 +136,10 @@ A review takes a few milliseconds, even with 50,000 takes end to end in one reco
 where many takes lie between each other's parts, and takes up to 0.4 s if all 50,000 do.
 
 With all 30 million sounds of that full library timed, the server uses 1.1 GB. Reading every page of
-its 166,656 cuts takes 6 s at `limit=200`, and 17 s at the usual 50. Lines that have all 1,617 possible
-transitions make 413,000 cuts, which take 14 s and 42 s. Timed parts of two sounds each double the
-memory. A page reads every take at the pitches and moods that it reaches, which is nearly 1 s if all
-50,000 share one, so pages much smaller than 50 are a slow way to read the whole list.
+its 166,656 cuts takes 6 to 9 s at `limit=200`, and about 20 s at the usual 50. In runs by hand, lines
+with all 1,617 possible transitions made 413,000 cuts, which took 14 s and 42 s, and timed parts of two
+sounds each doubled the memory. A page reads every take at the pitches and moods that it reaches, which
+takes about 1 s if all 50,000 share one, so pages much smaller than 50 are a slow way to read it all.
 
 ## What's proved, and what's tested
 
