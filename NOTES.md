@@ -1,13 +1,15 @@
 # Notes
 
 ## Open questions
-None.
+- What should the status be when everything within a hold is usable, but the library isn't finished?
+  The ticket doesn't name one, and `complete` would break rule 7, so it's the new `hold_complete`.
 
 ## Rules that must always hold
 1. A transition counts only when both of its sounds lie in one accepted part of one take, at the
    pitch and mood that the take was for.
 2. A line that adds nothing is never prompted.
-3. No line that the performer may record adds more for its length than the one that's prompted.
+3. No line that the performer may record, within the hold if there is one, adds more for its length
+   than the one that's prompted.
 4. A performer is never prompted for, or put through, more demanding takes in a day than their limit.
 5. Nobody but the performer sets that limit.
 6. The index shows every usable transition, and nothing that was rejected.
@@ -20,6 +22,7 @@ None.
 12. The cut list has exactly one cut for each transition, pitch and mood in the index, and no others.
 13. Every cut, pinned or not, lies within one part that's accepted now, at that pitch and mood.
 14. A pinned place stays the cut until an engineer unpins it, pins another, or reviews it as unusable.
+15. A held prompt is never for another pitch or mood.
 
 ## Other rules
 - A take is demanding if its pitch or its mood is marked as demanding, by the producer for the
@@ -47,7 +50,11 @@ None.
   producer listed first, and then to the older line.
 - A library whose lines have no transitions, or that has no lines, is complete.
 - A library that has 50,000 takes and is missing anything has the status `library_full` and no prompt,
-  whatever the daily limit. It still shows the performer's `demanding_takes_left`.
+  whatever the daily limit or the hold. It still shows the performer's `demanding_takes_left`.
+- With a hold, `daily_limit_reached` and `awaiting_review` are about just the pitches and moods within
+  it. If all of those are usable, the status is `hold_complete`, or `complete` if the whole library is.
+- A hold lasts for one request, and its values are read as the index's search reads them. One that
+  names a pitch or a mood that the library doesn't need gets 409 `not_needed`, even if it's full.
 - Reading the prompt reserves nothing. Any line may be recorded, prompted or not, at a pitch and mood
   that the library needs.
 - Whether a take is demanding is settled when it's started. It counts toward the limit from then,
