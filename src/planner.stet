@@ -1,6 +1,7 @@
 // Chooses what to record next.
 import ./coverage { Coverage, Status }
 import ./daily_limit { Allowance }
+import ./holds { Hold, no_hold }
 import ./pronunciation { Pronunciation, SyllableCount }
 import ./sounds { Transition }
 import ./styles { Needs }
@@ -23,7 +24,13 @@ fn Choice.beats(self, other: Choice) -> Bool {
   ours > theirs or (ours == theirs and @gain > other.gain)
 }
 
-pub type Next = record(Choice) | library_full | daily_limit_reached | awaiting_review | complete
+pub type Next =
+  | record(Choice)
+  | library_full
+  | daily_limit_reached
+  | awaiting_review
+  | hold_complete
+  | complete
 
 pub spec fn gain_of(line: Candidate, covered: Coverage) -> Int {
   line.transitions.count(transition => covered.status(transition) == :missing)
@@ -62,10 +69,15 @@ spec fn is_matched(
   not is_better(line, covered, leader) and not wins_tie(line, covered, line_at, style_at, leader)
 }
 
-// Whether any line's transition has this status in any style.
-pub spec fn is_anything(lines: [Candidate], coverages: [Coverage], status: Status) -> Bool {
+// Whether any line's transition has this status in any style within the hold.
+pub spec fn is_anything(
+  lines: [Candidate],
+  coverages: [Coverage],
+  hold: Hold,
+  status: Status,
+) -> Bool {
   any covered in coverages {
-    any line in lines {
+    hold.allows(covered.style) and any line in lines {
       any transition in line.transitions { covered.status(transition) == status }
     }
   }
@@ -75,45 +87,48 @@ pub fn next(
   lines: [Candidate],
   coverages: [Coverage],
   needs: Needs,
+  hold: Hold,
   allowance: Allowance,
   is_full: Bool,
 ) -> Next {
-  // What's prompted adds something, and is within the performer's limit.
+  // What's prompted adds something, and is within the hold and the performer's limit.
   claim if result is :record(chosen) {
     chosen.line_at < lines.size
       and chosen.style_at < coverages.size
       and chosen.gain == gain_of(lines[chosen.line_at], coverages[chosen.style_at])
       and chosen.gain > 0
       and chosen.syllables == lines[chosen.line_at].syllables
+      and hold.allows(coverages[chosen.style_at].style)
       and allowance.permits(needs, coverages[chosen.style_at].style)
   }
 
-  // Nothing within the limit is better, and there's a prompt whenever anything could be added.
+  // Nothing within both is better, and there's a prompt whenever anything could be added.
   claim every covered in coverages {
     every line in lines {
-      if not is_full and allowance.permits(needs, covered.style) and gain_of(line, covered) > 0 {
+      is_open = hold.allows(covered.style) and allowance.permits(needs, covered.style)
+      if not is_full and is_open and gain_of(line, covered) > 0 {
         result is :record(chosen) and not is_better(line, covered, chosen)
       }
     }
   }
 
-  // Nothing within the limit should have won a tie with it.
+  // Nothing within both should have won a tie with it.
   claim if result is :record(chosen) {
     every style_at, covered in coverages {
       every line_at, line in lines {
-        if allowance.permits(needs, covered.style) {
+        if hold.allows(covered.style) and allowance.permits(needs, covered.style) {
           not wins_tie(line, covered, line_at, style_at, chosen)
         }
       }
     }
   }
 
-  // With no prompt, a full library or else the limit is the reason if anything is missing, and
-  // otherwise the reviews are.
-  claim (result is :library_full) == (is_full and is_anything(lines, coverages, :missing))
+  // With no prompt, a full library is the reason if anything is missing, or else the limit is if
+  // that's within the hold, and otherwise the reviews are.
+  claim (result is :library_full) == (is_full and is_anything(lines, coverages, no_hold, :missing))
   claim (result is :record(_) | :daily_limit_reached)
-    == (not is_full and is_anything(lines, coverages, :missing))
-  claim if result is :awaiting_review { is_anything(lines, coverages, :awaiting_review) }
+    == (not is_full and is_anything(lines, coverages, hold, :missing))
+  claim if result is :awaiting_review { is_anything(lines, coverages, hold, :awaiting_review) }
 
   // A performer who has takes left is never told that they've reached their limit.
   claim if result is :daily_limit_reached { allowance.used >= allowance.limit.demanding_takes }
@@ -125,20 +140,21 @@ pub fn next(
     }
   }
 
-  if is_full and has_any(lines, coverages, :missing) { return :library_full }
+  if is_full and has_any(lines, coverages, no_hold, :missing) { return :library_full }
 
   var best: Choice? = none
   for style_at, covered in coverages {
     // Nothing that's been looked at should be preferred to `best`.
     invariant every earlier in 0..style_at {
       every at, line in lines {
-        if allowance.permits(needs, coverages[earlier].style) {
+        if hold.allows(coverages[earlier].style)
+            and allowance.permits(needs, coverages[earlier].style) {
           is_matched(line, coverages[earlier], at, earlier, best)
         }
       }
     }
 
-    if not allowance.permits(needs, covered.style) { continue }
+    if not hold.allows(covered.style) or not allowance.permits(needs, covered.style) { continue }
     for line_at, line in lines {
       invariant if best is some(leader) {
         leader.style_at < style_at or (leader.style_at == style_at and leader.line_at < line_at)
@@ -146,7 +162,8 @@ pub fn next(
 
       invariant every earlier in 0..style_at {
         every at, other in lines {
-          if allowance.permits(needs, coverages[earlier].style) {
+          if hold.allows(coverages[earlier].style)
+              and allowance.permits(needs, coverages[earlier].style) {
             is_matched(other, coverages[earlier], at, earlier, best)
           }
         }
@@ -163,12 +180,20 @@ pub fn next(
   }
 
   if best is some(chosen) { return :record(chosen) }
-  if has_any(lines, coverages, :missing) { return :daily_limit_reached }
-  if has_any(lines, coverages, :awaiting_review) { :awaiting_review } else { :complete }
+  if has_any(lines, coverages, hold, :missing) { return :daily_limit_reached }
+  if has_any(lines, coverages, hold, :awaiting_review) { return :awaiting_review }
+
+  // All that's within the hold is usable, but the rest of the library may not be.
+  has_gap = hold != no_hold
+    and (has_any(lines, coverages, no_hold, :missing)
+      or has_any(lines, coverages, no_hold, :awaiting_review))
+  if has_gap { :hold_complete } else { :complete }
 }
 
-fn has_any(lines: [Candidate], coverages: [Coverage], status: Status) -> Bool {
-  claim result == is_anything(lines, coverages, status)
+fn has_any(lines: [Candidate], coverages: [Coverage], hold: Hold, status: Status) -> Bool {
+  claim result == is_anything(lines, coverages, hold, status)
 
-  coverages.any(covered => lines.any(line => covered.count(line.transitions, status) > 0))
+  coverages.any(covered => {
+    hold.allows(covered.style) and lines.any(line => covered.count(line.transitions, status) > 0)
+  })
 }

@@ -6,6 +6,7 @@ import json { Json }
 import server/http { Request, SignedIn }
 import server/verbs { Verbs }
 import ./coverage { Coverage, Status, stored_status }
+import ./holds { Hold, no_hold }
 import ./lines { LineView }
 import ./planner { Candidate }
 import ./sounds { Transition }
@@ -17,9 +18,12 @@ pub fn add_routes(edit router: http.Router<Text>) { router.read("GET /libraries/
 data Prompt { line: LineView, pitch: Pitch, mood: Mood, is_demanding: Bool, adds: List<Transition> }
 data PromptReply is Json { status: Text, demanding_takes_left: Int, prompt: Prompt? }
 
-fn show(caller: SignedIn<Text>, request: Request, id: Str) -> PromptReply {
+fn show(caller: SignedIn<Text>, request: Request, id: Str, hold: Hold) -> PromptReply {
   now = Clock.now()
-  database.read(request, state => reply_for(state, state.library(state.viewer(caller), id), now))
+  database.read(
+    request,
+    state => reply_for(state, state.library(state.viewer(caller), id), hold, now),
+  )
 }
 
 // The missing transitions that recording `line` in `style` would add.
@@ -28,18 +32,26 @@ spec fn would_add(state: State, library: OpenLibrary, line: Line, style: Style) 
     .filter(transition => stored_status(state, library, style, transition) == :missing)
 }
 
-// Whether a transition in one of the library's lines has this status, in a style that it needs.
-spec fn needs_any(state: State, library: OpenLibrary, status: Status) -> Bool {
+// Whether a transition in one of the library's lines has this status, in a style that it needs and
+// that's within the hold.
+spec fn needs_any(state: State, library: OpenLibrary, hold: Hold, status: Status) -> Bool {
   any id: Text, style: Style, transition: Transition {
     state.stored_line(library, id) is some(line)
       and line.pronunciation.has(transition)
       and library.needs.has(style)
+      and hold.allows(style)
       and stored_status(state, library, style, transition) == status
   }
 }
 
+// Whether anything that the library needs isn't usable yet, whatever is held.
+spec fn has_gap(state: State, library: OpenLibrary) -> Bool {
+  needs_any(state, library, no_hold, :missing)
+    or needs_any(state, library, no_hold, :awaiting_review)
+}
+
 // These claims are about the stored rows and the reply, so they cover all that lies between.
-fn reply_for(state: State, library: OpenLibrary, now: Moment) -> PromptReply {
+fn reply_for(state: State, library: OpenLibrary, hold: Hold, now: Moment) -> PromptReply {
   // The prompt names one of the library's lines, a style that it needs, and just what they'd add.
   claim succeeds
     and if result.prompt is some(prompt) {
@@ -49,6 +61,12 @@ fn reply_for(state: State, library: OpenLibrary, now: Moment) -> PromptReply {
         and library.needs.has(style)
         and prompt.adds == would_add(state, library, line, style)
         and not prompt.adds.is_empty()
+    }
+
+  // It's never for another pitch or mood than the one that's held.
+  claim succeeds
+    and if result.prompt is some(prompt) {
+      (hold.pitch else prompt.pitch) == prompt.pitch and (hold.mood else prompt.mood) == prompt.mood
     }
 
   // Nobody is prompted for a take that would then be refused.
@@ -70,11 +88,12 @@ fn reply_for(state: State, library: OpenLibrary, now: Moment) -> PromptReply {
   // Nothing demanding is asked of someone who can't lower their limit.
   claim succeeds and (state.can_set_limit(library.performer_id) or result.demanding_takes_left == 0)
 
-  // If anything within the limit would add something, there's a prompt that's at least as good,
-  // unless the library is full.
+  // If anything within the hold and the limit would add something, there's a prompt that's at least
+  // as good, unless the library is full.
   claim succeeds and every id: Text, style: Style {
-    is_open =
-      library.needs.has(style) and state.allowance(library, now).permits(library.needs, style)
+    is_open = library.needs.has(style)
+      and hold.allows(style)
+      and state.allowance(library, now).permits(library.needs, style)
     if is_open and not state.is_full(library) and state.stored_line(library, id) is some(line) {
       gain = would_add(state, library, line, style).size
       gain == 0
@@ -87,10 +106,14 @@ fn reply_for(state: State, library: OpenLibrary, now: Moment) -> PromptReply {
     and result.status
       == if result.prompt is not none {
         "record"
-      } else if needs_any(state, library, :missing) {
-        if state.is_full(library) { "library_full" } else { "daily_limit_reached" }
-      } else if needs_any(state, library, :awaiting_review) {
+      } else if state.is_full(library) and needs_any(state, library, no_hold, :missing) {
+        "library_full"
+      } else if needs_any(state, library, hold, :missing) {
+        "daily_limit_reached"
+      } else if needs_any(state, library, hold, :awaiting_review) {
         "awaiting_review"
+      } else if has_gap(state, library) {
+        "hold_complete"
       } else {
         "complete"
       }
@@ -109,12 +132,14 @@ fn reply_for(state: State, library: OpenLibrary, now: Moment) -> PromptReply {
     gains_agree(state, library, candidate, covered)
   }
 
-  // The status rests on what's missing and on what's waiting.
-  proof statuses_agree(state, library, candidates, coverages, :missing)
-  proof statuses_agree(state, library, candidates, coverages, :awaiting_review)
+  // The status rests on what's missing and on what's waiting, within the hold and in all.
+  proof statuses_agree(state, library, candidates, coverages, hold, :missing)
+  proof statuses_agree(state, library, candidates, coverages, hold, :awaiting_review)
+  proof statuses_agree(state, library, candidates, coverages, no_hold, :missing)
+  proof statuses_agree(state, library, candidates, coverages, no_hold, :awaiting_review)
 
   allowance = state.allowance(library, now)
-  next = planner.next(candidates, coverages, library.needs, allowance, state.is_full(library))
+  next = planner.next(candidates, coverages, library.needs, hold, allowance, state.is_full(library))
 
   var reply = PromptReply {
     status: status_of(next),
@@ -183,5 +208,6 @@ table status_of(next: planner.Next) -> Str {
   :library_full        => "library_full"
   :daily_limit_reached => "daily_limit_reached"
   :awaiting_review     => "awaiting_review"
+  :hold_complete       => "hold_complete"
   :complete            => "complete"
 }

@@ -149,22 +149,36 @@ fn record_soup(edit state: State, library: OpenLibrary, id: Str) {
 
 test "a full library prompts nothing, and says so while anything is missing" {
   var (state, library) = nearly_full(calm_a3)
-  expect reply_for(state, library, Moment.epoch()).prompt?.line.text == "가치"
+  expect reply_for(state, library, no_hold, Moment.epoch()).prompt?.line.text == "가치"
 
   record_soup(edit state, library, "last")
-  full = reply_for(state, library, Moment.epoch())
+  full = reply_for(state, library, no_hold, Moment.epoch())
   expect full.status == "library_full" and full.prompt is none
 
   state.remove_line(library, "가치")
-  expect reply_for(state, library, Moment.epoch()).status == "awaiting_review"
+  expect reply_for(state, library, no_hold, Moment.epoch()).status == "awaiting_review"
 }
 
 test "a full library says so, even if the daily limit also stops what's missing" {
   var (state, library) =
     nearly_full(`{"pitches":["A3","E5"],"moods":["calm"],"demanding":{"pitches":["E5"]}}`)
   state.remove_line(library, "가치")
-  expect reply_for(state, library, Moment.epoch()).status == "daily_limit_reached"
+  expect reply_for(state, library, no_hold, Moment.epoch()).status == "daily_limit_reached"
 
   record_soup(edit state, library, "last")
-  expect reply_for(state, library, Moment.epoch()).status == "library_full"
+  expect reply_for(state, library, no_hold, Moment.epoch()).status == "library_full"
+}
+
+test "a full library says so while anything is missing, even outside the hold" {
+  var (state, library) = nearly_full(`{"pitches":["A3","E5"],"moods":["calm"]}`)
+  state.remove_line(library, "가치")
+  (low, high) = (Hold { pitch: library.needs.pitches[0] }, Hold { pitch: library.needs.pitches[1] })
+  expect reply_for(state, library, low, Moment.epoch()).status == "awaiting_review"
+  expect reply_for(state, library, high, Moment.epoch()).status == "record"
+
+  record_soup(edit state, library, "last")
+  for hold in [low, high] {
+    full = reply_for(state, library, hold, Moment.epoch())
+    expect full.status == "library_full" and full.prompt is none
+  }
 }

@@ -15,6 +15,7 @@ proof fn statuses_agree(
   library: OpenLibrary,
   candidates: [Candidate],
   coverages: [Coverage],
+  hold: Hold,
   status: Status,
 ) {
   require are_all_lines(candidates, state, library)
@@ -28,5 +29,6 @@ proof fn statuses_agree(
     }
   }
 
-  claim planner.is_anything(candidates, coverages, status) == needs_any(state, library, status)
+  claim planner.is_anything(candidates, coverages, hold, status)
+    == needs_any(state, library, hold, status)
 }

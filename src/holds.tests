@@ -1,0 +1,108 @@
+import server/scenarios { Reply, move_clock }
+import ./studio { Studio, accepting, with_studio }
+
+with scenarios
+
+const four_styles = `{"pitches":["A3","F#4"],"moods":["calm","sad"]}`
+
+fn held(it: Studio, query: Str) -> Reply { it.performer.get("{it.library}/prompt?{query}") }
+
+// The line, the pitch and the mood that are prompted, or else the reason that there are none.
+fn offered(it: Studio, query: Str) -> Text {
+  reply = held(it, query)
+  expect reply.contains(`"prompt"`) == (reply.text_at("status") == "record")
+  if reply.text_at("status") != "record" { return reply.text_at("status") }
+  ["line.text", "pitch", "mood"].map(field => reply.text_at("prompt.{field}")).join(" ")
+}
+
+// ## One session, in which each case goes on from the one before
+
+fn hold_each_way(it: Studio) {
+  for (query, expected) in [
+    ("", "궁물 A3 calm"),
+    ("pitch=F%234", "궁물 F#4 calm"),
+    ("mood=sad", "궁물 A3 sad"),
+    ("pitch=F%234&mood=sad", "궁물 F#4 sad"),
+  ] {
+    expect offered(it, query) == expected
+    expect held(it, query).json_at("prompt.adds") == `["ㄱ>ㅜ","ㅜ>_ㅇ","_ㅇ>ㅁ","ㅁ>ㅜ","ㅜ>_ㄹ"]`
+  }
+
+  expect held(it, "pitch=Gb4&mood=SAD").body == held(it, "pitch=F%234&mood=sad").body
+  expect held(it, "pitch=&mood=").body == it.prompt().body
+}
+
+// Returns the take's id.
+fn hold_while_waiting(it: Studio, soup_line: Str) -> Text {
+  take_id = it.start_take(soup_line, "A3", "calm").text_at("id")
+  expect offered(it, "pitch=A3&mood=calm") == "가치 A3 calm"
+  expect held(it, "pitch=A3&mood=calm").json_at("prompt.adds") == `["ㄱ>ㅏ","ㅏ>ㅊ","ㅊ>ㅣ"]`
+  expect offered(it, "pitch=A3") == "궁물 A3 sad"
+  expect offered(it, "mood=calm") == "궁물 F#4 calm"
+  expect offered(it, "") == "궁물 A3 sad"
+  take_id
+}
+
+fn hold_after_reviews(it: Studio, take_id: Str) {
+  expect it.review(take_id, accepting(0, 1)).status() == 200
+  expect offered(it, "pitch=A3&mood=calm") == "궁물 A3 calm"
+  expect held(it, "pitch=A3&mood=calm").json_at("prompt.adds")
+    == `["ㅜ>_ㅇ","_ㅇ>ㅁ","ㅁ>ㅜ","ㅜ>_ㄹ"]`
+
+  // Both lines now add three transitions in two syllables.
+  expect it.review(take_id, accepting(0, 2)).status() == 200
+  expect offered(it, "pitch=A3&mood=calm") == "가치 A3 calm"
+}
+
+test "a held prompt is the best line at that pitch or in that mood, for that one request" {
+  with_studio(four_styles, it => {
+    _ = it.add_line("가치")
+    soup_line = it.add_line("궁물")
+    hold_each_way(it)
+    hold_after_reviews(it, hold_while_waiting(it, soup_line))
+  })
+}
+
+// ## With nothing to offer
+
+test "a hold that's finished doesn't call the library complete until all of it is" {
+  with_studio(`{"pitches":["A3"],"moods":["calm","sad"]}`, it => {
+    queries = ["mood=calm", "mood=sad", "pitch=A3"]
+    expect queries.all(query => offered(it, query) == "complete")
+
+    line = it.add_line("가")
+    calm = it.start_take(line, "A3", "calm").text_at("id")
+    expect queries.map(query => offered(it, query)) == ["awaiting_review", "가 A3 sad", "가 A3 sad"]
+
+    _ = it.review(calm, accepting(0, 1))
+    expect queries.map(query => offered(it, query)) == ["hold_complete", "가 A3 sad", "가 A3 sad"]
+
+    sad = it.start_take(line, "A3", "sad").text_at("id")
+    expect queries.map(query => offered(it, query))
+      == ["hold_complete", "awaiting_review", "awaiting_review"]
+
+    _ = it.review(sad, accepting(0, 1, "b.wav"))
+    expect queries.all(query => offered(it, query) == "complete")
+  })
+}
+
+test "a hold doesn't get past the daily limit, and isn't stopped by what's demanding outside it" {
+  with_studio(
+    `{"pitches":["E5","A3"],"moods":["calm","sad"],"demanding":{"pitches":["E5"]}}`,
+    it => {
+      line = it.add_line("가")
+      it.set_limit(1)
+      expect offered(it, "mood=sad") == "가 E5 sad"
+
+      _ = it.start_take(line, "E5", "calm")
+      expect offered(it, "pitch=E5") == "daily_limit_reached"
+      expect offered(it, "mood=sad") == "가 A3 sad"
+
+      _ = it.start_take(line, "A3", "calm")
+      expect offered(it, "mood=calm") == "awaiting_review"
+
+      move_clock(24h)
+      expect offered(it, "pitch=E5") == "가 E5 sad"
+    },
+  )
+}
