@@ -1,6 +1,7 @@
 // A hold keeps one request's prompt to a pitch, a mood or both. It's never stored.
+import error
 import server/http
-import ./styles { Mood, Pitch, Style }
+import ./styles { Mood, Needs, Pitch, Style }
 
 pub data Hold { pitch: Pitch? = none, mood: Mood? = none }
 pub Hold is http.Query
@@ -13,4 +14,20 @@ pub fn Hold.allows(self, style: Style) -> Bool {
     == ((@pitch else style.pitch) == style.pitch and (@mood else style.mood) == style.mood)
 
   style.matches(@pitch, @mood)
+}
+
+pub fn Hold.check_needed(self, needs: Needs) {
+  // Only a hold is ever refused, and just when the library needs no style within it.
+  claim if self == no_hold { succeeds }
+  claim if not needs.pitches.is_empty() and not needs.moods.is_empty() {
+    succeeds == any style: Style { needs.has(style) and @allows(style) }
+  }
+
+  if @pitch is some(pitch) and not needs.pitches.has(pitch) {
+    fail error.conflict("the library doesn't need that pitch", code: "not_needed")
+  }
+
+  if @mood is some(mood) and not needs.moods.has(mood) {
+    fail error.conflict("the library doesn't need that mood", code: "not_needed")
+  }
 }

@@ -1,5 +1,5 @@
 import server/scenarios { Reply, move_clock }
-import ./studio { Studio, accepting, with_studio }
+import ./studio { Studio, accepting, hire, with_studio }
 
 with scenarios
 
@@ -32,6 +32,17 @@ fn hold_each_way(it: Studio) {
   expect held(it, "pitch=&mood=").body == it.prompt().body
 }
 
+fn expect_not_needed(it: Studio, query: Str) {
+  reply = held(it, query)
+  expect reply.status() == 409 and reply.text_at("error") == "not_needed"
+}
+
+fn hold_wrongly(it: Studio) {
+  malformed = held(it, "pitch=H3")
+  expect malformed.status() == 400 and malformed.text_at("field") == "pitch"
+  for query in ["pitch=C4", "mood=angry", "pitch=A3&mood=angry"] { expect_not_needed(it, query) }
+}
+
 // Returns the take's id.
 fn hold_while_waiting(it: Studio, soup_line: Str) -> Text {
   take_id = it.start_take(soup_line, "A3", "calm").text_at("id")
@@ -54,12 +65,53 @@ fn hold_after_reviews(it: Studio, take_id: Str) {
   expect offered(it, "pitch=A3&mood=calm") == "가치 A3 calm"
 }
 
+fn hold_as_needs_change(it: Studio, value_line: Str) {
+  needs = "{it.library}/needs"
+  expect it.producer.put(needs, four_styles.replace(`,"F#4"`, "")).status() == 200
+  expect_not_needed(it, "pitch=F%234")
+
+  expect it.producer.put(needs, four_styles).status() == 200
+  expect offered(it, "pitch=F%234") == "궁물 F#4 calm"
+  expect it.start_take(value_line, "A3", "sad").status() == 201
+}
+
 test "a held prompt is the best line at that pitch or in that mood, for that one request" {
   with_studio(four_styles, it => {
-    _ = it.add_line("가치")
-    soup_line = it.add_line("궁물")
+    (value_line, soup_line) = (it.add_line("가치"), it.add_line("궁물"))
     hold_each_way(it)
+    hold_wrongly(it)
     hold_after_reviews(it, hold_while_waiting(it, soup_line))
+    hold_as_needs_change(it, value_line)
+  })
+}
+
+// ## Refusals
+
+test "a malformed hold is refused in the same words as the index's search" {
+  with_studio(four_styles, it => {
+    for (query, field) in [
+      ("pitch=a3", "pitch"),
+      ("pitch=A9&mood=angry", "pitch"),
+      ("mood=%20", "mood"),
+      ("pitch=C4&mood={"a".repeat(41)}", "mood"),
+    ] {
+      reply = held(it, query)
+      expect reply.status() == 400 and reply.text_at("field") == field
+      expect reply.text_at("message")
+        == it.performer.get("{it.library}/index?{query}").text_at("message")
+    }
+
+    // The rest of a search means nothing here.
+    expect held(it, "transition=na&limit=0").body == it.prompt().body
+  })
+}
+
+test "an outsider can't use a hold to learn what a library needs" {
+  with_studio(four_styles, it => {
+    outsider = hire("bo", "performer").client
+    for query in ["pitch=A3", "pitch=C4", "mood=sad", "mood=angry"] {
+      expect outsider.get("{it.library}/prompt?{query}").status() == 404
+    }
   })
 }
 

@@ -20,10 +20,11 @@ data PromptReply is Json { status: Text, demanding_takes_left: Int, prompt: Prom
 
 fn show(caller: SignedIn<Text>, request: Request, id: Str, hold: Hold) -> PromptReply {
   now = Clock.now()
-  database.read(
-    request,
-    state => reply_for(state, state.library(state.viewer(caller), id), hold, now),
-  )
+  database.read(request, state => {
+    library = state.library(state.viewer(caller), id)
+    hold.check_needed(library.needs)
+    reply_for(state, library, hold, now)
+  })
 }
 
 // The missing transitions that recording `line` in `style` would add.
