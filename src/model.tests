@@ -161,17 +161,31 @@ fn ModelLibrary.ranking(self, performer: ModelPerformer) -> List<SeenPrompt> {
   ranking.sorted_by(it => (-F64(it.adds.size) / F64(it.line.syllables), -it.adds.size))
 }
 
-fn ModelLibrary.reply(self, performer: ModelPerformer, now: Int) -> SeenReply {
-  ranking = @ranking(performer)
+data ModelHold { pitch: Text? = none, mood: Text? = none }
+
+fn ModelHold.has(self, pitch: Str, mood: Str) -> Bool {
+  is_found(pitch, @pitch) and is_found(mood, @mood)
+}
+
+fn ModelLibrary.reply(
+  self,
+  performer: ModelPerformer,
+  now: Int,
+  hold: ModelHold = ModelHold {},
+) -> SeenReply {
+  ranking = @ranking(performer).filter(it => hold.has(it.pitch, it.mood))
+  progress = @progress()
   prompt: SeenPrompt? = ranking.first_where(it => performer.left(now) > 0 or not it.is_demanding)
   status = if prompt is not none {
     "record"
   } else if not ranking.is_empty() {
     "daily_limit_reached"
-  } else if @progress().styles.any(style => style.awaiting_review > 0) {
+  } else if progress.styles.any(it => hold.has(it.pitch, it.mood) and it.awaiting_review > 0) {
     "awaiting_review"
-  } else {
+  } else if progress.styles.all(it => it.usable == progress.needed) {
     "complete"
+  } else {
+    "hold_complete"
   }
 
   SeenReply { status, demanding_takes_left: performer.left(now), prompt }
@@ -625,6 +639,23 @@ fn ModelLibrary.served_cuts(self, query: Str) -> List<SeenCut> {
     .flat_map(page => page)
 }
 
+fn Model.compare_holds(self, library_at: Size) {
+  library = @libraries[library_at]
+  performer = @performers.get(library.server.performer_id) else ModelPerformer {}
+  for pitch in [none, all_pitches.first(), all_pitches.last()] {
+    for mood in [none, all_moods.first(), all_moods.last()] {
+      hold = ModelHold { pitch, mood }
+      query = "pitch={pitch else ""}&mood={mood else ""}"
+      reply = library.server.engineer.get("{library.server.library}/prompt?{query}")
+      if library.manners().any(manner => hold.has(manner.pitch, manner.mood)) {
+        expect json.decode<SeenReply>(reply.body) == library.reply(performer, @now, hold)
+      } else {
+        expect reply.status() == 409 and reply.text_at("error") == "not_needed"
+      }
+    }
+  }
+}
+
 fn Model.compare(self) {
   for library in @libraries {
     server = library.server
@@ -682,6 +713,7 @@ test "the prompt, progress, the index and the cuts agree with a slow model" (
 
     for (place, step) in steps {
       model.apply(place % 3, step)  // The first library gets half of the steps, so it gets further.
+      model.compare_holds(place % 3)
       model.compare()
     }
   })
