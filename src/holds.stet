@@ -30,4 +30,9 @@ pub fn Hold.check_needed(self, needs: Needs) {
   if @mood is some(mood) and not needs.moods.has(mood) {
     fail error.conflict("the library doesn't need that mood", code: "not_needed")
   }
+
+  prove if not needs.pitches.is_empty() and not needs.moods.is_empty() {
+    first = Style { pitch: @pitch else needs.pitches[0], mood: @mood else needs.moods[0] }
+    needs.has(first) and @allows(first)
+  }
 }

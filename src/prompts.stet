@@ -6,6 +6,7 @@ import json { Json }
 import server/http { Request, SignedIn }
 import server/verbs { Verbs }
 import ./coverage { Coverage, Status, stored_status }
+import ./daily_limit { Allowance }
 import ./holds { Hold, no_hold }
 import ./lines { LineView }
 import ./planner { Candidate }
@@ -141,6 +142,8 @@ fn reply_for(state: State, library: OpenLibrary, hold: Hold, now: Moment) -> Pro
 
   allowance = state.allowance(library, now)
   next = planner.next(candidates, coverages, library.needs, hold, allowance, state.is_full(library))
+
+  proof best_of_stored(state, library, candidates, coverages, hold, allowance, next)
 
   var reply = PromptReply {
     status: status_of(next),

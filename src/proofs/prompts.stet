@@ -32,3 +32,53 @@ proof fn statuses_agree(
   claim planner.is_anything(candidates, coverages, hold, status)
     == needs_any(state, library, hold, status)
 }
+
+// Whether `next` is a prompt that adds as much for its length as this gain does, if it's any.
+spec fn is_as_good(next: planner.Next, gain: Int, syllables: Int) -> Bool {
+  gain == 0 or (next is :record(chosen) and gain * chosen.syllables <= chosen.gain * syllables)
+}
+
+proof fn best_of_stored(
+  state: State,
+  library: OpenLibrary,
+  candidates: [Candidate],
+  coverages: [Coverage],
+  hold: Hold,
+  allowance: Allowance,
+  next: planner.Next,
+) {
+  require are_all_lines(candidates, state, library)
+  require every covered in coverages { covered.is_of(state, library) }
+  require every style: Style {
+    if library.needs.has(style) {
+      any covered in coverages { covered.style == style }
+    }
+  }
+
+  require every covered in coverages {
+    every candidate in candidates {
+      is_open = hold.allows(covered.style) and allowance.permits(library.needs, covered.style)
+      if is_open and not state.is_full(library) {
+        is_as_good(next, planner.gain_of(candidate, covered), candidate.syllables)
+      }
+    }
+  }
+
+  claim every id: Text, style: Style {
+    is_open =
+      library.needs.has(style) and hold.allows(style) and allowance.permits(library.needs, style)
+    if is_open and not state.is_full(library) and state.stored_line(library, id) is some(line) {
+      is_as_good(next, would_add(state, library, line, style).size, line.pronunciation.syllables)
+    }
+  }
+
+  prove every covered in coverages {
+    every candidate in candidates {
+      state.stored_line(library, candidate.line_id) is some(line)
+        and planner.gain_of(candidate, covered)
+          == would_add(state, library, line, covered.style).size
+    }
+  } by {
+    gains_agree(state, library, candidate, covered)
+  }
+}
