@@ -113,7 +113,8 @@ def show_memory():
 
 def time_reads(title):
     print(title)
-    print("           status:", timed("GET", "/prompt")["status"])
+    for hold in ["", "?pitch=A3", "?mood=mood%200", "?pitch=A3&mood=mood%200"]:
+        print("           status:", timed("GET", f"/prompt{hold}")["status"])
     for path in ["/progress", "/index?limit=200", "/index?pitch=C0", "/takes?limit=200&awaiting_review=true"]:
         timed("GET", path)
 
