@@ -68,6 +68,30 @@ shares time with a part of another take's current review, whatever their verdict
 one library, under exactly the same recording name, are compared. Overlaps that were stored before
 this rule stay, and so does what they put in the index, until one of those takes is reviewed again.
 
+## Holding the prompt
+
+To stay with one pitch or mood for a while, send `pitch`, `mood` or both with each request:
+
+```sh
+call GET "$LIBRARY/prompt?pitch=A3"             # the best line at A3, in any mood
+call GET "$LIBRARY/prompt?mood=calm"            # the best in calm, at any pitch
+call GET "$LIBRARY/prompt?pitch=E5&mood=angry"
+```
+
+Write a sharp as `%23`, as in `pitch=F%234`, or send its flat, `Gb4`. A mood's case doesn't matter, and
+an empty value holds nothing. A malformed value gets 400 with its name in `field`, and one that the
+library doesn't need gets 409 `not_needed`. A hold isn't stored, and any take may still be started.
+
+With nothing to offer, the reply has no prompt, and the first `status` here that applies:
+
+| Status | Why |
+|-|-|
+| `library_full` | The library has 50,000 takes and is missing something, within the hold or not |
+| `daily_limit_reached` | What's missing within the hold is demanding, and the performer has no such takes left |
+| `awaiting_review` | Something within the hold is waiting for the engineer |
+| `hold_complete` | Everything within the hold is usable, but something outside it isn't. Change the hold, or drop it |
+| `complete` | Everything that the whole library needs is usable |
+
 ## Timings, cuts and pins
 
 An accepted part may have `timings`, one for each of its sounds, in order and within the part. Gaps
@@ -103,7 +127,7 @@ isn't needed, a pin is only hidden.
 | `POST /libraries/:id/lines` | producer | Adds a batch of lines: all of them, or none |
 | `GET /libraries/:id/lines` | crew | Lists lines and their sounds |
 | `DELETE /libraries/:id/lines/:line_id` | producer | Removes a line |
-| `GET /libraries/:id/prompt` | crew | Has the `status` `record` with a `prompt`, or else `library_full`, `daily_limit_reached`, `awaiting_review` or `complete` |
+| `GET /libraries/:id/prompt` | crew | Has the `status` `record` with a `prompt`, or else `library_full`, `daily_limit_reached`, `awaiting_review`, `hold_complete` or `complete`. Hold it by `?pitch=` and `mood=` |
 | `POST /libraries/:id/takes` | engineer, its performer | Starts a take, or gets 409 `daily_limit_reached` |
 | `GET /libraries/:id/takes`, `…/takes/:take_id` | crew | Shows takes. `?awaiting_review=true` lists only those |
 | `PUT /libraries/:id/takes/:take_id/review` | engineer | Replaces a take's review. `{"parts": []}` accepts nothing, and frees its times |
@@ -130,7 +154,8 @@ left until it's given back.
 A library may have 256 pairs of pitch and mood, 10,000 lines (1,000 in a batch) and 50,000 takes. A
 line's text may have 400 characters, and its pronunciation 200. A prompt takes about 20 ms with 2,000
 lines and 2,000 takes. With all of those limits reached and one part in each review, it takes 3 to 5 s
-and the server uses 0.5 GB, as slow/largest.py measures. A review of 600 parts takes 50 KB more.
+and the server uses 0.5 GB, as slow/largest.py measures. A held prompt takes about as long, or less. A
+review of 600 parts takes 50 KB more.
 
 A review takes a few milliseconds, even with 50,000 takes end to end in one recording. It's slower
 where many takes lie between each other's parts, and takes up to 0.4 s if all 50,000 do.
@@ -152,14 +177,15 @@ Proved, for any stored lines and takes:
   there. Each of the library's takes is counted, and each of its pitches is needed in each of its moods.
 - **The prompt** names one of the library's lines, a pitch and mood that it needs, and exactly the
   missing transitions that they'd add. It always adds something, and is demanding only while the
-  performer has demanding takes left. The library has room for its take. Nothing within the limit adds
-  more per syllable, and unless the library is full there's a prompt whenever something within the
-  limit would add anything.
+  performer has demanding takes left. The library has room for its take. Nothing within the limit and
+  any hold adds more per syllable, and unless the library is full there's a prompt whenever something
+  within both would add anything.
+- **A hold.** A held prompt is never for another pitch or mood. The check on a hold refuses it exactly
+  when the library needs no pitch and mood within it.
 - **A performer without the role** has no demanding takes left in the prompt. With the role, their
   stored limit applies.
-- **With no prompt,** if anything is missing, the status is `library_full` at 50,000 takes and
-  otherwise `daily_limit_reached`. If nothing is, it's `awaiting_review` if anything that's needed is
-  waiting, or else `complete`.
+- **With no prompt,** the status is the first that applies in the table under "Holding the prompt".
+  With no hold, all of the library is within it. So a library with a gap is never called `complete`.
 - **The index.** A take's entry has exactly its usable transitions that match the search, with its
   recording and their times, which are their sounds' if they're timed and otherwise their parts'.
   None shares a sound or an instant with a rejected part of that take. A page has only the library's
@@ -209,10 +235,10 @@ Only tested:
 - That a take that was started earlier has a lower id, which is what settles a tie between cuts.
 - That changing the needs or the lines leaves pins alone.
 - That each route passes its caller, its inputs and the time to the proved code and sends its answer,
-  and how progress is added up. Generated sessions compare the prompt, progress and every page of the
-  index and the cuts with a slow model. They have three libraries and two performers, and change the
-  needs, the limits, the time zones, the pins and the performers' roles as they go. Their takes may
-  share a recording.
+  and how progress is added up. Generated sessions compare the prompt under each hold, progress and
+  every page of the index and the cuts with a slow model. They have three libraries and two performers,
+  and change the needs, the limits, the time zones, the pins and the performers' roles as they go.
+  Their takes may share a recording.
 - That no other reply, such as a list or the answer to a write, tells a performer of another's work.
   How long a reply takes isn't tested.
 - That `recording_overlap` puts the id of the take that was found in its message.

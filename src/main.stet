@@ -3,8 +3,9 @@
 // What must never happen, and what stops it:
 // - A transition counts without both of its sounds in one accepted part, at the right pitch and
 //   mood. The claims on `Review.clips` and `coverage.of_library` rule that out.
-// - The prompt adds nothing, is beaten by another line or is for a take that would be refused, or a
-//   library with a gap is called complete. The claims on `prompts.reply_for` rule those out.
+// - The prompt adds nothing, is outside its hold, is beaten by another line within it or is for a
+//   take that would be refused, or a library with a gap is called complete, even under a hold. The
+//   claims on `prompts.reply_for` rule those out.
 // - The index lists what was rejected, or leaves out what's usable. The claims on `index.entry_of`
 //   rule those out for each take, and index.tests reads every page.
 // - The cut list lacks a transition that's in the index, or has one twice, or a cut strays outside
