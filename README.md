@@ -169,19 +169,26 @@ takes about 1 s if all 50,000 share one, so pages much smaller than 50 are a slo
 ## What's proved, and what's tested
 
 The proofs trust the store and the time zone library, and cover the calls that return. They start
-after a request has been read, and end before its reply is sent.
+after a request has been read, and end before its reply is sent. They show that the wrong people are
+kept out. That the right people are let in is only tested.
+
+Where they compare two takes' audio, that's within one library and under exactly the same recording
+name. So audio that one take rejects can still reach the index and the cuts through another take:
+under another name, in another library, or by an overlap that was stored before those were refused.
 
 Proved, for any stored lines and takes:
 - **What counts.** A transition is usable at a pitch and mood exactly when a take at that pitch and
   mood has both of its sounds in one accepted part, and the engineer didn't hear another pitch or mood
   there. Each of the library's takes is counted, and each of its pitches is needed in each of its moods.
+  A transition is *missing* if it isn't usable, and isn't in a take that's waiting for review either.
 - **The prompt** names one of the library's lines, a pitch and mood that it needs, and exactly the
   missing transitions that they'd add. It always adds something, and is demanding only while the
-  performer has demanding takes left. The library has room for its take. Nothing within the limit and
-  any hold adds more per syllable, and unless the library is full there's a prompt whenever something
-  within both would add anything.
+  performer has demanding takes left. A full library has no prompt.
+- **The best line.** Of the takes that the daily limit and any hold allow, none adds more per syllable
+  than the prompted one. If any of them would add something, there's a prompt, unless the library is full.
 - **A hold.** A held prompt is never for another pitch or mood. The check on a hold refuses it exactly
-  when the library needs no pitch and mood within it.
+  when it names a pitch or a mood that the library doesn't need. That the route makes this check is
+  only tested.
 - **A performer without the role** has no demanding takes left in the prompt. With the role, their
   stored limit applies.
 - **With no prompt,** the status is the first that applies in the table under "Holding the prompt".
@@ -189,11 +196,11 @@ Proved, for any stored lines and takes:
 - **The index.** A take's entry has exactly its usable transitions that match the search, with its
   recording and their times, which are their sounds' if they're timed and otherwise their parts'.
   None shares a sound or an instant with a rejected part of that take. A page has only the library's
-  own takes, at pitches and moods that it needs.
+  own takes, at pitches and moods that it needs. That the pages leave out no take is only tested.
 - **The choice of cuts.** At each pitch and mood, one place is chosen for each usable transition and
-  for no other, and no usable place outranks it by the steps above. Each cut on a page is such a
+  for no other. It's the best by the steps under "Timings, cuts and pins". Each cut on a page is such a
   place, with its take's recording and the index's times, at a pitch and mood that the library needs.
-  It lies within one part that's accepted now.
+  It lies within one part that's accepted now. That the pages leave out no cut is only tested.
 - **Pins.** A place can be pinned exactly when it's in the index, and that removes just the other pins
   for its cut. Unpinning removes just that place's pin. A review removes just those of its take's pins
   that it leaves unusable, and one that's refused removes none.
@@ -213,12 +220,14 @@ Proved for every route, and also checked at each change:
   libraries and lines, only an engineer or its performer starts a take, and only an engineer changes
   a review or a pin.
 - No change pins a place that isn't usable, or leaves a pin on one that it has made unusable.
-- No review is stored that shares time in a recording with that of another take in its library.
+- No new review shares time in a recording with another take's review.
 - A take is never removed, and only its review ever changes.
 
 Checked at each change and tested, but not proved:
 - The quotas of 10,000 lines and 50,000 takes in a library.
-- That timings fit their part, and that a cut has at most one pin.
+- That a review's parts share no sound or time, and that timings fit their part. The proofs about the
+  index and the cuts rely on both.
+- That a cut has at most one pin.
 - That no new line has a final other than ㅇ directly before an initial ㅇ.
 
 Only tested:
@@ -229,9 +238,9 @@ Only tested:
 - Which moods are listed in `unmatched_moods`.
 - That the store adds up the day's count correctly, and that no take falls outside its day where
   clocks go back at midnight.
-- That the reply settles a tie as NOTES.md says. Only the step that compares the choices is proved to.
-- That the index's pages leave out no take, and repeat nothing.
-- That the pages of cuts are in order, follow the search, leave out no chosen place and repeat none.
+- That the prompt settles a tie as NOTES.md says. Only the step that compares the choices is proved to.
+- That the index's pages repeat nothing.
+- That the pages of cuts are in order, follow the search and repeat nothing.
 - That a take that was started earlier has a lower id, which is what settles a tie between cuts.
 - That changing the needs or the lines leaves pins alone.
 - That each route passes its caller, its inputs and the time to the proved code and sends its answer,
