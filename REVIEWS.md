@@ -73,3 +73,33 @@ cut list with no warning, which matters more now that the voice is built from it
 
 As README.md says, 국물 and "밥 안" still pass as pronunciations, so a library can need `_ㄱ>ㅁ` and
 `_ㅂ>ㅏ`. The owner has already settled that.
+
+## 2027-01-09, on accounts, input and running the server
+### What was tried
+On the built server, where the last review didn't look:
+- **Accounts.** Korean and look-alike names, a password in separate letters, a role sent with a join,
+  pages of 461 people, a logout across a kill, wrong passwords, and a second admin.
+- **Input.** Repeated, unknown and null fields, numbers up to 2^56, odd zones, queries and retry keys,
+  moods in other scripts, the largest batches and reviews, and eight retries of one batch at once.
+- **Storage.** A data folder that's linked, moved, replaced or removed, files that can't grow, and full
+  memory. With memory full, a performer could still lower their limit, and an engineer reject a take.
+- **Load.** A library of 10,000 long lines, 256 pitches and moods and 49,999 takes, while four callers
+  sent reviews to another. A prompt took 3 s, or 8 s on one core, and no review took over about 10 ms.
+
+### Bugs
+None found. The last review's, about ß, hasn't been fixed.
+
+### Choices for the owner
+Each of these was seen, and an owner could fairly leave it as it is. The first matters most. The first
+review said that a leaked password can be met by taking the account's roles, but the admin's can't.
+
+| Today | The alternative |
+|-|-|
+| An admin can never be shut out. After a restart with a new `ADMIN_PASSWORD`, only the old one works, with no warning. A new `ADMIN_NAME` adds a second admin, but when they took the first one's roles, the first gave them all back. `GET /people` doesn't show who's an admin | Add a way to disable an account or replace the admin |
+| A mood that's pasted with an invisible character, such as U+FEFF before `화남`, is another mood. A performer with a limit of 0 who marked `화남` was prompted for it, and the take got 201. `unmatched_moods` was empty, since another of their libraries had the plain one | Drop or refuse invisible characters in a mood |
+| A producer reads the needs, another marks E5, and the first sends them back with one more mood. The mark is gone, and a take at E5 got 201 with a limit of 0 | Refuse needs that were made from older ones |
+| 같이 is entered as 가티, recorded and accepted, and then replaced by 가치. `ㅏ>ㅌ` and `ㅌ>ㅣ` stay in the cuts, and `ㅌ>ㅣ` counts as usable for other lines, until an engineer reviews that take again | Say which takes a removed line leaves in the index |
+| If the data folder is swapped for a copy while in use, one more take gets 201, and isn't in the copy. Then writes and logins get 503 until a restart, while `/healthz` says `ok` and the prompt says `record` | Have `/healthz` fail when nothing can be saved |
+| Long lines take more memory after a restart. With `STET_MEMORY=512M`, 141,000 lines of 90 syllables were stored before the first 507, and the server then wouldn't start, asking for 720 MiB. With no limit it opened them. Filling it with lines of 20 to 44 syllables did no harm | Say in README.md how much memory to leave spare |
+| A login ends before its 30 days once the account has 20 that were used more recently, as when a script logs in on each run | Say so in NOTES.md, or allow more |
+| 1,000 lines of 200 syllables get 413 if they're sent as separate letters and `\u` escapes, which is 4.8 MB. README.md gives no limit on a body's size | Give those limits there |
