@@ -151,6 +151,10 @@ pub fn timed(review: Str, sounds: [(Int, Int)]) -> Text {
   review.trim_suffix("}]}") + `,"timings":` + timings_of(sounds) + "}]}"
 }
 
+pub fn with_revision(review: Str, revision: Int) -> Text {
+  `{"revision":` + "{revision},{review.trim_prefix("\{")}"
+}
+
 pub const accepting_nothing = `{"parts":[]}`
 
 pub fn Studio.review(self, take_id: Str, body: Str) -> Reply {
