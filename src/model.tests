@@ -2,7 +2,7 @@
 // NOTES.md and calls none of the server's code.
 import json { Json }
 import server/scenarios { TestClient, kill, move_clock, start }
-import ./studio { Studio, all_pages, log_in, new_library, with_studio }
+import ./studio { Studio, all_pages, log_in, new_library, with_revision, with_studio }
 
 // Each line's sounds are written out by hand, and the lines share many transitions. A comma marks a
 // sound that's followed by a pause.
@@ -81,6 +81,7 @@ data SeenCut is Json {
 data ModelLine { id: Text, script: Script }
 
 data ModelReview {
+  revision: Int,
   recording: Text,
   judged_ms: Set<Int>,
   clips: List<SeenClip>,
@@ -330,10 +331,23 @@ data Placing { is_second_file: Bool, offset: Few }
 
 const offsets_ms: List<Int> = [0, 79, 80, 400]
 
+// Which revision a review says that it replaces.
+type Basis = unnamed | current | older(extra: Few) | newer
+
+fn Basis.named(self, current: Int) -> Int? {
+  match self {
+    :unnamed => none
+    :current => current
+    :older(extra) => max(current - 1 - extra, 0)
+    :newer => current + 1
+  }
+}
+
 type Step =
   | follow_prompt
   | record(line: Few, manner: Few)
   | judge(Few, List<Stretch>, Placing?)
+  | revise(Few, List<Stretch>, Basis)
   | judge_all(List<Stretch>, [Placing; 3])
   | accept_waiting
   | record_rivals(line: Few, shapes: [[Few; 4]?; 3])
@@ -447,7 +461,13 @@ fn parts_of(stretches: [Stretch], final_sound: Int, offset_ms: Int) -> List<Sent
   parts
 }
 
-fn ModelLibrary.judge(edit self, take_at: Size, stretches: [Stretch], placing: Placing?) {
+fn ModelLibrary.judge(
+  edit self,
+  take_at: Size,
+  stretches: [Stretch],
+  placing: Placing?,
+  basis: Basis = :unnamed,
+) {
   @reviews_sent += 1
   made = @takes[take_at]
   pairs = made.line.script.pairs()
@@ -464,7 +484,14 @@ fn ModelLibrary.judge(edit self, take_at: Size, stretches: [Stretch], placing: P
   }
 
   body = json.object().put("recording", recording).put("parts", parts).finish()
-  reply = @server.review(made.id, body)
+  current = made.review?.revision else 0
+  named = basis.named(current)
+  reply = @server.review(made.id, named.map(number => with_revision(body, number)) else body)
+  if named is not none and named != current {
+    expect reply.status() == 409 and reply.text_at("error") == "review_changed"
+    return
+  }
+
   clashing = @takes.filter(other => {
     review = other.review else return false
     other.id != made.id and review.recording == recording and review.judged_ms.has_any(judged_ms)
@@ -476,7 +503,8 @@ fn ModelLibrary.judge(edit self, take_at: Size, stretches: [Stretch], placing: P
     return
   }
 
-  expect reply.status() == 200
+  revision = current + 1
+  expect reply.status() == 200 and reply.int_at("review.revision") == revision
 
   var clips = List<SeenClip>(), sound_ms = Map<Int, Int>()
   for SentPart {
@@ -508,7 +536,7 @@ fn ModelLibrary.judge(edit self, take_at: Size, stretches: [Stretch], placing: P
     }
   }
 
-  @takes[take_at].review = ModelReview { recording, judged_ms, clips, sound_ms }
+  @takes[take_at].review = ModelReview { revision, recording, judged_ms, clips, sound_ms }
   @pins.retain(((id, position)) => id != made.id or clips.any(clip => clip.position == position))
 }
 
@@ -557,6 +585,9 @@ fn Model.apply(edit self, library_at: Size, step: Step) {
     }
     :judge(back, stretches, placing) => if not library.takes.is_empty() {
       library.judge(library.takes.size - 1 - back % library.takes.size, stretches, placing)
+    }
+    :revise(at, stretches, basis) => if not library.takes.is_empty() {
+      library.judge(at % library.takes.size, stretches, none, basis)
     }
     :judge_all(stretches, placings) => for at in 0..library.takes.size {
       library.judge(at, stretches, placings[at % placings.size])

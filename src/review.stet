@@ -45,7 +45,10 @@ fn Part.precedes(self, next: Part) -> Bool {
 // The studio's name for an audio file, which the service never opens.
 pub type RecordingName = Text where it.size <= 1_000
 
-pub data Review { recording: RecordingName = "", parts: Parts }
+// A take's first review is 1, and each one that replaces another is one more.
+pub type Revision = Int where it >= 1
+
+pub data Review { recording: RecordingName = "", parts: Parts, revision: Revision = 1 }
   where parts.is_empty() or not recording.is_blank(),
     "must name the recording that its parts are in"
 

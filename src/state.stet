@@ -183,6 +183,15 @@ pub State is saved_state.Stored {
     kept_only_engineers = tx.keeps_rule("only an engineer reviews a take", only_engineers)
     proved require kept_only_engineers
 
+    // So a revision never comes twice, and one that's still current hasn't been replaced.
+    in_turn = takes.all_changes(before.takes, (_, old_take, new_take) => {
+      (was, now) = (old_take?.review, new_take?.review)
+      was == now or (now?.revision else 0) - 1 == (was?.revision else 0)
+    })
+
+    kept_in_turn = tx.keeps_rule("a review is the revision after the one that it replaces", in_turn)
+    proved require kept_in_turn
+
     // Reviews that were stored before this rule may overlap, so it's about those that change.
     one_verdict = takes.all_changes(before.takes, ((library_id, id), _, new_take) => {
       review = new_take?.review else return true

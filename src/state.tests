@@ -5,7 +5,7 @@ import json
 import time
 import tzdata
 import zone
-import ./review { Part }
+import ./review { Part, Revision }
 
 fn library_for(performer_id: Str) -> Library {
   needs = json.decode<Needs>(`{"pitches":["C4"],"moods":["calm"],"demanding":{"pitches":["C4"]}}`)
@@ -186,6 +186,22 @@ test "only an engineer reviews a take" {
     == ["engineer"]
 }
 
+test "a review is the revision after the one that it replaces, and is never removed" {
+  key = ("voice", "first")
+  (stored, sent) = (each(0..=2), each(0..=4))
+  var before = staffed()
+  before.takes.insert(key, at_revision(stored, "old.wav"))
+  edited = at_revision(sent, "new.wav")
+  expect is_allowed(before, "engineer", state => state.takes.put(key, edited))
+    == (sent == stored + 1 or (sent == 0 and stored == 0))
+}
+
+// At 0, it has no review.
+fn at_revision(number: Int, recording: Str) -> Take {
+  review = Revision.of(number).map(revision => Review { recording, parts: [], revision })
+  Take { ..demanding_take(), review }
+}
+
 // ## Pins
 
 fn accepted_take() -> Take {
@@ -223,7 +239,7 @@ test "a pin is on a usable place" {
   }
 
   before.pins.put(("voice", "first", 0), pin)
-  rejected = with_review(judged("a.wav", [(0, 200)]))
+  rejected = with_review(Review { ..judged("a.wav", [(0, 200)]), revision: 2 })
   expect who_may(before, state => state.takes.put(("voice", "first"), rejected)).is_empty()
 }
 
