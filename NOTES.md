@@ -23,6 +23,7 @@
 13. Every cut, pinned or not, lies within one part that's accepted now, at that pitch and mood.
 14. A pinned place stays the cut until an engineer unpins it, pins another, or reviews it as unusable.
 15. A held prompt is never for another pitch or mood.
+16. A review that names an older revision never replaces a newer one, even when requests race.
 
 ## Other rules
 - A take is demanding if its pitch or its mood is marked as demanding, by the producer for the
@@ -69,6 +70,9 @@
 - A review's parts are listed in order, and share no sound and no time. A sound in no part isn't
   accepted. The latest review of a take replaces the one before. One that names a sound past its
   line's end gets `bad_part`, even if it also overlaps another take's.
+- A well-formed review that names any revision but the current one, even a negative one, gets
+  `review_changed` ahead of `bad_part` and `recording_overlap`. `"revision": null` is the same as leaving
+  it out. A review that repeats the current one still makes a new revision.
 - An accepted part may have timings, one for each of its sounds. Each ends after it begins, lies
   within the part, and begins no earlier than the one before ends. A rejected part may have none, not
   even an empty list. `"timings": null` is the same as leaving them out.

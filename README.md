@@ -47,7 +47,7 @@ call PUT $LIBRARY/takes/$TAKE/review '{"recording": "day1/001.wav", "parts": [
 call GET $LIBRARY/index
 
 # With an aligner's timings, each cut is exact. The engineer then pins ㄱ>ㅜ to this take.
-call PUT $LIBRARY/takes/$TAKE/review '{"recording": "day1/001.wav", "parts": [
+call PUT $LIBRARY/takes/$TAKE/review '{"revision": 1, "recording": "day1/001.wav", "parts": [
   {"verdict": "accepted", "first_sound": 0, "last_sound": 2, "start_ms": 120, "end_ms": 610, "timings": [
     {"start_ms": 130, "end_ms": 190}, {"start_ms": 190, "end_ms": 420}, {"start_ms": 440, "end_ms": 600}]}]}'
 call PUT $LIBRARY/takes/$TAKE/pins/0
@@ -61,6 +61,12 @@ nothing if they aren't the take's.
 A pronunciation gets 400 `bad_pronunciation` if it has a final that's never spoken, as 같이 does, or
 a final other than ㅇ directly before an initial ㅇ, as 국어 does. No other sound change is detected, so
 국물 passes, though it's said 궁물. Lines that are already stored aren't checked again.
+
+Each review is shown with a `revision`, which is 1 for a take's first and goes up by one with each
+replacement. Reviews from before there were revisions count as 1. To be sure that you overwrite nobody's
+verdict, send the `revision` that you're replacing, or 0 for none. A review that's sent back as it was
+read has that already. If it isn't the take's current one, you get 409 `review_changed`, and nothing
+changes. A review that's sent without one replaces whatever is there.
 
 One recording can hold many takes, and a part may begin on the millisecond where another ends. A
 review gets 409 `recording_overlap`, with the other take's id in its message, if one of its parts
@@ -130,7 +136,7 @@ isn't needed, a pin is only hidden.
 | `GET /libraries/:id/prompt` | crew | Has the `status` `record` with a `prompt`, or else `library_full`, `daily_limit_reached`, `awaiting_review`, `hold_complete` or `complete`. Hold it by `?pitch=` and `mood=` |
 | `POST /libraries/:id/takes` | engineer, its performer | Starts a take, or gets 409 `daily_limit_reached` |
 | `GET /libraries/:id/takes`, `…/takes/:take_id` | crew | Shows takes. `?awaiting_review=true` lists only those |
-| `PUT /libraries/:id/takes/:take_id/review` | engineer | Replaces a take's review. `{"parts": []}` accepts nothing, and frees its times |
+| `PUT /libraries/:id/takes/:take_id/review` | engineer | Replaces a take's review, or gets 409 `review_changed`. `{"parts": []}` accepts nothing, and frees its times |
 | `GET /libraries/:id/index` | crew | Lists each take's usable transitions. Search it by `?transition=`, `pitch=` and `mood=` |
 | `GET /libraries/:id/cuts` | crew | Lists the cuts, and is searched like the index. `?untimed=true` lists only those that lack timings |
 | `PUT /libraries/:id/takes/:take_id/pins/:position` | engineer | Pins a place and gives its cut, or gets 409 `not_usable` |
@@ -208,8 +214,9 @@ Proved, for any stored lines and takes:
   today's date in their time zone. A take is demanding if its pitch or mood was marked when it started.
 - **Takes and reviews.** From a caller who's allowed, and within the quotas, a take is accepted exactly
   when its line exists, its pitch and mood are needed and the limit allows it. A well-formed review is
-  accepted exactly when its take exists and has the sounds that it names, and no other take in the
-  library has a verdict on its audio.
+  accepted exactly when its take exists and has the sounds that it names, any revision that it names is
+  the current one, and no other take in the library has a verdict on its audio. One that names another
+  revision changes nothing.
 - **Privacy.** To someone outside its crew, asking for a library is just as if it didn't exist, and
   asking for a performer's limit tells nothing of it.
 
@@ -221,6 +228,7 @@ Proved for every route, and also checked at each change:
   a review or a pin.
 - No change pins a place that isn't usable, or leaves a pin on one that it has made unusable.
 - No new review shares time in a recording with another take's review.
+- A take's first review has revision 1, each replacement has one more, and no review is removed.
 - A take is never removed, and only its review ever changes.
 
 Checked at each change and tested, but not proved:
@@ -254,3 +262,4 @@ Only tested:
 - That data from before spellings and overlaps were refused, or from before timings and pins, opens
   unchanged.
 - That takes survive crashes and disk faults, and that retries and races don't get past the limit.
+- That of the reviews that race to replace one revision, only one is stored.

@@ -13,6 +13,8 @@
 //   style and page, `Part` refuses timings that stray, and cuts.tests reads every page.
 // - A pin is lost or outranked, or outlasts a review that makes its place unusable. The claims in
 //   pins.stet and on `State.set_review` say which pins go, and `State.rules` refuses a stale one.
+// - A review replaces one that's newer than the revision it names. The claims on `State.set_review`
+//   rule that out, and `State.rules` refuses a review that isn't the next revision.
 // - Two takes have a verdict on the same audio, so that one's rejected audio is in the index as the
 //   other's. `State.rules` refuses such a review, and overlaps.stet proves that none is missed.
 // - A spelling such as 국어 is added as a pronunciation, so that a library needs a transition that

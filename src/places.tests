@@ -1,7 +1,7 @@
 import server/saved_state
 import ./daily_limit { DailyLimit }
 import ./pronunciation
-import ./review { Part, Review, Timing }
+import ./review { NewReview, Part, Timing }
 import ./state { Line, staffed }
 
 fn part_at(start_ms: Size, end_ms: Size, first_sound: Size = 0, last_sound: Size = 1) -> Part {
@@ -24,7 +24,7 @@ fn chosen_from(reviews: [List<Part>]) -> (Text, Int) {
   style = library.needs.styles()[0]
   for id, parts in reviews {
     state.start_take(library, "{id}", "line", style, Moment.epoch() + 24h - 1h * id)
-    state.set_review(library, "{id}", Review { recording: "{id}.wav", parts })
+    state.set_review(library, "{id}", NewReview { recording: "{id}.wav", parts })
   }
 
   chosen = choose(state, library, style)

@@ -54,6 +54,14 @@ pub data Review { recording: RecordingName = "", parts: Parts, revision: Revisio
 
 pub Review is Json
 
+// A review as it's sent. Its `revision` is the one that it replaces, or 0 for none. So a review
+// that has been read can be changed and sent back.
+pub data NewReview { recording: RecordingName = "", parts: Parts, revision: Int? = none }
+  where parts.is_empty() or not recording.is_blank(),
+    "must name the recording that its parts are in"
+
+pub NewReview is Json
+
 pub fn Review.fits(self, spoken: Pronunciation) -> Bool {
   @parts.all(part => part.last_sound < spoken.sounds.size)
 }

@@ -9,7 +9,7 @@ import server/store
 import ./daily_limit { Allowance, DailyLimit, Day }
 import ./index
 import ./pronunciation { Pronunciation }
-import ./review { Clip, Review, Span }
+import ./review { Clip, NewReview, Review, Span }
 import ./sounds { Transition }
 import ./styles { Mood, Needs, Style }
 
@@ -57,6 +57,9 @@ pub fn Take.clips(self) -> List<Clip> {
   review = @review else return []
   review.clips(@line.pronunciation, @style)
 }
+
+// That of its review, or 0 if it has none.
+fn Take.revision(self) -> Int { @review?.revision else 0 }
 
 const max_takes = 50_000
 
@@ -322,12 +325,23 @@ pub fn State.start_take(
 }
 
 // This replaces any earlier review, and removes the pins that it leaves unusable.
-pub fn State.set_review(edit self, library: OpenLibrary, take_id: Str, review: Review) {
+pub fn State.set_review(edit self, library: OpenLibrary, take_id: Str, sent: NewReview) {
+  spec current = (old self).stored_take(library, take_id)?.review?.revision else 0
+  spec verdicts = Review { recording: sent.recording, parts: sent.parts }
   claim succeeds
     == ((old self).stored_take(library, take_id) is some(judged)
-      and not (old self).is_judged_elsewhere(library.id, take_id, review)
-      and every part in review.parts { part.last_sound < judged.line.pronunciation.sounds.size })
-  claim if succeeds { @stored_take(library, take_id)?.review == review }
+      and (sent.revision else current) == current
+      and not (old self).is_judged_elsewhere(library.id, take_id, verdicts)
+      and every part in sent.parts { part.last_sound < judged.line.pronunciation.sounds.size })
+  claim if succeeds {
+    @stored_take(library, take_id)?.review is some(stored)
+      and stored.recording == sent.recording
+      and stored.parts == sent.parts
+      and stored.revision == current + 1
+  }
+
+  // Nobody's verdict is lost to a sender who says that they had read another.
+  claim if sent.revision is some(seen) and seen != current { identical(self, old self) }
   claim @takes.differs_only_at(old @takes, (library.id, take_id))
 
   // A pin stays unless it's in this take and the new review leaves its place unusable.
@@ -343,6 +357,11 @@ pub fn State.set_review(edit self, library: OpenLibrary, take_id: Str, review: R
   }
 
   var attempt = @find_take(library, take_id)
+  if sent.revision is some(seen) and seen != attempt.revision() {
+    fail error.conflict("that isn't the review's current revision", code: "review_changed")
+  }
+
+  review = Review { recording: sent.recording, parts: sent.parts, revision: attempt.revision() + 1 }
   error.check(
     review.fits(attempt.line.pronunciation),
     "a part goes past the line's last sound",

@@ -257,6 +257,10 @@ fn judged(recording: Str, times: [(Int, Int)]) -> Review {
 
 fn with_review(take review: Review) -> Take { Take { ..demanding_take(), review } }
 
+fn as_sent(review: Review) -> NewReview {
+  NewReview { recording: review.recording, parts: review.parts }
+}
+
 test "no two takes have a verdict on the same audio" {
   var before = after_one_take(limit: 9)
   before.takes.insert(("voice", "other"), with_review(judged("a.wav", [(100, 200), (300, 400)])))
@@ -279,10 +283,10 @@ test "an overlap that's already stored stays, until one of its takes is reviewed
   elsewhere = with_review(judged("a.wav", [(9_000, 9_100)]))
   expect is_allowed(state, "engineer", after => after.takes.put(("voice", "first"), elsewhere))
   expect state.overlapping_take("voice", "first", judged("a.wav", [(8_000, 8_100)])) == "long"
-  expect state.set_review(library, "short", short) fails error.Error { status: 409, .. }
+  expect state.set_review(library, "short", as_sent(short)) fails error.Error { status: 409, .. }
 
-  state.set_review(library, "long", judged("a.wav", [(200, 9_000)]))
-  state.set_review(library, "short", short)
+  state.set_review(library, "long", as_sent(judged("a.wav", [(200, 9_000)])))
+  state.set_review(library, "short", as_sent(short))
 }
 
 // Within a millisecond of a power of 16, up to the latest time that a part can have.

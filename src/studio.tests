@@ -148,11 +148,12 @@ pub fn timings_of(sounds: [(Int, Int)]) -> Text {
 
 // Gives the last part of a review a start and an end for each sound.
 pub fn timed(review: Str, sounds: [(Int, Int)]) -> Text {
-  review.trim_suffix("}]}") + `,"timings":` + timings_of(sounds) + "}]}"
+  (parts, some(rest)) = review.cut_last(']') else panic("a review has a list of parts")
+  parts.trim_suffix("}") + `,"timings":` + timings_of(sounds) + "}]" + rest
 }
 
 pub fn with_revision(review: Str, revision: Int) -> Text {
-  `{"revision":` + "{revision},{review.trim_prefix("\{")}"
+  review.trim_suffix("}") + `,"revision":` + "{revision}}"
 }
 
 pub const accepting_nothing = `{"parts":[]}`

@@ -4,7 +4,7 @@ import server/http { Created, Later, Reply, Request, Response, SignedIn }
 import server/verbs { Verbs }
 import ./lines { LineView }
 import ./paging { Page, PageQuery }
-import ./review { Review }
+import ./review { NewReview, Review }
 import ./state { database, permit_ahead, Take }
 import ./styles { Mood, Pitch, Style }
 
@@ -63,7 +63,7 @@ fn set_review(
   request: Request,
   id: Str,
   take_id: Str,
-  sent: Later<Review>,
+  sent: Later<NewReview>,
 ) -> Response {
   permit_ahead(caller, id, :review)
   review = sent.read()

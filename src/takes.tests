@@ -83,9 +83,9 @@ test "a take shows its timings as they were sent, until a review leaves them out
     scenarios.start([])
     shown = it.performer.get("{it.library}/takes/{take_id}")
     expect shown.json_at("review.parts.0.timings") == timings_of(aligned)
-    expect it.review(take_id, review).json_at("review") == review
+    expect it.review(take_id, review).json_at("review") == with_revision(review, 2)
     expect it.review(take_id, review.replace("}]}", `,"timings":null}]}`)).json_at("review")
-      == review
+      == with_revision(review, 3)
   })
 }
 

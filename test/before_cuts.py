@@ -33,8 +33,12 @@ def untimed_cut(transition, take, position):
     )
 
 
+def with_first_revision(shown):
+    return shown | {"revision": 1} if "parts" in shown else shown
+
+
 zipfile.ZipFile(OLD / "data.zip").extractall("data")
-replies = json.loads((OLD / "replies.json").read_bytes())
+replies = json.loads((OLD / "replies.json").read_bytes(), object_hook=with_first_revision)
 server = subprocess.Popen([os.environ["PROGRAM"]], env={"PORT": os.environ["PORT"]}, stdout=subprocess.PIPE)
 try:
     assert server.stdout.readline(), "the server didn't start"
