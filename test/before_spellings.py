@@ -1,0 +1,117 @@
+#!/usr/bin/env python3
+"""Opens data that was written when more spellings counted as different.
+
+before_spellings/data.zip is from the build at commit ef7af78, and replies.json is what that build
+showed of it. Each library has one accepted take of 가치 in each of its moods, at 0-800 ms.
+- Pasted needs U+FEFF followed by 화남. Its recording is 녹음.wav, in separate letters.
+- Twins needs süß, calm, süss, U+200B, U+FEFF and forty ß, and marks süss. Position 0 is pinned in süß,
+  and positions 0 and 1 in süss. Its first recording is "1.wav", and its last is " 1.wav".
+The performer's limit is 0, and they've marked 화남, U+200B and forty ß. The admin is that performer, and
+a later start added admin2.
+"""
+import http.client
+import json
+import os
+import pathlib
+import subprocess
+import urllib.parse
+import zipfile
+
+OLD = pathlib.Path(__file__).parent / "before_spellings"
+PASSWORD = "a long password"
+headers = {"content-type": "application/json"}
+
+
+def call(method, path, body=None, status=200):
+    connection = http.client.HTTPConnection("127.0.0.1", os.environ["PORT"], timeout=60)
+    connection.request(method, path, None if body is None else json.dumps(body), headers)
+    response = connection.getresponse()
+    reply = json.loads(response.read() or "null")
+    assert response.status == status, (method, path, response.status, reply)
+    return reply
+
+
+def start(admin_name):
+    settings = {"PORT": os.environ["PORT"], "ADMIN_NAME": admin_name, "ADMIN_PASSWORD": PASSWORD}
+    started = subprocess.Popen([os.environ["PROGRAM"]], env=settings, stdout=subprocess.PIPE)
+    assert started.stdout.readline(), "the server didn't start"
+    return started
+
+
+def stop():
+    server.kill()
+    server.wait()
+
+
+def log_in(name):
+    headers["authorization"] = "Bearer " + call("POST", "/login", {"name": name, "password": PASSWORD})["token"]
+
+
+def old_takes(library):
+    return replies[f"{library}/takes"]["items"]
+
+
+def start_take(library, mood, status):
+    slate = {"line_id": old_takes(library)[0]["line"]["id"], "pitch": "A3", "mood": mood}
+    return call("POST", f"{library}/takes", slate, status)
+
+
+def cuts_of(library, mood=""):
+    return call("GET", f"{library}/cuts?mood={urllib.parse.quote(mood)}")["items"]
+
+
+def check_nothing_is_lost():
+    blank, long = "(invisible)", "ss" * 40
+    for library, moods in [(pasted, ["화남"]), (twins, ["süss", "calm", "süss", blank, blank, long])]:
+        expected = []
+        for take, mood in zip(old_takes(library), moods):
+            [part] = take["review"]["parts"]
+            review = take["review"] | {"parts": [part | {"mood": mood}], "revision": 1}
+            expected.append(take | {"mood": mood, "review": review})
+        assert call("GET", f"{library}/takes")["items"] == expected
+        assert len(call("GET", f"{library}/index")["items"]) == len(moods)
+
+        needed = list(dict.fromkeys(moods))
+        needs = call("GET", library)["needs"]
+        assert needs["moods"] == needed, needs
+        assert [style["mood"] for style in call("GET", f"{library}/progress")["styles"]] == needed
+        assert [cut["mood"] for cut in cuts_of(library)] == [mood for mood in needed for _ in range(3)]
+        assert call("PUT", f"{library}/needs", needs)["needs"] == needs
+
+    assert len(cuts_of(pasted, "화남")) == 3
+    marks = call("GET", limit)
+    assert marks["demanding"]["moods"] == ["화남", blank, long] and marks["unmatched_moods"] == [], marks
+    assert call("PUT", limit, marks) == marks
+    for library, mood in [(pasted, "화남"), (twins, "süß"), (twins, blank), (twins, long), (twins, "ß" * 40)]:
+        assert start_take(library, mood, status=409)["error"] == "daily_limit_reached"
+
+
+def check_pins():
+    """Two pins have come to share the cut for ㄱ>ㅏ."""
+    first, _, second = [take["id"] for take in old_takes(twins)[:3]]
+
+    def pinned():
+        return [(cut["take_id"], cut["position"]) for cut in cuts_of(twins, "süß") if cut["is_pinned"]]
+
+    assert pinned() == [(first, 0), (second, 1)]
+    call("PUT", f"{twins}/takes/{second}/pins/0")
+    assert pinned() == [(second, 0), (second, 1)]
+    call("DELETE", f"{twins}/takes/{second}/pins/0", status=204)
+    assert pinned() == [(second, 1)]
+
+
+zipfile.ZipFile(OLD / "data.zip").extractall("data")
+replies = json.loads((OLD / "replies.json").read_bytes())
+pasted, _, twins, _, limit = replies
+server = start("admin2")
+try:
+    log_in("admin")
+    check_nothing_is_lost()
+
+    # The first check saved the needs and the marks again.
+    stop()
+    server = start("admin2")
+    check_nothing_is_lost()
+    check_pins()
+finally:
+    stop()
