@@ -33,6 +33,17 @@ fn distinct_pairs(scripts: [Script]) -> List<Text> {
 const all_pitches: List<Text> = ["C5", "C4"]
 const all_moods: List<Text> = ["angry", "calm"]
 
+// A few spellings of one mood, which take turns.
+fn respelled(mood: Str, turn: Size) -> Text {
+  spellings: List<Text> = [
+    mood,
+    " {mood.upper_ascii()}",
+    "\u{feff}{mood}",
+    "{mood[..2]}\u{200b}{mood[2..]}",
+  ]
+  spellings[turn % 4]
+}
+
 data Manner { pitch: Text, mood: Text }
 
 // None of these zones changes its clocks.
@@ -370,7 +381,7 @@ fn ModelLibrary.record(
   manner: Manner,
   now: Int,
 ) {
-  reply = @server.start_take(line.id, manner.pitch, manner.mood)
+  reply = @server.start_take(line.id, manner.pitch, respelled(manner.mood, @takes.size))
   is_demanding = @is_demanding(manner, performer)
   if not @manners().has(manner) {
     expect reply.status() == 409 and reply.text_at("error") == "not_needed"
@@ -403,7 +414,12 @@ fn ModelLibrary.set_needs(edit self, needed: Marks, marks: SentMarks?) {
 data SentLimit is Json { demanding_takes: Int, time_zone: Text?, demanding: SentMarks? }
 
 fn ModelPerformer.set_limit(edit self, server: Studio, limit: Int, home: Home?, marks: SentMarks?) {
-  sent = SentLimit { demanding_takes: limit, time_zone: home?.zone, demanding: marks }
+  demanding = marks.map(it => SentMarks {
+    pitches: it.pitches,
+    moods: it.moods.map(moods => moods.map(mood => respelled(mood, Size(limit)))),
+  })
+
+  sent = SentLimit { demanding_takes: limit, time_zone: home?.zone, demanding }
   reply = server.performer.put("/performers/{server.performer_id}/limit", json.encode(sent))
   if not @has_role {
     expect reply.status() == 403
@@ -676,7 +692,8 @@ fn Model.compare_holds(self, library_at: Size) {
   for pitch in [none, all_pitches.first(), all_pitches.last()] {
     for mood in [none, all_moods.first(), all_moods.last()] {
       hold = ModelHold { pitch, mood }
-      query = "pitch={pitch else ""}&mood={mood else ""}"
+      spelling = mood.map(name => respelled(name, library.reviews_sent)) else ""
+      query = "pitch={pitch else ""}&mood={spelling.percent_encode()}"
       reply = library.server.engineer.get("{library.server.library}/prompt?{query}")
       if library.manners().any(manner => hold.has(manner.pitch, manner.mood)) {
         expect json.decode<SeenReply>(reply.body) == library.reply(performer, @now, hold)
