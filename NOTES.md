@@ -1,8 +1,11 @@
 # Notes
 
 ## Open questions
-- What should the status be when everything within a hold is usable, but the library isn't finished?
-  The ticket doesn't name one, and `complete` would break rule 7, so it's the new `hold_complete`.
+- How should a stored mood with nothing visible be shown? A request can't name it as it was, so its
+  prompt couldn't be recorded or its mark sent back. It's now the mood `(invisible)`.
+- What if two spellings of one mood each had a pin for the same transition? Both pins stay, and the cut
+  is the better of the two by the usual steps. Unpinning one leaves the other, and pinning again leaves
+  just the new pin.
 
 ## Rules that must always hold
 1. A transition counts only when both of its sounds lie in one accepted part of one take, at the
@@ -24,6 +27,7 @@
 14. A pinned place stays the cut until an engineer unpins it, pins another, or reviews it as unusable.
 15. A held prompt is never for another pitch or mood.
 16. A review that names an older revision never replaces a newer one, even when requests race.
+17. Spellings of one mood count as one in every rule.
 
 ## Other rules
 - A take is demanding if its pitch or its mood is marked as demanding, by the producer for the
@@ -66,7 +70,11 @@
 - A performer may mark any pitch or mood, even one that no library has. Their limit is shown with
   `unmatched_moods`: the marked moods that none of their own libraries needs now, in the order marked.
   A mood that's marked twice is listed twice. That field is ignored in a request, whatever it holds.
-- Gb4 and F#4 are one pitch. Moods that differ only in case or in the spaces around them are one mood.
+- Gb4 and F#4 are one pitch.
+- A mood has at most 40 characters in its shortest spelling. So invisible ones don't count, and letters
+  that can be written as one count as one, as ss can be ß and fi can be ﬁ.
+- Stored needs that list one mood in several spellings have it once, where it first came. A mark on
+  any of those spellings is on that mood.
 - A review's parts are listed in order, and share no sound and no time. A sound in no part isn't
   accepted. The latest review of a take replaces the one before. One that names a sound past its
   line's end gets `bad_part`, even if it also overlaps another take's.
@@ -86,8 +94,8 @@
 - If the needs change between two pages of cuts, no cut that's there throughout is skipped. One may
   come twice if pitches or moods were added or reordered. A cursor that isn't from that library's cut
   list gets the first page.
-- A library has at most one pin for a transition, pitch and mood. A review that leaves a pinned place
-  unusable removes the pin for good, even while its pitch or mood isn't needed.
+- A new pin is its library's only one for that transition, pitch and mood. A review that leaves a pinned
+  place unusable removes the pin for good, even while its pitch or mood isn't needed.
 - Unpinning gets 404 for an unknown take, as pinning does, and 204 for any whole number as a position.
 - A removed line's takes stay usable. Takes at a pitch or mood that's no longer needed leave the
   index, and come back if it's needed again.

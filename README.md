@@ -74,6 +74,17 @@ shares time with a part of another take's current review, whatever their verdict
 one library, under exactly the same recording name, are compared. Overlaps that were stored before
 this rule stay, and so does what they put in the index, until one of those takes is reviewed again.
 
+## Spellings
+
+Two moods are one mood if they differ only in the spaces around them, in how their letters are composed,
+in case, or in the invisible characters that Unicode calls default ignorable, such as U+FEFF and U+200B.
+Case is compared by Unicode's full folding, so ß matches SS, and ﬁ matches FI. A mood is shown in one
+spelling, so `süß` comes back as `süss`. Other look-alikes stay different, such as a Latin and a Cyrillic
+a, full-width letters, or another kind of space between two words.
+
+That covers stored moods too. A new mood with nothing visible gets 400, and one that was stored before
+that rule is now called `(invisible)`.
+
 ## Holding the prompt
 
 To stay with one pitch or mood for a while, send `pitch`, `mood` or both with each request:
@@ -227,6 +238,7 @@ Proved for every route, and also checked at each change:
   libraries and lines, only an engineer or its performer starts a take, and only an engineer changes
   a review or a pin.
 - No change pins a place that isn't usable, or leaves a pin on one that it has made unusable.
+- A new pin is its cut's only one.
 - No new review shares time in a recording with another take's review.
 - A take's first review has revision 1, each replacement has one more, and no review is removed.
 - A take is never removed, and only its review ever changes.
@@ -235,13 +247,13 @@ Checked at each change and tested, but not proved:
 - The quotas of 10,000 lines and 50,000 takes in a library.
 - That a review's parts share no sound or time, and that timings fit their part. The proofs about the
   index and the cuts rely on both.
-- That a cut has at most one pin.
 - That no new line has a final other than ㅇ directly before an initial ㅇ.
 
 Only tested:
 - Splitting pronunciations into sounds, and counting their syllables. All 11,172 syllables are
   compared with Unicode's tables.
 - Reading and writing pitches, moods and transitions, including which spellings mean the same one.
+  Moods are tried with every cased letter and every default ignorable character.
 - That a limit, a time zone, needs and marks are stored as they were sent, and kept if they're left out.
 - Which moods are listed in `unmatched_moods`.
 - That the store adds up the day's count correctly, and that no take falls outside its day where
@@ -260,6 +272,6 @@ Only tested:
   How long a reply takes isn't tested.
 - That `recording_overlap` puts the id of the take that was found in its message.
 - That data from before spellings and overlaps were refused, or from before timings and pins, opens
-  unchanged.
+  unchanged, and that no take, mark or pin is lost where stored moods have become one.
 - That takes survive crashes and disk faults, and that retries and races don't get past the limit.
 - That of the reviews that race to replace one revision, only one is stored.

@@ -18,7 +18,7 @@ fn cut_key_of(library_id: Str, pin: Pin) -> CutKey {
 }
 
 PinIndexes is store.Indexes<PinKey, Pin> {
-  fn add_keys(edit self, key: PinKey, pin: Pin) { @cuts.add_unique(cut_key_of(key.0, pin)) }
+  fn add_keys(edit self, key: PinKey, pin: Pin) { @cuts.add(cut_key_of(key.0, pin)) }
 }
 
 pub spec fn State.stored_pin(self, library: OpenLibrary, take_id: Text, position: Int) -> Pin? {
@@ -48,7 +48,8 @@ pub fn State.pinned_positions(self, library: OpenLibrary, take_id: Str) -> List<
   @pins.all().under((library.id, take_id)).keys().map(key => key.2)
 }
 
-// The library's pins for the same cut. The index allows only one.
+// The library's pins for the same cut. There's at most one, unless they were stored under
+// spellings that have since become one mood.
 fn State.pins_like(self, library_id: Str, pin: Pin) -> List<PinKey> {
   claim every key: PinKey {
     result.has(key) == (key.0 == library_id and @pins.row(key) == pin)

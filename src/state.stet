@@ -222,6 +222,15 @@ pub State is saved_state.Stored {
 
     kept_pins_usable = tx.keeps_rule("a pin is on a usable place", pins_usable)
     proved require kept_pins_usable
+
+    // A unique index would refuse to open old pins whose moods have since become one.
+    one_pin = pins.all_changes(before.pins, (key, _, new_pin) => {
+      pin = new_pin else return true
+      after.pins_like(key.0, pin).all(other => other == key)
+    })
+
+    kept_one_pin = tx.keeps_rule("a new pin is its cut's only one", one_pin)
+    proved require kept_one_pin
   }
 }
 

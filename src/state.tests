@@ -243,6 +243,17 @@ test "a pin is on a usable place" {
   expect who_may(before, state => state.takes.put(("voice", "first"), rejected)).is_empty()
 }
 
+test "a new pin is its cut's only one, though two that are already stored stay" {
+  var before = staffed()
+  for id in ["first", "second", "third"] { before.takes.insert(("voice", id), accepted_take()) }
+  pin = pin_for_go()
+  before.pins.put(("voice", "first", 0), pin)
+  expect who_may(before, state => state.pins.put(("voice", "third", 0), pin)).is_empty()
+
+  before.pins.put(("voice", "second", 0), pin)
+  expect is_allowed(before, "engineer", state => state.pins.remove(("voice", "first", 0)))
+}
+
 // ## Takes that share a recording
 
 // Each part has one sound, and lies between a pair of these times.

@@ -47,7 +47,11 @@ test "a mood matches its own capitals in every script, and the longest can be se
 
     if letter == 'İ' { continue }  // It has always counted as two, an i and a dot.
     longest = mood_of("{letter}".repeat(40))
-    expect Mood.read("{longest}") == longest and Mood.read("{longest}a") is none
+    expect Mood.read("{longest}") == longest
+
+    // Forty of these are another spelling of twenty ß or ﬀ.
+    pairs_up = ["s", "f"].any(half => longest.name == half.repeat(40))
+    expect (Mood.read("{longest}a") is none) == not pairs_up
   }
 }
 
@@ -90,7 +94,10 @@ test "every spelling of a mood is that mood, and so is the one that's shown" (
   }
 
   respelled = chosen.map(it => {
-    letter = if it.is_capital { unicode.upper(awkward[it.letter]) } else { awkward[it.letter] }
+    small = awkward[it.letter]
+
+    // An accent that follows ᾳ is on its α, so ΑΙ would move it to another letter.
+    letter = if it.is_capital { unicode.upper(small).replace("ΑΙ", "ᾼ") } else { small }
     if it.hides { "{letter}\u{34f}\u{3164}" } else { letter }
   })
 
