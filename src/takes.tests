@@ -242,6 +242,31 @@ test "audio that one take's review rejects can't be accepted in another's" {
   })
 }
 
+test "rejected audio can't be accepted under another spelling of its recording's name" {
+  with_studio(calm_a3, it => {
+    line = it.add_line("가치")
+    [first, second] = [0, 1].map(_ => it.start_take(line, "A3").text_at("id")) else panic("two")
+    (whole_name, in_letters) = ("녹음.wav", "\u{1102}\u{1169}\u{11a8}\u{110b}\u{1173}\u{11b7}.wav")
+    expect it.review(first, judging("rejected", (0, 3), (0, 800), whole_name)).status() == 200
+    for name in [in_letters, "녹음.wav ", "\u{3000}{in_letters}\n"] {
+      refusal = it.review(second, judging("accepted", (0, 3), (0, 800), name))
+      expect refusal.status() == 409 and refusal.text_at("error") == "recording_overlap"
+      expect refusal.text_at("message").contains(first)
+    }
+
+    // The studio opens the file by its name, so that's shown just as it was sent.
+    for name in [in_letters, " 녹음.wav "] {
+      expect it.review(second, judging("accepted", (0, 3), (800, 1_600), name)).status() == 200
+      expect it.engineer.get("{it.library}/takes/{second}").text_at("review.recording") == name
+      for list in ["index", "cuts"] {
+        expect it.engineer.get("{it.library}/{list}").text_at("items.0.recording") == name
+      }
+
+      expect it.review(first, judging("rejected", (0, 3), (0, 801), whole_name)).status() == 409
+    }
+  })
+}
+
 test "a review holds its times, in one recording of one library, until it's replaced" {
   with_studio(calm_a3, it => {
     (soup, value) = soup_and_value(it)

@@ -100,6 +100,19 @@ def check_pins():
     assert pinned() == [(second, 1)]
 
 
+def check_recordings():
+    call("PUT", limit, {"demanding_takes": 1})
+    [old] = old_takes(pasted)
+    path = f"{pasted}/takes/{start_take(pasted, '화남', status=201)['id']}/review"
+    refusal = call("PUT", path, old["review"] | {"recording": "녹음.wav"}, status=409)
+    assert refusal["error"] == "recording_overlap" and old["id"] in refusal["message"], refusal
+
+    # The overlap between "1.wav" and " 1.wav" has stayed, but can't be stored again.
+    first, *_, last = old_takes(twins)
+    refusal = call("PUT", f"{twins}/takes/{last['id']}/review", last["review"], status=409)
+    assert refusal["error"] == "recording_overlap" and first["id"] in refusal["message"], refusal
+
+
 zipfile.ZipFile(OLD / "data.zip").extractall("data")
 replies = json.loads((OLD / "replies.json").read_bytes())
 pasted, _, twins, _, limit = replies
@@ -113,5 +126,6 @@ try:
     server = start("admin2")
     check_nothing_is_lost()
     check_pins()
+    check_recordings()
 finally:
     stop()
