@@ -93,7 +93,8 @@ data ModelLine { id: Text, script: Script }
 
 data ModelReview {
   revision: Int,
-  recording: Text,
+  file: Text,
+  recording: Text,  // the file's name, as it was sent
   judged_ms: Set<Int>,
   clips: List<SeenClip>,
   sound_ms: Map<Int, Int>,  // how long each timed sound lasts, by position
@@ -338,7 +339,18 @@ const sound_shapes: List<(Int, Int)> = [(10, 90), (10, 30), (70, 90), (30, 80)]
 
 // Where a take lies in one of the two recordings that any take may name. Its first sound may begin
 // just before another take's first sound ends, just as it ends, or well after.
-data Placing { is_second_file: Bool, offset: Few }
+data Placing { is_second_file: Bool, offset: Few, spelling: Few }
+
+// The two differ only in case.
+fn Placing.file(self) -> Text {
+  if @is_second_file { "가é.WAV" } else { "가é.wav" }
+}
+
+fn Placing.spelled(self) -> Text {
+  in_letters = @file().replace("가é", "\u{1100}\u{1161}e\u{301}")
+  spellings: List<Text> = [@file(), in_letters, "{@file()} ", "\u{a0}{in_letters}"]
+  spellings[@spelling]
+}
 
 const offsets_ms: List<Int> = [0, 79, 80, 400]
 
@@ -487,11 +499,9 @@ fn ModelLibrary.judge(
   @reviews_sent += 1
   made = @takes[take_at]
   pairs = made.line.script.pairs()
-  (recording, offset_ms) = match placing {
-    some(shared) =>
-      (if shared.is_second_file { "b.wav" } else { "a.wav" }, offsets_ms[shared.offset])
-    none => ("{@reviews_sent}.wav", 0)  // No review has named this file.
-  }
+  file = placing?.file() else "{@reviews_sent}.wav"  // No review has named that one.
+  recording = placing?.spelled() else file
+  offset_ms = offsets_ms[placing?.offset else 0]
 
   parts = parts_of(stretches, final_sound: pairs.size, offset_ms: offset_ms)
   var judged_ms = Set<Int>()
@@ -510,7 +520,7 @@ fn ModelLibrary.judge(
 
   clashing = @takes.filter(other => {
     review = other.review else return false
-    other.id != made.id and review.recording == recording and review.judged_ms.has_any(judged_ms)
+    other.id != made.id and review.file == file and review.judged_ms.has_any(judged_ms)
   })
 
   if not clashing.is_empty() {
@@ -552,7 +562,7 @@ fn ModelLibrary.judge(
     }
   }
 
-  @takes[take_at].review = ModelReview { revision, recording, judged_ms, clips, sound_ms }
+  @takes[take_at].review = ModelReview { revision, file, recording, judged_ms, clips, sound_ms }
   @pins.retain(((id, position)) => id != made.id or clips.any(clip => clip.position == position))
 }
 

@@ -1,5 +1,6 @@
 // An engineer's verdicts on the parts of one take, and the transitions that those make usable.
 import json { Json }
+import unicode
 import ./pronunciation { Pronunciation }
 import ./sounds { Transition }
 import ./styles { Mood, Pitch, Style }
@@ -76,9 +77,14 @@ proof fn are_in_order(parts: Parts) {
   }
 }
 
+// Names that differ only in how their letters are composed, or in the spaces around them.
+spec fn name_one_recording(one: RecordingName, other: RecordingName) -> Bool {
+  unicode.nfc(unicode.trim(one)) == unicode.nfc(unicode.trim(other))
+}
+
 // Whether both give a verdict on some instant of one recording.
 pub spec fn Review.shares_audio_with(self, other: Review) -> Bool {
-  @recording == other.recording and any ours in @parts {
+  name_one_recording(@recording, other.recording) and any ours in @parts {
     any theirs in other.parts { ours.shares_time_with(theirs) }
   }
 }

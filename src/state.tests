@@ -304,7 +304,13 @@ test "an overlap that's already stored stays, until one of its takes is reviewed
 type Power = Int where 0 <= it <= 14
 type Nudge = Int where -1 <= it <= 1
 data Edge { power: Power, nudge: Nudge }
-data Placed { in_other_library: Bool, in_other_recording: Bool, edges: [Edge; 4] }
+
+data Placed {
+  in_other_library: Bool,
+  in_other_recording: Bool,
+  is_respelled: Bool,
+  edges: [Edge; 4],
+}
 
 fn Placed.library_id(self) -> Text {
   if @in_other_library { "voice 2" } else { "voice" }
@@ -316,7 +322,8 @@ fn Placed.review(self) -> Review {
     .filter(ms => Size.of(ms) is not none)
     .sorted()
   pairs = List.filled_by(times.size / 2, at => (times[2 * at], times[2 * at + 1]))
-  judged(if @in_other_recording { "a.wav2" } else { "a.wav" }, pairs)
+  name = if @in_other_recording { "é.wav2" } else { "é.wav" }
+  judged(if @is_respelled { " {name.replace("é", "e\u{301}")}\t" } else { name }, pairs)
 }
 
 // These reviews are stored unchecked, as old ones were.
