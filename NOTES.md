@@ -27,7 +27,7 @@
 14. A pinned place stays the cut until an engineer unpins it, pins another, or reviews it as unusable.
 15. A held prompt is never for another pitch or mood.
 16. A review that names an older revision never replaces a newer one, even when requests race.
-17. Spellings of one mood count as one in every rule.
+17. Spellings of one mood, or of one recording's name, count as one in every rule.
 
 ## Other rules
 - A take is demanding if its pitch or its mood is marked as demanding, by the producer for the
@@ -81,6 +81,7 @@
 - A well-formed review that names any revision but the current one, even a negative one, gets
   `review_changed` ahead of `bad_part` and `recording_overlap`. `"revision": null` is the same as leaving
   it out. A review that repeats the current one still makes a new revision.
+- The spaces around a recording's name are any that Unicode calls white space, such as a tab or U+3000.
 - An accepted part may have timings, one for each of its sounds. Each ends after it begins, lies
   within the part, and begins no earlier than the one before ends. A rejected part may have none, not
   even an empty list. `"timings": null` is the same as leaving them out.

@@ -71,8 +71,9 @@ changes. A review that's sent without one replaces whatever is there.
 One recording can hold many takes, and a part may begin on the millisecond where another ends. A
 review gets 409 `recording_overlap`, with the other take's id in its message, if one of its parts
 shares time with a part of another take's current review, whatever their verdicts. Only reviews in
-one library, under exactly the same recording name, are compared. Overlaps that were stored before
-this rule stay, and so does what they put in the index, until one of those takes is reviewed again.
+one library, and of one recording as "Spellings" defines it, are compared. Overlaps that were stored
+before they were refused stay, and so does what they put in the index, until one of those takes is
+reviewed again.
 
 ## Spellings
 
@@ -84,6 +85,10 @@ a, full-width letters, or another kind of space between two words.
 
 That covers stored moods too. A new mood with nothing visible gets 400, and one that was stored before
 that rule is now called `(invisible)`.
+
+Two names are one recording if they differ only in how their letters are composed, or in the spaces
+around them. That covers stored names too. Any other difference, such as case, `./` or an invisible
+character, makes another recording. Each name is shown exactly as it was sent.
 
 ## Holding the prompt
 
@@ -185,11 +190,11 @@ takes about 1 s if all 50,000 share one, so pages much smaller than 50 are a slo
 
 ## What's proved, and what's tested
 
-The proofs trust the store and the time zone library, and cover the calls that return. They start
+The proofs trust the store and the libraries for time zones and Unicode, and cover the calls that return. They start
 after a request has been read, and end before its reply is sent. They show that the wrong people are
 kept out. That the right people are let in is only tested.
 
-Where they compare two takes' audio, that's within one library and under exactly the same recording
+Where they compare two takes' audio, that's within one library and under spellings of one recording's
 name. So audio that one take rejects can still reach the index and the cuts through another take:
 under another name, in another library, or by an overlap that was stored before those were refused.
 

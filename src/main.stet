@@ -16,7 +16,8 @@
 // - A review replaces one that's newer than the revision it names. The claims on `State.set_review`
 //   rule that out, and `State.rules` refuses a review that isn't the next revision.
 // - Two takes have a verdict on the same audio, so that one's rejected audio is in the index as the
-//   other's. `State.rules` refuses such a review, and overlaps.stet proves that none is missed.
+//   other's. `State.rules` refuses such a review, and overlaps.stet proves that none is missed,
+//   however the recording's name is composed or spaced.
 // - A spelling such as 국어 is added as a pronunciation, so that a library needs a transition that
 //   nobody says there. `State.rules` refuses a new line with a final that would move.
 // - A demanding take is started past the limit, someone else sets a performer's limit, or someone

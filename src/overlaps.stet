@@ -17,8 +17,8 @@ spec fn State.is_judged_elsewhere(self, library_id: Text, take_id: Text, review:
 // reviews weren't compared.
 //
 // It's one text because the prover found no proof about a range of keys with over two parts.
-fn group_of(library_id: Str, recording: Str, length_bound: Size) -> Text {
-  "{library_id} {length_bound} {recording}"
+fn group_of(library_id: Str, recording_key: Str, length_bound: Size) -> Text {
+  "{library_id} {length_bound} {recording_key}"
 }
 
 // The last is the longest that a span can be.
@@ -35,7 +35,7 @@ fn length_bound_of(span: Span) -> Size {
 fn span_key_of(library_id: Str, attempt: Take) -> (Text, Int)? {
   review = try attempt.review
   span = try review.span()
-  (group_of(library_id, review.recording, length_bound_of(span)), span.start_ms)
+  (group_of(library_id, try review.recording_key(), length_bound_of(span)), span.start_ms)
 }
 
 spec fn starts_in(
@@ -76,6 +76,7 @@ fn State.overlapping_take(self, library_id: Str, take_id: Str, review: Review) -
   }
 
   span = try review.span()
+  recording_key = try review.recording_key()
   for at, bound in length_bounds {
     invariant every id: Text {
       if id != take_id
@@ -85,7 +86,7 @@ fn State.overlapping_take(self, library_id: Str, take_id: Str, review: Review) -
       }
     }
 
-    group = group_of(library_id, review.recording, bound)
+    group = group_of(library_id, recording_key, bound)
     for (_, id) in @takes_starting(group, span.start_ms - bound, span.end_ms).keys() {
       if id == take_id { continue }
 

@@ -4,6 +4,7 @@ import unicode
 import ./pronunciation { Pronunciation }
 import ./sounds { Transition }
 import ./styles { Mood, Pitch, Style }
+import ./typed_text
 
 pub type Verdict = accepted | rejected
 
@@ -63,6 +64,20 @@ pub data NewReview { recording: RecordingName = "", parts: Parts, revision: Int?
 
 pub NewReview is Json
 
+// What all spellings of its recording's name share, or none if it names no recording. It's never
+// shown, since it may not open the file.
+pub fn Review.recording_key(self) -> Text? {
+  // Names are one if they differ only in the spaces around them, or in how they're composed.
+  claim (result is none) == unicode.trim(@recording).is_empty()
+  claim if result is some(key) { key == unicode.nfc(unicode.trim(@recording)) }
+
+  // So no verdict escapes comparison.
+  claim @parts.is_empty() or result is not none
+
+  name = unicode.trim(@recording)
+  if name.is_empty() { none } else { typed_text.compose_short(name) }
+}
+
 pub fn Review.fits(self, spoken: Pronunciation) -> Bool {
   @parts.all(part => part.last_sound < spoken.sounds.size)
 }
@@ -77,22 +92,15 @@ proof fn are_in_order(parts: Parts) {
   }
 }
 
-// Names that differ only in how their letters are composed, or in the spaces around them.
-spec fn name_one_recording(one: RecordingName, other: RecordingName) -> Bool {
-  unicode.nfc(unicode.trim(one)) == unicode.nfc(unicode.trim(other))
-}
-
 // Whether both give a verdict on some instant of one recording.
 pub spec fn Review.shares_audio_with(self, other: Review) -> Bool {
-  name_one_recording(@recording, other.recording) and any ours in @parts {
+  @recording_key() is some(key) and other.recording_key() == key and any ours in @parts {
     any theirs in other.parts { ours.shares_time_with(theirs) }
   }
 }
 
 pub fn Review.overlaps(self, other: Review) -> Bool {
   claim result == @shares_audio_with(other)
-
-  if @recording != other.recording { return false }
 
   // Both lists are in order, so the part that ends first can be passed.
   proof are_in_order(@parts)
@@ -112,7 +120,8 @@ pub fn Review.overlaps(self, other: Review) -> Bool {
     } else if other.parts[theirs].end_ms <= @parts[ours].start_ms {
       theirs += 1
     } else {
-      return true
+      // This comes last, since a search may pass thousands of reviews and composing is slow.
+      return @recording_key() is some(key) and other.recording_key() == key
     }
   }
 

@@ -280,7 +280,15 @@ test "a review holds its times, in one recording of one library, until it's repl
     scenarios.start([])
     expect it.review(soup, rejecting_soup(100, 900)).status() == 409
     expect it.engineer.get("{it.library}/takes/{soup}").int_at("review.parts.size") == 0
-    for name in ["002.wav", "001.WAV", "001.wav ", "001.wa", "001.wav\u{0}"] {
+    for name in [
+      "002.wav",
+      "001.WAV",
+      "./001.wav",
+      "001 .wav",
+      "\u{feff}001.wav",
+      "001.wa",
+      "001.wav\u{0}",
+    ] {
       expect it.review(soup, rejecting_soup(100, 900, recording: name)).status() == 200
     }
 

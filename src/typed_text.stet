@@ -14,3 +14,10 @@ pub fn compose(text: Str, max_characters: Size) -> Text? {
   composed = unicode.nfc(text)
   if composed.char_count() <= max_characters { composed } else { none }
 }
+
+// For text whose type already keeps it short.
+pub fn compose_short(text: Str) -> Text {
+  proved require text.size <= 1_000
+
+  unicode.nfc(text)
+}
