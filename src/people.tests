@@ -1,5 +1,5 @@
 import server/scenarios { move_clock }
-import ./studio { give_roles, hire, join, log_in, with_server }
+import ./studio { calm_a3, give_roles, hire, join, log_in, new_library, with_server, with_studio }
 
 with scenarios
 
@@ -23,6 +23,55 @@ test "only the admin gives roles, and only to someone who has joined" {
     expect log_in("admin").client.put("/people/nobody/roles", `{"roles":[]}`).status() == 404
   })
 }
+
+// ## Replacing the admin
+
+// The password is the one that `log_in` sends.
+fn restart_with_admin(name: Str) {
+  scenarios.start(["ADMIN_NAME={name}", "ADMIN_PASSWORD={name}'s password"])
+}
+
+test "a start that adds an admin shuts the old one out for good, and any other changes nothing" {
+  with_studio(calm_a3, it => {
+    first = log_in("admin")
+    retrying = first.client.with_header("idempotency-key", "once")
+    expect give_roles(retrying, first, ["producer"]).status() == 200
+
+    restart_with_admin(it.performer.name)
+    expect give_roles(it.performer, first, []).status() == 403
+    expect give_roles(first.client, first, ["producer"]).status() == 200
+
+    restart_with_admin("admin2")
+    second = log_in("admin2")
+    expect give_roles(first.client, first, ["producer"]).status() == 403
+    expect new_library(first.client, it.performer_id, calm_a3).status() == 201
+    expect give_roles(second.client, first, []).status() == 200
+    expect new_library(first.client, it.performer_id, calm_a3).status() == 403
+
+    _ = give_roles(retrying, first, ["producer"])
+    expect new_library(first.client, it.performer_id, calm_a3).status() == 403
+
+    restart_with_admin("admin")
+    for old_admin in [first.client, log_in("admin").client] {
+      expect give_roles(old_admin, first, ["producer"]).status() == 403
+      expect old_admin.get("/people").status() == 403
+    }
+
+    expect give_roles(second.client, first, ["engineer"]).status() == 200
+  })
+}
+
+test "a new password alone is ignored" {
+  with_server(() => {
+    scenarios.start(["ADMIN_PASSWORD=another password"])
+    login = `{"name":"admin","password":"another password"}`
+    expect scenarios.anonymous().post("/login", login).status() == 401
+    admin = log_in("admin")
+    expect give_roles(admin.client, admin, []).status() == 200
+  })
+}
+
+// ## Logins
 
 test "a login lasts 30 days" {
   with_server(() => {

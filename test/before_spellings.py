@@ -113,6 +113,13 @@ def check_recordings():
     assert refusal["error"] == "recording_overlap" and first["id"] in refusal["message"], refusal
 
 
+def check_admins(expected):
+    for name, status in expected.items():
+        log_in(name)
+        roles = {"roles": ["producer", "engineer", "performer"]}
+        call("PUT", f"/people/{replies[pasted]['performer_id']}/roles", roles, status)
+
+
 zipfile.ZipFile(OLD / "data.zip").extractall("data")
 replies = json.loads((OLD / "replies.json").read_bytes())
 pasted, _, twins, _, limit = replies
@@ -127,5 +134,11 @@ try:
     check_nothing_is_lost()
     check_pins()
     check_recordings()
+
+    # Both admins stay until a start adds another.
+    check_admins({"admin": 200, "admin2": 200})
+    stop()
+    server = start("admin3")
+    check_admins({"admin": 403, "admin2": 403, "admin3": 200})
 finally:
     stop()
