@@ -61,6 +61,48 @@ test "a start that adds an admin shuts the old one out for good, and any other c
   })
 }
 
+type Name = admin | ann | bo | cy
+type Event = start_with(Name) | joins(Name) | logs_in(Name) | loses_power
+
+test "only the last admin that a start added gives roles, whatever came before" (
+  events: [Event; 8],
+) {
+  with_server(() => {
+    var logins = [log_in("admin")].map(it => (Name.admin, it)), current = Name.admin
+    for event in events {
+      match event {
+        :start_with(who) => {
+          restart_with_admin(who.name)
+          if not logins.any(it => it.0 == who) { current = who }
+          logins.push((who, log_in(who.name)))
+        }
+        :joins(who) => if not logins.any(it => it.0 == who) { logins.push((who, join(who.name))) }
+        :logs_in(who) => if logins.any(it => it.0 == who) { logins.push((who, log_in(who.name))) }
+        :loses_power => {
+          scenarios.power_loss()
+          scenarios.start([])
+        }
+      }
+
+      for (who, person) in logins {
+        reply = give_roles(person.client, person, ["producer"])
+        expect reply.status() == if who == current { 200 } else { 403 }
+      }
+    }
+  })
+}
+
+test "whatever fails during a start, the new admin and the old never both give roles" {
+  with_server(() => {
+    first = log_in("admin")
+    simulate(() => restart_with_admin("admin2"))
+
+    restart_with_admin("admin2")
+    expect give_roles(first.client, first, []).status() == 403
+    expect give_roles(log_in("admin2").client, first, []).status() == 200
+  })
+}
+
 test "a new password alone is ignored" {
   with_server(() => {
     scenarios.start(["ADMIN_PASSWORD=another password"])
