@@ -28,6 +28,7 @@
 15. A held prompt is never for another pitch or mood.
 16. A review that names an older revision never replaces a newer one, even when requests race.
 17. Spellings of one mood, or of one recording's name, count as one in every rule.
+18. Someone who has been replaced as admin can never give roles again.
 
 ## Other rules
 - A take is demanding if its pitch or its mood is marked as demanding, by the producer for the
@@ -106,4 +107,5 @@
   still apply. Other takes and reviews go on. With the role, their limit and the day's count return.
 - A syllable that's sent as separate letters is one character in a pronunciation or a mood, but two
   or three in a line's text or a library's name.
+- Data from before admins could be replaced may have several. They all stay until a start adds another.
 - A login lasts 30 days, and a password can't be changed.

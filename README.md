@@ -12,6 +12,14 @@ It listens on `HOST` and `PORT` (127.0.0.1:8080), and keeps its data in the fold
 The admin's account is made at the first start. Everyone else joins by themselves, and sees nothing
 until the admin gives them a role. The service stores no audio, only where to find it.
 
+To replace the admin, as when their password has leaked, restart with an `ADMIN_NAME` that no account
+has, and a new `ADMIN_PASSWORD`. Every earlier admin then stops being one for good, even with a token from
+before. They keep their account and any roles, so log in as the new admin, take those, and check in
+`GET /people` what they gave to others.
+
+A start that adds nobody changes nothing. So a new `ADMIN_PASSWORD` alone is ignored, and so is the name
+of an existing account. If the new admin can't log in and give roles, the old one hasn't been replaced.
+
 ## A session
 
 Here the admin plays every role.
@@ -248,6 +256,8 @@ Proved for every route, and also checked at each change:
 - A take's first review has revision 1, each replacement has one more, and no review is removed.
 - A take is never removed, and only its review ever changes.
 
+Proved of the whole program: the call that changes whether an account is an admin never makes it one.
+
 Checked at each change and tested, but not proved:
 - The quotas of 10,000 lines and 50,000 takes in a library.
 - That a review's parts share no sound or time, and that timings fit their part. The proofs about the
@@ -278,5 +288,7 @@ Only tested:
 - That `recording_overlap` puts the id of the take that was found in its message.
 - That data from before spellings and overlaps were refused, or from before timings and pins, opens
   unchanged, and that no take, mark or pin is lost where stored moods have become one.
+- That a start which adds an admin ends every earlier admin's role, even if it crashes partway, and that
+  any other start leaves the admins as they were.
 - That takes survive crashes and disk faults, and that retries and races don't get past the limit.
 - That of the reviews that race to replace one revision, only one is stored.

@@ -1,9 +1,9 @@
 // Joining, logging in and logging out. Anyone may join, and then waits for the admin to give them a
-// role.
+// role. The admin is added, or replaced, at a start.
 import server/http { Anyone, NoLimit, Request, Response, SignedIn }
 import server/members
 import server/verbs { Verbs }
-import ./state { database }
+import ./state { admin_role, database }
 
 pub fn add_routes(edit router: http.Router<Text>) {
   router.write("POST /logout", log_out)
@@ -13,6 +13,23 @@ pub fn add_routes(edit router: http.Router<Text>) {
     group.write("POST /join", join)
     group.write("POST /login", log_in)
   })
+}
+
+// If the settings name a new admin, one change adds them and ends every earlier admin's role.
+pub fn add_admin() {
+  members.add_admin_from_env_with(
+    "ADMIN_NAME",
+    "ADMIN_PASSWORD",
+    database,
+    admin_role,
+    (draft, added) => {
+      for member in draft.tx.members.list().items {
+        if member.role >= admin_role and member.id != added.id {
+          members.set_role(edit draft.tx, member.id, 0, members.allowed_by_app(), database)
+        }
+      }
+    },
+  )
 }
 
 // server/members limits the rate of these two itself.

@@ -29,6 +29,8 @@
 //   request or from a stored row, and it gives all of a mood's spellings one name.
 // - A change to a limit or to the needs drops a demanding mark that nobody asked to remove. Marks
 //   change through `Demanding.changed_by`, and model.tests leaves out each optional field.
+// - Someone who has been replaced as admin gives roles. `accounts.add_admin` ends their role in the
+//   change that adds the next, and the claim above `main` says that nothing ever gives it back.
 // - A performer sees another's work. Lines and takes are reached only through an `OpenLibrary`, and
 //   privacy.stet proves that an outsider gets none.
 // - Someone with no role keeps the server busy with large bodies. The routes that take those call
@@ -72,6 +74,9 @@ fn sign_in(request: http.SignInRequest) -> auth.SignIn<Text> {
   members.identify_caller(request, database.members())
 }
 
+// No existing account is ever made an admin.
+claim before members.set_role(_, _, role, _, _) { role < state.admin_role }
+
 pub fn main() {
   system.private_file_modes()  // so that this machine's other users can't read what it saves
   host = settings.host("HOST") else "127.0.0.1"
@@ -81,7 +86,7 @@ pub fn main() {
   // Check the settings first, since opening the data may upgrade it, and that can't be undone.
   http_config.validate(host)
   with saved_state.Store = database.open() {
-    members.add_admin_from_env("ADMIN_NAME", "ADMIN_PASSWORD", database, role: state.admin_role)
+    accounts.add_admin()
     cores.each(config.core_count(port), _ => {
       http.serve(
         host,
