@@ -61,6 +61,9 @@
   it. If all of those are usable, the status is `hold_complete`, or `complete` if the whole library is.
 - A hold lasts for one request, and its values are read as the index's search reads them. One that
   names a pitch or a mood that the library doesn't need gets 409 `not_needed`, even if it's full.
+- An unknown name in a query is refused after a missing login's 401, and ahead of a malformed value, a
+  403 or an unknown id's 404. The first such name is the one in `field`. HEAD is treated as GET is, and
+  other methods' queries are ignored.
 - Reading the prompt reserves nothing. Any line may be recorded, prompted or not, at a pitch and mood
   that the library needs.
 - Whether a take is demanding is settled when it's started. It counts toward the limit from then,

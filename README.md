@@ -171,6 +171,9 @@ The *crew* is every producer, every engineer, and the performer concerned. A lis
 `{"items": […], "next": …}`. Pass `next` as `?from=` until it's null, with a `limit` of up to 200.
 Send an `Idempotency-Key` header to make a POST safe to retry.
 
+Every GET but `/healthz` answers a query name that it doesn't take with 400 `unknown_name`, and that name
+in `field`, even if its value is empty. Case matters in a name.
+
 A time zone or a list of marks that's left out stays as it was. To clear a list, send it empty, as in
 `"demanding": {"moods": []}`. Needs that drop a marked pitch or mood must also drop its mark, or they
 get 400 `bad_needs`.
@@ -285,6 +288,7 @@ Only tested:
   Their takes may share a recording.
 - That no other reply, such as a list or the answer to a write, tells a performer of another's work.
   How long a reply takes isn't tested.
+- That every GET either reads a name in its query or refuses it.
 - That `recording_overlap` puts the id of the take that was found in its message.
 - That data from before spellings and overlaps were refused, or from before timings and pins, opens
   unchanged, and that no take, mark or pin is lost where stored moods have become one.

@@ -101,8 +101,8 @@ test "a malformed hold is refused in the same words as the index's search" {
         == it.performer.get("{it.library}/index?{query}").text_at("message")
     }
 
-    // The rest of a search means nothing here.
-    expect held(it, "transition=na&limit=0").body == it.prompt().body
+    // The rest of a search is refused here.
+    expect held(it, "transition=na&limit=0").text_at("error") == "unknown_name"
   })
 }
 
