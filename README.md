@@ -259,7 +259,8 @@ Proved for every route, and also checked at each change:
 - A take's first review has revision 1, each replacement has one more, and no review is removed.
 - A take is never removed, and only its review ever changes.
 
-Proved of the whole program: the call that changes whether an account is an admin never makes it one.
+Proved of the whole program: it never asks the accounts library to make an existing account an admin.
+That a replaced admin stops being one is only tested.
 
 Checked at each change and tested, but not proved:
 - The quotas of 10,000 lines and 50,000 takes in a library.

@@ -50,7 +50,7 @@ each role, odd holds, timings, positions and cursors, old data, a second server 
 README.md's session. With 49,999 takes of 200 timed parts each, no read took over 0.6 s alone, 20 at
 once took 3.6 s, and the server used 1.9 GB.
 
-### Bugs
+### Bugs, since fixed
 Just one, and it's minor. Korean and English moods aren't affected.
 1. **A mood with ß doesn't match its own capitals.** A library needs `süß`, whose capitals are `SÜSS`.
    NOTES.md says that moods that differ only in case are one mood, so `/prompt?mood=S%C3%9CSS` should
@@ -60,6 +60,8 @@ Just one, and it's minor. Korean and English moods aren't affected.
 ### Choices for the owner
 Each of these was tried, and breaks no rule as it's written. The first three put rejected audio in the
 cut list with no warning, which matters more now that the voice is built from it without listening.
+The owner has since had three changed: the lost rejection, the composing and trimming of names, and the
+mistyped hold. README.md says what happens now.
 
 | Today | The alternative |
 |-|-|
@@ -87,11 +89,12 @@ On the built server, where the last review didn't look:
   sent reviews to another. A prompt took 3 s, or 8 s on one core, and no review took over about 10 ms.
 
 ### Bugs
-None found. The last review's, about ß, hasn't been fixed.
+None found. The last review's, about ß, has since been fixed.
 
 ### Choices for the owner
 Each of these was seen, and an owner could fairly leave it as it is. The first matters most. The first
 review said that a leaked password can be met by taking the account's roles, but the admin's can't.
+The owner has since had the first two changed, and README.md says what happens now.
 
 | Today | The alternative |
 |-|-|
