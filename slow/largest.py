@@ -5,50 +5,30 @@ Usage: slow/largest.py PROGRAM [LINES SYLLABLES STYLES TAKES]
 
 Run it with 1 for STYLES too, since each page of cuts then has to read every take.
 """
-import http.client
-import json
 import os
+import pathlib
 import random
 import subprocess
 import sys
 import tempfile
-import threading
 import time
 from concurrent.futures import ThreadPoolExecutor
+
+sys.path.insert(0, str(pathlib.Path(__file__).parent.parent / "test"))
+from harness import Server
 
 PROGRAM = os.path.abspath(sys.argv[1])
 LINES, SYLLABLES, STYLES, TAKES = map(int, sys.argv[2:] or [10_000, 200, 256, 50_000])
 PORT = os.environ.get("PORT", "8097")
-LOGIN = {"name": "admin", "password": "a long password"}
 PITCHES = ["A3", "D4", "G4", "C5"][:STYLES]
 MOODS = STYLES // len(PITCHES)
-local = threading.local()
 
 
-def call(method, path, body=None, expected=(200, 201)):
-    if not hasattr(local, "connection"):
-        local.connection = http.client.HTTPConnection("127.0.0.1", PORT, timeout=60)
-    sent = None if body is None else json.dumps(body)
-    local.connection.request(method, path, sent, headers)
-    response = local.connection.getresponse()
-    reply = response.read()
-    assert response.status in expected, (method, path, response.status, reply[:200])
-    return json.loads(reply or "null")
-
-
-def timed(method, path, body=None, **options):
-    local.__dict__.clear()  # The server may have closed an idle connection.
+def timed(method, path, body=None, status=200):
     began = time.monotonic()
-    reply = call(method, library + path, body, **options)
+    reply = server.call(method, library + path, body, status)
     print(f"{time.monotonic() - began:7.3f} s  {method} {path}", flush=True)
     return reply
-
-
-def start(data):
-    settings = {"PORT": PORT, "DATA": data, "ADMIN_NAME": "admin", "ADMIN_PASSWORD": LOGIN["password"]}
-    server = subprocess.Popen([PROGRAM], env=settings, stdout=subprocess.PIPE, stderr=subprocess.DEVNULL)
-    assert server.stdout.readline(), "the server didn't start"
-    return server
 
 
 def random_line():
@@ -78,11 +58,11 @@ def review_in_parts(number, size):
 
 
 def start_take(number):
-    return call("POST", f"{library}/takes", slate(number))["id"]
+    return server.call("POST", f"{library}/takes", slate(number), 201)["id"]
 
 
 def accept(number):
-    call("PUT", f"{library}/takes/{take_ids[number]}/review", review_in_parts(number, 3 * SYLLABLES))
+    server.call("PUT", f"{library}/takes/{take_ids[number]}/review", review_in_parts(number, 3 * SYLLABLES))
 
 
 def send_timings(number):
@@ -91,15 +71,14 @@ def send_timings(number):
     starts = range(part["start_ms"], part["end_ms"], 100)
     lengths = random.choices(range(1, 101), k=len(starts))
     part["timings"] = [{"start_ms": start, "end_ms": start + length} for start, length in zip(starts, lengths)]
-    call("PUT", f"{library}/takes/{take_ids[number]}/review", review)
+    server.call("PUT", f"{library}/takes/{take_ids[number]}/review", review)
 
 
 def time_cuts(query):
     """Reads every page, and returns how many cuts there are."""
-    local.__dict__.clear()
     began, cursor, count = time.monotonic(), "", 0
     while cursor is not None:
-        page = call("GET", f"{library}/cuts?{query}&from={cursor}")
+        page = server.call("GET", f"{library}/cuts?{query}&from={cursor}")
         cursor, count = page["next"], count + len(page["items"])
     seconds = time.monotonic() - began
     print(f"{seconds:7.3f} s  GET /cuts?{query}, all {count} of them", flush=True)
@@ -108,7 +87,7 @@ def time_cuts(query):
 
 
 def show_memory():
-    print("Memory in KiB:", subprocess.check_output(["ps", "-o", "rss=", str(server.pid)], text=True))
+    print("Memory in KiB:", subprocess.check_output(["ps", "-o", "rss=", str(server.process.pid)], text=True))
 
 
 def time_reads(title):
@@ -120,35 +99,31 @@ def time_reads(title):
 
 
 random.seed(1)
-headers = {"content-type": "application/json"}
 moods = [f"mood {number}" for number in range(MOODS)]
 with tempfile.TemporaryDirectory() as data:
-    server = start(data)
-    try:
-        admin = call("POST", "/login", LOGIN)
-        headers["authorization"] = f"Bearer {admin['token']}"
-        call("PUT", f"/people/{admin['id']}/roles", {"roles": ["producer", "engineer", "performer"]})
-        call("PUT", f"/performers/{admin['id']}/limit", {"demanding_takes": TAKES + 1})
+    with Server(admin="admin", program=PROGRAM, port=PORT, data=data, shows_log=False) as server:
+        admin_id = server.log_in_with_every_role()
+        server.call("PUT", f"/performers/{admin_id}/limit", {"demanding_takes": TAKES + 1})
         needs = {"pitches": PITCHES, "moods": moods, "demanding": {"pitches": PITCHES}}
-        made = call("POST", "/libraries", {"name": "Largest", "performer_id": admin["id"], "needs": needs})
+        made = server.call("POST", "/libraries", {"name": "Largest", "performer_id": admin_id, "needs": needs}, 201)
         library = f"/libraries/{made['id']}"
 
         line_ids = []
         while len(line_ids) < LINES:
-            line_ids += timed("POST", "/lines", {"lines": [random_line() for _ in range(1000)]})["ids"]
+            line_ids += timed("POST", "/lines", {"lines": [random_line() for _ in range(1000)]}, 201)["ids"]
         timed("GET", "/lines?limit=200")
         time_reads("With no takes:")
 
         with ThreadPoolExecutor(8) as pool:
             take_ids = list(pool.map(start_take, range(TAKES)))
         if TAKES == 50_000:
-            timed("POST", "/takes", slate(0), expected=[409])
+            timed("POST", "/takes", slate(0), status=409)
         time_reads("With every take awaiting review:")
 
         with ThreadPoolExecutor(8) as pool:
             list(pool.map(accept, random.sample(range(TAKES), TAKES)))
         timed("PUT", f"/takes/{take_ids[0]}/review", review_in_parts(0, 1))
-        refusal = timed("PUT", f"/takes/{take_ids[0]}/review", review_in_parts(TAKES - 1, 1), expected=[409])
+        refusal = timed("PUT", f"/takes/{take_ids[0]}/review", review_in_parts(TAKES - 1, 1), status=409)
         assert take_ids[-1] in refusal["message"], refusal
         time_reads("With every take reviewed:")
         untimed = time_cuts("limit=200&untimed=true")
@@ -157,21 +132,17 @@ with tempfile.TemporaryDirectory() as data:
         with ThreadPoolExecutor(8) as pool:
             list(pool.map(send_timings, range(TAKES)))
             pins = [f"{library}/takes/{take_ids[0]}/pins/{at}" for at in range(3 * SYLLABLES - 1)]
-            list(pool.map(lambda path: call("PUT", path), pins))
+            list(pool.map(lambda path: server.call("PUT", path), pins))
         time_reads("With every sound timed:")
         assert time_cuts("limit=200") == time_cuts("limit=50") == untimed
         assert time_cuts("untimed=true") == 0
         timed("PUT", f"/takes/{take_ids[1]}/pins/0")
-        timed("DELETE", f"/takes/{take_ids[1]}/pins/0", expected=[204])
+        timed("DELETE", f"/takes/{take_ids[1]}/pins/0", status=204)
         timed("PUT", f"/takes/{take_ids[0]}/review", review_in_parts(0, 2))
         show_memory()
 
         server.kill()
-        server.wait()
         began = time.monotonic()
-        server = start(data)
+        server.start()
         time_reads(f"After a restart, which took {time.monotonic() - began:.1f} s:")
         show_memory()
-    finally:
-        server.kill()
-        server.wait()

@@ -1,27 +1,11 @@
 #!/usr/bin/env python3
 """Opens data that was written before there were timings, cuts or pins.
 
-before_cuts/data.zip is from the build at commit 878bc4d, and replies.json is what that build showed
-of it. It has accepted takes of 가치 and 가가 in calm, and one of 가가 in sad that waits for its review.
+old_data/before_cuts/data.zip is from the build at commit 878bc4d, and replies.json is what that build
+showed of it. It has accepted takes of 가치 and 가가 in calm, and one of 가가 in sad that waits for its
+review.
 """
-import http.client
-import json
-import os
-import pathlib
-import subprocess
-import zipfile
-
-OLD = pathlib.Path(__file__).parent / "before_cuts"
-headers = {"content-type": "application/json"}
-
-
-def call(method, path, body=None):
-    connection = http.client.HTTPConnection("127.0.0.1", os.environ["PORT"], timeout=60)
-    connection.request(method, path, None if body is None else json.dumps(body), headers)
-    response = connection.getresponse()
-    reply = json.load(response)
-    assert response.status == 200, (method, path, response.status, reply)
-    return reply
+from harness import Server, unpack_old_data
 
 
 def untimed_cut(transition, take, position):
@@ -33,29 +17,18 @@ def untimed_cut(transition, take, position):
     )
 
 
-def with_first_revision(shown):
-    return shown | {"revision": 1} if "parts" in shown else shown
-
-
-zipfile.ZipFile(OLD / "data.zip").extractall("data")
-replies = json.loads((OLD / "replies.json").read_bytes(), object_hook=with_first_revision)
-server = subprocess.Popen([os.environ["PROGRAM"]], env={"PORT": os.environ["PORT"]}, stdout=subprocess.PIPE)
-try:
-    assert server.stdout.readline(), "the server didn't start"
-    admin = call("POST", "/login", {"name": "admin", "password": "a long password"})
-    headers["authorization"] = f"Bearer {admin['token']}"
+replies = unpack_old_data("before_cuts")
+with Server() as server:
+    server.log_in()
     for path, reply in replies.items():
-        assert call("GET", path) == reply, path
+        assert server.call("GET", path) == reply, path
 
     takes = next(path for path in replies if path.endswith("/takes"))
     cuts = takes.removesuffix("/takes") + "/cuts"
     a, b, _ = replies[takes]["items"]
     rest = [untimed_cut("ㅊ>ㅣ", a, 2), untimed_cut("ㅏ>ㄱ", b, 1), untimed_cut("ㅏ>ㅊ", a, 1)]
-    assert call("GET", cuts) == {"items": [untimed_cut("ㄱ>ㅏ", b, 0), *rest], "next": None}
+    assert server.call("GET", cuts) == {"items": [untimed_cut("ㄱ>ㅏ", b, 0), *rest], "next": None}
 
     pinned = untimed_cut("ㄱ>ㅏ", a, 0) | {"is_pinned": True}
-    assert call("PUT", f"{takes}/{a['id']}/pins/0") == pinned
-    assert call("GET", f"{cuts}?untimed=true")["items"] == [pinned, *rest]
-finally:
-    server.kill()
-    server.wait()
+    assert server.call("PUT", f"{takes}/{a['id']}/pins/0") == pinned
+    assert server.call("GET", f"{cuts}?untimed=true")["items"] == [pinned, *rest]

@@ -1,50 +1,17 @@
 #!/usr/bin/env python3
 """Opens data that was written when more spellings counted as different.
 
-before_spellings/data.zip is from the build at commit ef7af78, and replies.json is what that build
-showed of it. Each library has one accepted take of 가치 in each of its moods, at 0-800 ms.
+old_data/before_spellings/data.zip is from the build at commit ef7af78, and replies.json is what that
+build showed of it. Each library has one accepted take of 가치 in each of its moods, at 0-800 ms.
 - Pasted needs U+FEFF followed by 화남. Its recording is 녹음.wav, in separate letters.
 - Twins needs süß, calm, süss, U+200B, U+FEFF and forty ß, and marks süss. Position 0 is pinned in süß,
   and positions 0 and 1 in süss. Its first recording is "1.wav", and its last is " 1.wav".
 The performer's limit is 0, and they've marked 화남, U+200B and forty ß. The admin is that performer, and
 a later start added admin2.
 """
-import http.client
-import json
-import os
-import pathlib
-import subprocess
 import urllib.parse
-import zipfile
 
-OLD = pathlib.Path(__file__).parent / "before_spellings"
-PASSWORD = "a long password"
-headers = {"content-type": "application/json"}
-
-
-def call(method, path, body=None, status=200):
-    connection = http.client.HTTPConnection("127.0.0.1", os.environ["PORT"], timeout=60)
-    connection.request(method, path, None if body is None else json.dumps(body), headers)
-    response = connection.getresponse()
-    reply = json.loads(response.read() or "null")
-    assert response.status == status, (method, path, response.status, reply)
-    return reply
-
-
-def start(admin_name):
-    settings = {"PORT": os.environ["PORT"], "ADMIN_NAME": admin_name, "ADMIN_PASSWORD": PASSWORD}
-    started = subprocess.Popen([os.environ["PROGRAM"]], env=settings, stdout=subprocess.PIPE)
-    assert started.stdout.readline(), "the server didn't start"
-    return started
-
-
-def stop():
-    server.kill()
-    server.wait()
-
-
-def log_in(name):
-    headers["authorization"] = "Bearer " + call("POST", "/login", {"name": name, "password": PASSWORD})["token"]
+from harness import EVERY_ROLE, Server, unpack_old_data
 
 
 def old_takes(library):
@@ -53,11 +20,11 @@ def old_takes(library):
 
 def start_take(library, mood, status):
     slate = {"line_id": old_takes(library)[0]["line"]["id"], "pitch": "A3", "mood": mood}
-    return call("POST", f"{library}/takes", slate, status)
+    return server.call("POST", f"{library}/takes", slate, status)
 
 
 def cuts_of(library, mood=""):
-    return call("GET", f"{library}/cuts?mood={urllib.parse.quote(mood)}")["items"]
+    return server.call("GET", f"{library}/cuts?mood={urllib.parse.quote(mood)}")["items"]
 
 
 def check_nothing_is_lost():
@@ -66,22 +33,22 @@ def check_nothing_is_lost():
         expected = []
         for take, mood in zip(old_takes(library), moods):
             [part] = take["review"]["parts"]
-            review = take["review"] | {"parts": [part | {"mood": mood}], "revision": 1}
+            review = take["review"] | {"parts": [part | {"mood": mood}]}
             expected.append(take | {"mood": mood, "review": review})
-        assert call("GET", f"{library}/takes")["items"] == expected
-        assert len(call("GET", f"{library}/index")["items"]) == len(moods)
+        assert server.call("GET", f"{library}/takes")["items"] == expected
+        assert len(server.call("GET", f"{library}/index")["items"]) == len(moods)
 
         needed = list(dict.fromkeys(moods))
-        needs = call("GET", library)["needs"]
+        needs = server.call("GET", library)["needs"]
         assert needs["moods"] == needed, needs
-        assert [style["mood"] for style in call("GET", f"{library}/progress")["styles"]] == needed
+        assert [style["mood"] for style in server.call("GET", f"{library}/progress")["styles"]] == needed
         assert [cut["mood"] for cut in cuts_of(library)] == [mood for mood in needed for _ in range(3)]
-        assert call("PUT", f"{library}/needs", needs)["needs"] == needs
+        assert server.call("PUT", f"{library}/needs", needs)["needs"] == needs
 
     assert len(cuts_of(pasted, "화남")) == 3
-    marks = call("GET", limit)
+    marks = server.call("GET", limit)
     assert marks["demanding"]["moods"] == ["화남", blank, long] and marks["unmatched_moods"] == [], marks
-    assert call("PUT", limit, marks) == marks
+    assert server.call("PUT", limit, marks) == marks
     for library, mood in [(pasted, "화남"), (twins, "süß"), (twins, blank), (twins, long), (twins, "ß" * 40)]:
         assert start_take(library, mood, status=409)["error"] == "daily_limit_reached"
 
@@ -94,51 +61,45 @@ def check_pins():
         return [(cut["take_id"], cut["position"]) for cut in cuts_of(twins, "süß") if cut["is_pinned"]]
 
     assert pinned() == [(first, 0), (second, 1)]
-    call("PUT", f"{twins}/takes/{second}/pins/0")
+    server.call("PUT", f"{twins}/takes/{second}/pins/0")
     assert pinned() == [(second, 0), (second, 1)]
-    call("DELETE", f"{twins}/takes/{second}/pins/0", status=204)
+    server.call("DELETE", f"{twins}/takes/{second}/pins/0", status=204)
     assert pinned() == [(second, 1)]
 
 
 def check_recordings():
-    call("PUT", limit, {"demanding_takes": 1})
+    server.call("PUT", limit, {"demanding_takes": 1})
     [old] = old_takes(pasted)
     path = f"{pasted}/takes/{start_take(pasted, '화남', status=201)['id']}/review"
-    refusal = call("PUT", path, old["review"] | {"recording": "녹음.wav"}, status=409)
+    refusal = server.call("PUT", path, {"recording": "녹음.wav", "parts": old["review"]["parts"]}, status=409)
     assert refusal["error"] == "recording_overlap" and old["id"] in refusal["message"], refusal
 
     # The overlap between "1.wav" and " 1.wav" has stayed, but can't be stored again.
     first, *_, last = old_takes(twins)
-    refusal = call("PUT", f"{twins}/takes/{last['id']}/review", last["review"], status=409)
+    again = {"recording": " 1.wav", "parts": last["review"]["parts"]}
+    refusal = server.call("PUT", f"{twins}/takes/{last['id']}/review", again, status=409)
     assert refusal["error"] == "recording_overlap" and first["id"] in refusal["message"], refusal
 
 
 def check_admins(expected):
     for name, status in expected.items():
-        log_in(name)
-        roles = {"roles": ["producer", "engineer", "performer"]}
-        call("PUT", f"/people/{replies[pasted]['performer_id']}/roles", roles, status)
+        server.log_in(name)
+        server.call("PUT", f"/people/{replies[pasted]['performer_id']}/roles", EVERY_ROLE, status)
 
 
-zipfile.ZipFile(OLD / "data.zip").extractall("data")
-replies = json.loads((OLD / "replies.json").read_bytes())
+replies = unpack_old_data("before_spellings")
 pasted, _, twins, _, limit = replies
-server = start("admin2")
-try:
-    log_in("admin")
+with Server(admin="admin2") as server:
+    server.log_in("admin")
     check_nothing_is_lost()
 
     # The first check saved the needs and the marks again.
-    stop()
-    server = start("admin2")
+    server.restart()
     check_nothing_is_lost()
     check_pins()
     check_recordings()
 
     # Both admins stay until a start adds another.
     check_admins({"admin": 200, "admin2": 200})
-    stop()
-    server = start("admin3")
+    server.restart(admin="admin3")
     check_admins({"admin": 403, "admin2": 403, "admin3": 200})
-finally:
-    stop()
