@@ -1,8 +1,7 @@
 import tasks
 import server/scenarios { kill }
-import ./studio {
-  Studio, accepting, all_pages, calm_a3, hire, judging, new_library, timed, with_studio,
-}
+import ./sent_reviews { SentReview, accepting, judging }
+import ./studio { Studio, all_pages, calm_a3, hire, new_library, with_studio }
 
 with scenarios
 
@@ -33,11 +32,11 @@ fn set_needs(it: Studio, needs: Str) {
 // `a` is a take of 가치 in calm, and `b` is one of 가가.
 data Session { it: Studio, value_line: Text, go_line: Text, a: Text, b: Text }
 
-const whole_a: Text = judging("accepted", sounds: (0, 3), ms: (0, 1_000), recording: "a.wav")
-const whole_b: Text = judging("accepted", sounds: (0, 3), ms: (0, 900), recording: "b.wav")
+const whole_a = judging("accepted", sounds: (0, 3), ms: (0, 1_000), recording: "a.wav")
+const whole_b = judging("accepted", sounds: (0, 3), ms: (0, 900), recording: "b.wav")
 const timings_a: List<(Int, Int)> = [(100, 160), (160, 400), (420, 500), (500, 950)]
 
-fn Session.review(self, take_id: Str, body: Str) {
+fn Session.review(self, take_id: Str, body: SentReview) {
   expect @it.review(take_id, body).status() == 200
 }
 
@@ -63,25 +62,25 @@ fn accept_untimed(it: Studio) -> Session {
 }
 
 fn Session.send_timings(self) {
-  @review(@a, timed(whole_a, timings_a))
+  @review(@a, whole_a.timed(timings_a))
   expect cuts_of(@it)[0] == "ㄱ>ㅏ a.wav 0 100/160/400"
   expect cuts_of(@it, "untimed=true") == ["ㅏ>ㄱ b.wav 1 0-900"]
 
-  @review(@b, timed(whole_b, [(0, 50), (50, 450), (450, 510), (510, 620)]))
+  @review(@b, whole_b.timed([(0, 50), (50, 450), (450, 510), (510, 620)]))
   expect cuts_of(@it)[0] == "ㄱ>ㅏ a.wav 0 100/160/400"
-  @review(@b, timed(whole_b, [(0, 50), (50, 450), (450, 530), (530, 620)]))
+  @review(@b, whole_b.timed([(0, 50), (50, 450), (450, 530), (530, 620)]))
   expect cuts_of(@it)[0] == "ㄱ>ㅏ b.wav 2 450/530/620"
 }
 
 fn Session.send_bad_timings(self) {
   before = cuts_of(@it)
   for body in [
-    timed(whole_a, timings_a[..3]),
-    timed(whole_a, []),
-    timed(whole_a, [(100, 160), (150, 400), (420, 500), (500, 950)]),
-    timed(whole_a, [(100, 160), (160, 160), (420, 500), (500, 950)]),
-    timed(whole_a, [(100, 160), (160, 400), (420, 500), (500, 1_001)]),
-    timed(whole_a.replace("accepted", "rejected"), timings_a),
+    whole_a.timed(timings_a[..3]),
+    whole_a.timed([]),
+    whole_a.timed([(100, 160), (150, 400), (420, 500), (500, 950)]),
+    whole_a.timed([(100, 160), (160, 160), (420, 500), (500, 950)]),
+    whole_a.timed([(100, 160), (160, 400), (420, 500), (500, 1_001)]),
+    judging("rejected", (0, 3), (0, 1_000), "a.wav").timed(timings_a),
   ] {
     expect @it.review(@a, body).status() == 400
     expect cuts_of(@it) == before
@@ -109,14 +108,14 @@ fn Session.pin_places(self) {
   expect cuts_of(@it)[0] == "ㄱ>ㅏ a.wav 0 100/160/400 pinned"
 }
 
-const start_of_a: Text = judging("accepted", sounds: (0, 1), ms: (0, 400), recording: "a.wav")
+const start_of_a = judging("accepted", sounds: (0, 1), ms: (0, 400), recording: "a.wav")
 
 fn Session.review_pinned_place(self) {
   @review(@a, start_of_a)
   expect cuts_of(@it) == ["ㄱ>ㅏ a.wav 0 0-400 pinned", "ㅏ>ㄱ b.wav 1 50/450/530"]
   expect cuts_of(@it, "untimed=true") == ["ㄱ>ㅏ a.wav 0 0-400 pinned"]
 
-  for body in [start_of_a.replace("}]}", `,"mood":"sad"}]}`), start_of_a] {
+  for body in [start_of_a.heard_as("sad"), start_of_a] {
     @review(@a, body)
     expect cuts_of(@it) == ["ㄱ>ㅏ b.wav 2 450/530/620", "ㅏ>ㄱ b.wav 1 50/450/530"]
   }

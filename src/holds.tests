@@ -1,5 +1,6 @@
 import server/scenarios { Reply, move_clock }
-import ./studio { Studio, accepting, hire, with_studio }
+import ./sent_reviews { accepting }
+import ./studio { Studio, hire, with_studio }
 
 with scenarios
 

@@ -1,5 +1,6 @@
 import server/scenarios
-import ./studio { Studio, accepting, accepting_nothing, calm_c4, judging, timed, with_studio }
+import ./sent_reviews { accepting, accepting_nothing, judging }
+import ./studio { Studio, calm_c4, with_studio }
 
 with scenarios
 
@@ -26,16 +27,15 @@ test "a transition in a timed part runs from its first sound's start to its seco
   with_studio(calm_c4, it => {
     take_id = it.start_take(it.add_line("가치"), "C4").text_at("id")
     whole = judging("accepted", sounds: (0, 3), ms: (0, 1_000), recording: "a.wav")
-    _ = it.review(take_id, timed(whole, [(100, 160), (160, 400), (420, 500), (500, 950)]))
+    _ = it.review(take_id, whole.timed([(100, 160), (160, 400), (420, 500), (500, 950)]))
     expect it.producer.get("{it.library}/index").json_at("items.0.transitions")
       == `[{"transition":"ㄱ>ㅏ","position":0,"start_ms":100,"boundary_ms":160,"end_ms":400},`
         + `{"transition":"ㅏ>ㅊ","position":1,"start_ms":160,"boundary_ms":420,"end_ms":500},`
         + `{"transition":"ㅊ>ㅣ","position":2,"start_ms":420,"boundary_ms":500,"end_ms":950}]`
 
     // A part's timings begin with its own first sound, and say nothing of another part's.
-    second = `{"verdict":"accepted","first_sound":2,"last_sound":3,"start_ms":400,"end_ms":1000}`
-    two_parts = accepting(0, 1).replace("]}", ",{second}]}")
-    _ = it.review(take_id, timed(two_parts, [(420, 500), (510, 950)]))
+    two_parts = accepting(0, 1).also_accepting(sounds: (2, 3), ms: (400, 1_000))
+    _ = it.review(take_id, two_parts.timed([(420, 500), (510, 950)]))
     expect it.producer.get("{it.library}/index").json_at("items.0.transitions")
       == `[{"transition":"ㄱ>ㅏ","position":0,"start_ms":0,"end_ms":200},`
         + `{"transition":"ㅊ>ㅣ","position":2,"start_ms":420,"boundary_ms":510,"end_ms":950}]`

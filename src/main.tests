@@ -6,9 +6,9 @@ import server/access_test { Customer }
 import server/request_search
 import server/scenarios { Reply }
 import server/two_worlds
+import ./sent_reviews { accepting }
 import ./studio {
-  Studio, accepting, hard_c5, hire, join, lines_body, log_in, new_library, take_body, timed,
-  with_server, with_studio,
+  Studio, hard_c5, hire, join, lines_body, log_in, new_library, take_body, with_server, with_studio,
 }
 
 with scenarios
@@ -49,7 +49,7 @@ fn set_up_performer(name: Str) -> Customer {
   take_id = it.performer.post("{it.library}/takes", take_body(line, "C4")).text_at("id")
   _ = it.start_take(line, "C5")
   review = accepting(0, 2, recording: "{name}.wav")
-  _ = it.review(take_id, timed(review, [(0, 90), (100, 190), (200, 290)]))
+  _ = it.review(take_id, review.timed([(0, 90), (100, 190), (200, 290)]))
   _ = it.pin(take_id, 0)
   _ = it.producer.put("{it.library}/needs", needs)
 
@@ -126,11 +126,11 @@ test "megabytes of accents are refused like any other text that's too long" {
     take_id = it.start_take(it.add_line("가치"), "C4").text_at("id")
     accents = "\u{315}\u{300}\u{316}".repeat(170_000)
     lines = `{"lines":[{"text":"가","pronunciation":"` + accents.repeat(4) + `"}]}`
-    review = accepting(0, 1).replace(`"verdict"`, `"mood":"` + accents + `","verdict"`)
+    review = accepting(0, 1).heard_as(accents)
 
     newcomer = join("newcomer").client
     expect newcomer.post("{it.library}/lines", lines).status() == 404
-    expect newcomer.put("{it.library}/takes/{take_id}/review", review).status() == 404
+    expect newcomer.put(it.review_path(take_id), json.encode(review)).status() == 404
     expect it.producer.post("{it.library}/lines", lines).status() == 400
     expect it.review(take_id, review).status() == 400
   })
@@ -140,7 +140,7 @@ test "megabytes of accents are refused like any other text that's too long" {
 test "a route that takes a large body doesn't read it for a caller whom it will refuse" {
   with_studio(hard_c5, it => {
     take_id = it.start_take(it.add_line("가치"), "C4").text_at("id")
-    (lines, review) = ("{it.library}/lines", "{it.library}/takes/{take_id}/review")
+    (lines, review) = ("{it.library}/lines", it.review_path(take_id))
     body = each("[", "\{}", lines_body(["not Hangul"]))
 
     for outsider in [join("newcomer").client, hire("bo", "performer").client] {

@@ -2,7 +2,8 @@
 // NOTES.md and calls none of the server's code.
 import json { Json }
 import server/scenarios { TestClient, kill, move_clock, start }
-import ./studio { Studio, all_pages, log_in, new_library, with_revision, with_studio }
+import ./sent_reviews { SentPart, SentReview, SentTiming }
+import ./studio { Studio, all_pages, log_in, new_library, with_studio }
 
 // Each line's sounds are written out by hand, and the lines share many transitions. A comma marks a
 // sound that's followed by a pause.
@@ -446,19 +447,6 @@ fn ModelPerformer.set_limit(edit self, server: Studio, limit: Int, home: Home?, 
   expect reply.json_at("demanding") == json.encode(@marks)
 }
 
-data SentTiming { start_ms: Int, end_ms: Int }
-
-data SentPart is Json {
-  verdict: Text,
-  first_sound: Int,
-  last_sound: Int,
-  start_ms: Int,
-  end_ms: Int,
-  pitch: Text? = none,
-  mood: Text? = none,
-  timings: List<SentTiming>? = none,
-}
-
 fn parts_of(stretches: [Stretch], final_sound: Int, offset_ms: Int) -> List<SentPart> {
   var parts = List<SentPart>(), first_sound = 0
   for stretch in stretches {
@@ -509,10 +497,9 @@ fn ModelLibrary.judge(
     for ms in part.start_ms..part.end_ms { judged_ms.add(ms) }
   }
 
-  body = json.object().put("recording", recording).put("parts", parts).finish()
   current = made.review?.revision else 0
   named = basis.named(current)
-  reply = @server.review(made.id, named.map(number => with_revision(body, number)) else body)
+  reply = @server.review(made.id, SentReview { recording, parts, revision: named })
   if named is not none and named != current {
     expect reply.status() == 409 and reply.text_at("error") == "review_changed"
     return

@@ -1,7 +1,8 @@
 // Every route takes the spellings of one mood as one.
 import json
 import server/scenarios
-import ./studio { accepting, calm_a3, new_library, with_studio }
+import ./sent_reviews { accepting }
+import ./studio { calm_a3, new_library, with_studio }
 
 with scenarios
 
@@ -50,8 +51,7 @@ test "a mood with nothing visible is refused wherever it's sent" {
     line = it.add_line("가치")
     take_id = it.start_take(line, "A3").text_at("id")
     for mood in ["\u{200b}", "\u{feff} \u{3164}"] {
-      heard = accepting(0, 1).replace(`"verdict"`, `"mood":"` + mood + `","verdict"`)
-      expect it.review(take_id, heard).status() == 400
+      expect it.review(take_id, accepting(0, 1).heard_as(mood)).status() == 400
       expect it.start_take(line, "A3", mood).status() == 400
       expect it.producer.put("{it.library}/needs", needs_of([mood])).status() == 400
       expect new_library(it.producer, it.performer_id, needs_of([mood])).status() == 400

@@ -1,5 +1,6 @@
 import server/scenarios
-import ./studio { Studio, accepting, accepting_nothing, with_studio }
+import ./sent_reviews { accepting, accepting_nothing }
+import ./studio { Studio, with_studio }
 
 with scenarios
 

@@ -3,7 +3,8 @@ import server/saved_state
 import server/scenarios { move_clock }
 import ./state { Library, staffed }
 import ./styles { Needs }
-import ./studio { Studio, accepting, calm_a3, calm_c4, hard_c5, with_studio }
+import ./sent_reviews { accepting }
+import ./studio { Studio, calm_a3, calm_c4, hard_c5, with_studio }
 import ./pronunciation
 
 with scenarios

@@ -3,6 +3,7 @@
 import json
 import server/scenarios { Reply, TestClient, anonymous, as_user }
 import ./main
+import ./sent_reviews { SentReview }
 
 pub fn with_server(scene: fn()) {
   scenarios.run(main.main, settings: ["ADMIN_NAME=admin", "ADMIN_PASSWORD=admin's password"], scene)
@@ -123,43 +124,10 @@ pub fn Studio.start_take(self, line_id: Str, pitch: Str, mood: Str = "calm") -> 
   @engineer.post("{@library}/takes", take_body(line_id, pitch, mood))
 }
 
-// A review with one part, from its first sound to its last.
-pub fn judging(verdict: Str, sounds: (Int, Int), ms: (Int, Int), recording: Str) -> Text {
-  untimed =
-    json.object().put("verdict", verdict).put("first_sound", sounds.0).put("last_sound", sounds.1)
-  part = untimed.put("start_ms", ms.0).put("end_ms", ms.1).finish()
-  `{"recording":` + json.quote(recording) + `,"parts":[` + part + "]}"
-}
+pub fn Studio.review_path(self, take_id: Str) -> Text { "{@library}/takes/{take_id}/review" }
 
-// A review that accepts one run of sounds, each of which lasts 100 ms.
-pub fn accepting(first: Int, last: Int, recording: Str = "a.wav") -> Text {
-  judging(
-    "accepted",
-    sounds: (first, last),
-    ms: (first * 100, (last + 1) * 100),
-    recording: recording,
-  )
-}
-
-pub fn timings_of(sounds: [(Int, Int)]) -> Text {
-  timings = sounds.map(ms => json.object().put("start_ms", ms.0).put("end_ms", ms.1).finish())
-  "[{timings.join(",")}]"
-}
-
-// Gives the last part of a review a start and an end for each sound.
-pub fn timed(review: Str, sounds: [(Int, Int)]) -> Text {
-  (parts, some(rest)) = review.cut_last(']') else panic("a review has a list of parts")
-  parts.trim_suffix("}") + `,"timings":` + timings_of(sounds) + "}]" + rest
-}
-
-pub fn with_revision(review: Str, revision: Int) -> Text {
-  review.trim_suffix("}") + `,"revision":` + "{revision}}"
-}
-
-pub const accepting_nothing = `{"parts":[]}`
-
-pub fn Studio.review(self, take_id: Str, body: Str) -> Reply {
-  @engineer.put("{@library}/takes/{take_id}/review", body)
+pub fn Studio.review(self, take_id: Str, review: SentReview) -> Reply {
+  @engineer.put(@review_path(take_id), json.encode(review))
 }
 
 pub fn Studio.pin_path(self, take_id: Str, position: Int) -> Text {

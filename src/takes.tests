@@ -1,8 +1,8 @@
 import tasks
 import server/scenarios { kill, move_clock }
+import ./sent_reviews { SentReview, accepting, accepting_nothing, judging, timings_of }
 import ./studio {
-  Studio, accepting, accepting_nothing, calm_a3, calm_c4, hard_c5, hire, judging, log_in,
-  new_library, take_body, timed, timings_of, with_revision, with_studio,
+  Studio, calm_a3, calm_c4, hard_c5, hire, log_in, new_library, take_body, with_studio,
 }
 
 with scenarios
@@ -42,7 +42,7 @@ test "only an engineer reviews a take, which waits until then" {
   with_studio(calm_c4, it => {
     take_id = it.start_take(it.add_line("가치"), "C4").text_at("id")
     for other in [it.producer, it.performer] {
-      expect other.put("{it.library}/takes/{take_id}/review", accepting(0, 3)).status() == 403
+      expect other.put(it.review_path(take_id), json.encode(accepting(0, 3))).status() == 403
     }
 
     waiting = "{it.library}/takes?awaiting_review=true"
@@ -60,11 +60,11 @@ test "a review has to fit its take" {
       accepting(-1, 3),
       accepting(2, 1),
       accepting(0, 3, recording: " "),
-      "\{}",
     ] {
       expect it.review(take_id, body).status() == 400
     }
 
+    expect it.engineer.put(it.review_path(take_id), `{}`).status() == 400
     expect it.review("nothing", accepting(0, 3)).status() == 404
   })
 }
@@ -77,15 +77,18 @@ test "a take shows its timings as they were sent, until a review leaves them out
   with_studio(calm_a3, it => {
     take_id = it.start_take(it.add_line("가치"), "A3").text_at("id")
     review = accepting_value(each(0, 100), each(950, 1_000))
-    expect it.review(take_id, timed(review, aligned)).status() == 200
+    expect it.review(take_id, review.timed(aligned)).status() == 200
 
     kill()
     scenarios.start([])
     shown = it.performer.get("{it.library}/takes/{take_id}")
-    expect shown.json_at("review.parts.0.timings") == timings_of(aligned)
-    expect it.review(take_id, review).json_at("review") == with_revision(review, 2)
-    expect it.review(take_id, review.replace("}]}", `,"timings":null}]}`)).json_at("review")
-      == with_revision(review, 3)
+    expect shown.json_at("review.parts.0.timings") == json.encode(timings_of(aligned))
+    expect it.review(take_id, review).json_at("review") == json.encode(review.with_revision(2))
+
+    with_null = `{"recording":"001.wav","parts":[{"verdict":"accepted",`
+      + `"first_sound":0,"last_sound":3,"start_ms":0,"end_ms":950,"timings":null}]}`
+    expect it.engineer.put(it.review_path(take_id), with_null).json_at("review")
+      == json.encode(accepting_value(0, 950).with_revision(3))
   })
 }
 
@@ -93,37 +96,36 @@ test "timings that don't fit are refused by their part's name, and change nothin
   with_studio(calm_a3, it => {
     take_id = it.start_take(it.add_line("가치"), "A3").text_at("id")
     (review, late) = (accepting_value(0, 1_000), accepting_value(101, 1_000))
-    stored = it.review(take_id, timed(review, aligned)).body
-    rejecting = review.replace("accepted", "rejected")
+    stored = it.review(take_id, review.timed(aligned)).body
+    rejecting = judging("rejected", sounds: (0, 3), ms: (0, 1_000), recording: "001.wav")
     for body in [
-      timed(review, aligned[..3]),
-      timed(review, []),
-      timed(review, [(100, 160), (160, 400), (420, 500), (500, 950), (950, 960)]),
-      timed(review, [(100, 160), (150, 400), (420, 500), (500, 950)]),
-      timed(review, [(100, 160), (160, 160), (420, 500), (500, 950)]),
-      timed(review, [(100, 160), (160, 400), (420, 500), (500, 1_001)]),
-      timed(review, [(-1, 160), (160, 400), (420, 500), (500, 950)]),
-      timed(review, aligned.reversed()),
-      timed(late, aligned),
-      timed(rejecting, aligned),
-      timed(rejecting, []),
+      review.timed(aligned[..3]),
+      review.timed([]),
+      review.timed([(100, 160), (160, 400), (420, 500), (500, 950), (950, 960)]),
+      review.timed([(100, 160), (150, 400), (420, 500), (500, 950)]),
+      review.timed([(100, 160), (160, 160), (420, 500), (500, 950)]),
+      review.timed([(100, 160), (160, 400), (420, 500), (500, 1_001)]),
+      review.timed([(-1, 160), (160, 400), (420, 500), (500, 950)]),
+      review.timed(aligned.reversed()),
+      late.timed(aligned),
+      rejecting.timed(aligned),
+      rejecting.timed([]),
     ] {
       refusal = it.review(take_id, body)
       expect refusal.status() == 400 and refusal.text_at("field").starts_with("parts[0]")
       expect it.engineer.get("{it.library}/takes/{take_id}").body == stored
     }
 
-    second = `{"verdict":"accepted","first_sound":2,"last_sound":3,"start_ms":400,"end_ms":1000}`
-    two_parts = accepting(0, 1).replace("]}", ",{second}]}")
-    expect it.review(take_id, timed(two_parts, aligned)).text_at("field") == "parts[1]"
-    expect it.review(take_id, timed(two_parts, aligned[2..])).status() == 200
+    two_parts = accepting(0, 1).also_accepting(sounds: (2, 3), ms: (400, 1_000))
+    expect it.review(take_id, two_parts.timed(aligned)).text_at("field") == "parts[1]"
+    expect it.review(take_id, two_parts.timed(aligned[2..])).status() == 200
   })
 }
 
 test "overlaps are judged by the parts' times, and not by their timings" {
   with_studio(calm_a3, it => {
     (soup, value) = soup_and_value(it)
-    expect it.review(value, timed(accepting_value(0, 1_000), aligned)).status() == 200
+    expect it.review(value, accepting_value(0, 1_000).timed(aligned)).status() == 200
     expect it.review(soup, rejecting_soup(950, 2_000)).text_at("error") == "recording_overlap"
   })
 }
@@ -132,7 +134,7 @@ test "overlaps are judged by the parts' times, and not by their timings" {
 
 const even: List<(Int, Int)> = [(0, 200), (200, 400), (400, 600), (600, 800)]
 
-fn whole(verdict: Str) -> Text {
+fn whole(verdict: Str) -> SentReview {
   judging(verdict, sounds: (0, 3), ms: (0, 800), recording: "a.wav")
 }
 
@@ -147,10 +149,10 @@ fn shown_revision(it: Studio, take_id: Str) -> Int {
 test "an aligner who sends back what it read doesn't undo a rejection that came since" {
   with_studio(calm_a3, it => {
     take_id = it.start_take(it.add_line("가치"), "A3").text_at("id")
-    seen = it.review(take_id, whole("accepted")).json_at("review")
+    seen = json.decode_strict<SentReview>(it.review(take_id, whole("accepted")).json_at("review"))
     expect it.review(take_id, whole("rejected")).status() == 200
 
-    expect_changed(it.review(take_id, timed(seen, even)))
+    expect_changed(it.review(take_id, seen.timed(even)))
     expect it.engineer.get("{it.library}/cuts").int_at("items.size") == 0
   })
 }
@@ -158,13 +160,13 @@ test "an aligner who sends back what it read doesn't undo a rejection that came 
 test "a review replaces only the revision that it names, and a refusal changes nothing" {
   with_studio(calm_a3, it => {
     take_id = it.start_take(it.add_line("가치"), "A3").text_at("id")
-    (first, with_timings) = (with_revision(whole("accepted"), 0), timed(whole("accepted"), even))
-    expect_changed(it.review(take_id, with_revision(with_timings, 1)))
+    (first, with_timings) = (whole("accepted").with_revision(0), whole("accepted").timed(even))
+    expect_changed(it.review(take_id, with_timings.with_revision(1)))
     expect it.review(take_id, first).int_at("review.revision") == 1
     expect_changed(it.review(take_id, first))
     expect it.review(take_id, whole("rejected")).int_at("review.revision") == 2
     for other in [1, 3, -1] {
-      expect_changed(it.review(take_id, with_revision(with_timings, other)))
+      expect_changed(it.review(take_id, with_timings.with_revision(other)))
     }
 
     kill()
@@ -174,28 +176,31 @@ test "a review replaces only the revision that it names, and a refusal changes n
       expect it.engineer.get("{it.library}/{list}").int_at("items.size") == 0
     }
 
-    expect it.review(take_id, with_revision(with_timings, 2)).int_at("review.revision") == 3
+    expect it.review(take_id, with_timings.with_revision(2)).int_at("review.revision") == 3
     cuts = it.engineer.get("{it.library}/cuts?transition={"ㄱ>ㅏ".percent_encode()}")
     expect cuts.int_at("items.0.start_ms") == 0 and cuts.int_at("items.0.end_ms") == 400
     expect it.engineer.get("{it.library}/cuts").int_at("items.size") == 3
 
     expect it.pin(take_id, 0).status() == 200 and shown_revision(it, take_id) == 3
-    expect_changed(it.review(take_id, with_revision(whole("rejected"), 2)))
+    expect_changed(it.review(take_id, whole("rejected").with_revision(2)))
     expect it.engineer.get("{it.library}/cuts").json_at("items.0.is_pinned") == "true"
 
-    unnamed = with_timings.replace(`"parts"`, `"revision":null,"parts"`)
-    expect it.review(take_id, unnamed).int_at("review.revision") == 4
+    unnamed = json.object()
+      .put("recording", "a.wav")
+      .put("parts", with_timings.parts)
+      .put("revision", json.Tree.null)
+    expect it.engineer.put(it.review_path(take_id), unnamed.finish()).int_at("review.revision") == 4
   })
 }
 
 test "of ten reviews that are sent at once with one revision, only one is stored" {
   with_studio(calm_a3, it => {
     take_id = it.start_take(it.add_line("가치"), "A3").text_at("id")
-    (review, revision) = (timed(whole("accepted"), even), each(0, 3))
+    (review, revision) = (whole("accepted").timed(even), each(0, 3))
     for _ in 0..revision { expect it.review(take_id, review).status() == 200 }
 
     replies = simulate(only: [], () => {
-      tasks.map_index(10, _ => it.review(take_id, with_revision(review, revision)))
+      tasks.map_index(10, _ => it.review(take_id, review.with_revision(revision)))
     })
 
     refusals = replies.filter(reply => reply.status() != 200)
@@ -206,11 +211,11 @@ test "of ten reviews that are sent at once with one revision, only one is stored
 
 // ## Takes that share a recording
 
-fn rejecting_soup(start_ms: Int, end_ms: Int, recording: Str = "001.wav") -> Text {
+fn rejecting_soup(start_ms: Int, end_ms: Int, recording: Str = "001.wav") -> SentReview {
   judging("rejected", sounds: (0, 5), ms: (start_ms, end_ms), recording: recording)
 }
 
-fn accepting_value(start_ms: Int, end_ms: Int) -> Text {
+fn accepting_value(start_ms: Int, end_ms: Int) -> SentReview {
   judging("accepted", sounds: (0, 3), ms: (start_ms, end_ms), recording: "001.wav")
 }
 
