@@ -1,7 +1,7 @@
 import tasks
 import server/scenarios { kill }
 import ./sent_reviews { SentReview, accepting, judging }
-import ./studio { Studio, all_pages, calm_a3, hire, new_library, with_studio }
+import ./studio { Studio, all_pages, calm_a3, hire, needs_of, with_studio }
 
 with scenarios
 
@@ -270,12 +270,8 @@ test "a final's transitions come first, since _ comes before any letter" {
   })
 }
 
-fn needs_of(pitches: [Str], moods: [Str]) -> Text {
-  json.object().put("pitches", pitches).put("moods", moods).finish()
-}
-
 // A library with the cuts ㄱ>ㅏ and ㅏ>ㅊ in each of four styles.
-fn with_four_styles(scene: fn(Studio)) {
+fn with_eight_cuts(scene: fn(Studio)) {
   with_studio(needs_of(["C5", "C4"], ["sad", "calm"]), it => {
     line = it.add_line("가치")
     for pitch in ["C4", "C5"] {
@@ -291,7 +287,7 @@ fn both_cuts_of(recordings: [Str]) -> List<Text> {
 }
 
 test "cuts go by pitch and then mood as the producer listed them, in pages of any size" {
-  with_four_styles(it => {
+  with_eight_cuts(it => {
     all = both_cuts_of(["C5-sad", "C5-calm", "C4-sad", "C4-calm"])
     for limit in 1..=9 {
       expect pages_of(it, "limit={limit}") == all.chunks(limit).map(page => copy page)
@@ -312,7 +308,7 @@ fn page_from(it: Studio, cursor: Str) -> List<Text> {
 }
 
 test "needs that change between two pages make the list skip no cut" {
-  with_four_styles(it => {
+  with_eight_cuts(it => {
     // This has read C5 in sad, and the first cut of C5 in calm.
     cursor = it.producer.get("{it.library}/cuts?limit=3").text_at("next")
     set_needs(it, needs_of(["C5", "C4"], ["calm"]))
@@ -325,9 +321,8 @@ test "needs that change between two pages make the list skip no cut" {
 }
 
 test "a cursor from anywhere else gets the first page" {
-  with_four_styles(it => {
-    second_id = new_library(it.producer, it.performer_id, needs_of(["C5"], ["sad"])).text_at("id")
-    second = Studio { ..it, library: "/libraries/{second_id}" }
+  with_eight_cuts(it => {
+    second = it.with_another_library(needs_of(["C5"], ["sad"]))
     record(second, second.add_line("가치"), 2, "C5", "sad")
     for list in ["{second.library}/cuts", "{it.library}/index"] {
       expect page_from(it, it.producer.get("{list}?limit=1").text_at("next")) == cuts_of(it)

@@ -1,20 +1,10 @@
 import server/scenarios { Reply, move_clock }
 import ./sent_reviews { accepting }
-import ./studio { Studio, hire, with_studio }
+import ./studio { Studio, hire, needs_of, with_studio }
 
 with scenarios
 
 const four_styles = `{"pitches":["A3","F#4"],"moods":["calm","sad"]}`
-
-fn held(it: Studio, query: Str) -> Reply { it.performer.get("{it.library}/prompt?{query}") }
-
-// The line, the pitch and the mood that are prompted, or else the reason that there are none.
-fn offered(it: Studio, query: Str) -> Text {
-  reply = held(it, query)
-  expect reply.contains(`"prompt"`) == (reply.text_at("status") == "record")
-  if reply.text_at("status") != "record" { return reply.text_at("status") }
-  ["line.text", "pitch", "mood"].map(field => reply.text_at("prompt.{field}")).join(" ")
-}
 
 // ## One session, in which each case goes on from the one before
 
@@ -25,21 +15,21 @@ fn hold_each_way(it: Studio) {
     ("mood=sad", "궁물 A3 sad"),
     ("pitch=F%234&mood=sad", "궁물 F#4 sad"),
   ] {
-    expect offered(it, query) == expected
-    expect held(it, query).json_at("prompt.adds") == `["ㄱ>ㅜ","ㅜ>_ㅇ","_ㅇ>ㅁ","ㅁ>ㅜ","ㅜ>_ㄹ"]`
+    expect it.offered(query) == expected
+    expect it.prompt(query).json_at("prompt.adds") == `["ㄱ>ㅜ","ㅜ>_ㅇ","_ㅇ>ㅁ","ㅁ>ㅜ","ㅜ>_ㄹ"]`
   }
 
-  expect held(it, "pitch=Gb4&mood=SAD").body == held(it, "pitch=F%234&mood=sad").body
-  expect held(it, "pitch=&mood=").body == it.prompt().body
+  expect it.prompt("pitch=Gb4&mood=SAD").body == it.prompt("pitch=F%234&mood=sad").body
+  expect it.prompt("pitch=&mood=").body == it.prompt().body
 }
 
 fn expect_not_needed(it: Studio, query: Str) {
-  reply = held(it, query)
+  reply = it.prompt(query)
   expect reply.status() == 409 and reply.text_at("error") == "not_needed"
 }
 
 fn hold_wrongly(it: Studio) {
-  malformed = held(it, "pitch=H3")
+  malformed = it.prompt("pitch=H3")
   expect malformed.status() == 400 and malformed.text_at("field") == "pitch"
   for query in ["pitch=C4", "mood=angry", "pitch=A3&mood=angry"] { expect_not_needed(it, query) }
 }
@@ -47,32 +37,32 @@ fn hold_wrongly(it: Studio) {
 // Returns the take's id.
 fn hold_while_waiting(it: Studio, soup_line: Str) -> Text {
   take_id = it.start_take(soup_line, "A3", "calm").text_at("id")
-  expect offered(it, "pitch=A3&mood=calm") == "가치 A3 calm"
-  expect held(it, "pitch=A3&mood=calm").json_at("prompt.adds") == `["ㄱ>ㅏ","ㅏ>ㅊ","ㅊ>ㅣ"]`
-  expect offered(it, "pitch=A3") == "궁물 A3 sad"
-  expect offered(it, "mood=calm") == "궁물 F#4 calm"
-  expect offered(it, "") == "궁물 A3 sad"
+  expect it.offered("pitch=A3&mood=calm") == "가치 A3 calm"
+  expect it.prompt("pitch=A3&mood=calm").json_at("prompt.adds") == `["ㄱ>ㅏ","ㅏ>ㅊ","ㅊ>ㅣ"]`
+  expect it.offered("pitch=A3") == "궁물 A3 sad"
+  expect it.offered("mood=calm") == "궁물 F#4 calm"
+  expect it.offered() == "궁물 A3 sad"
   take_id
 }
 
 fn hold_after_reviews(it: Studio, take_id: Str) {
   expect it.review(take_id, accepting(0, 1)).status() == 200
-  expect offered(it, "pitch=A3&mood=calm") == "궁물 A3 calm"
-  expect held(it, "pitch=A3&mood=calm").json_at("prompt.adds")
+  expect it.offered("pitch=A3&mood=calm") == "궁물 A3 calm"
+  expect it.prompt("pitch=A3&mood=calm").json_at("prompt.adds")
     == `["ㅜ>_ㅇ","_ㅇ>ㅁ","ㅁ>ㅜ","ㅜ>_ㄹ"]`
 
   // Both lines now add three transitions in two syllables.
   expect it.review(take_id, accepting(0, 2)).status() == 200
-  expect offered(it, "pitch=A3&mood=calm") == "가치 A3 calm"
+  expect it.offered("pitch=A3&mood=calm") == "가치 A3 calm"
 }
 
 fn hold_as_needs_change(it: Studio, value_line: Str) {
   needs = "{it.library}/needs"
-  expect it.producer.put(needs, four_styles.replace(`,"F#4"`, "")).status() == 200
+  expect it.producer.put(needs, needs_of(["A3"], ["calm", "sad"])).status() == 200
   expect_not_needed(it, "pitch=F%234")
 
   expect it.producer.put(needs, four_styles).status() == 200
-  expect offered(it, "pitch=F%234") == "궁물 F#4 calm"
+  expect it.offered("pitch=F%234") == "궁물 F#4 calm"
   expect it.start_take(value_line, "A3", "sad").status() == 201
 }
 
@@ -96,14 +86,14 @@ test "a malformed hold is refused in the same words as the index's search" {
       ("mood=%20", "mood"),
       ("pitch=C4&mood={"a".repeat(41)}", "mood"),
     ] {
-      reply = held(it, query)
+      reply = it.prompt(query)
       expect reply.status() == 400 and reply.text_at("field") == field
       expect reply.text_at("message")
         == it.performer.get("{it.library}/index?{query}").text_at("message")
     }
 
     // The rest of a search is refused here.
-    expect held(it, "transition=na&limit=0").text_at("error") == "unknown_name"
+    expect it.prompt("transition=na&limit=0").text_at("error") == "unknown_name"
   })
 }
 
@@ -121,21 +111,21 @@ test "an outsider can't use a hold to learn what a library needs" {
 test "a hold that's finished doesn't call the library complete until all of it is" {
   with_studio(`{"pitches":["A3"],"moods":["calm","sad"]}`, it => {
     queries = ["mood=calm", "mood=sad", "pitch=A3"]
-    expect queries.all(query => offered(it, query) == "complete")
+    expect queries.all(query => it.offered(query) == "complete")
 
     line = it.add_line("가")
     calm = it.start_take(line, "A3", "calm").text_at("id")
-    expect queries.map(query => offered(it, query)) == ["awaiting_review", "가 A3 sad", "가 A3 sad"]
+    expect queries.map(query => it.offered(query)) == ["awaiting_review", "가 A3 sad", "가 A3 sad"]
 
     _ = it.review(calm, accepting(0, 1))
-    expect queries.map(query => offered(it, query)) == ["hold_complete", "가 A3 sad", "가 A3 sad"]
+    expect queries.map(query => it.offered(query)) == ["hold_complete", "가 A3 sad", "가 A3 sad"]
 
     sad = it.start_take(line, "A3", "sad").text_at("id")
-    expect queries.map(query => offered(it, query))
+    expect queries.map(query => it.offered(query))
       == ["hold_complete", "awaiting_review", "awaiting_review"]
 
     _ = it.review(sad, accepting(0, 1, "b.wav"))
-    expect queries.all(query => offered(it, query) == "complete")
+    expect queries.all(query => it.offered(query) == "complete")
   })
 }
 
@@ -145,17 +135,17 @@ test "a hold doesn't get past the daily limit, and isn't stopped by what's deman
     it => {
       line = it.add_line("가")
       it.set_limit(1)
-      expect offered(it, "mood=sad") == "가 E5 sad"
+      expect it.offered("mood=sad") == "가 E5 sad"
 
       _ = it.start_take(line, "E5", "calm")
-      expect offered(it, "pitch=E5") == "daily_limit_reached"
-      expect offered(it, "mood=sad") == "가 A3 sad"
+      expect it.offered("pitch=E5") == "daily_limit_reached"
+      expect it.offered("mood=sad") == "가 A3 sad"
 
       _ = it.start_take(line, "A3", "calm")
-      expect offered(it, "mood=calm") == "awaiting_review"
+      expect it.offered("mood=calm") == "awaiting_review"
 
       move_clock(24h)
-      expect offered(it, "pitch=E5") == "가 E5 sad"
+      expect it.offered("pitch=E5") == "가 E5 sad"
     },
   )
 }

@@ -4,7 +4,7 @@ import ./studio { Studio, calm_c4, with_studio }
 
 with scenarios
 
-const four_styles = `{"pitches":["C4","F#4"],"moods":["calm","슬픔"]}`
+const with_korean_mood = `{"pitches":["C4","F#4"],"moods":["calm","슬픔"]}`
 
 test "the index says where a transition is, for as long as its part is accepted" {
   with_studio(calm_c4, it => {
@@ -43,7 +43,7 @@ test "a transition in a timed part runs from its first sound's start to its seco
 }
 
 test "a search finds every place that a transition was recorded" {
-  with_studio(four_styles, it => {
+  with_studio(with_korean_mood, it => {
     line = it.add_line("나나")
     for pitch in ["C4", "F#4"] {
       for mood in ["calm", "슬픔"] {
@@ -64,11 +64,11 @@ test "a search finds every place that a transition was recorded" {
 }
 
 test "a take is in the index only while the library needs its pitch and mood" {
-  with_studio(four_styles, it => {
+  with_studio(with_korean_mood, it => {
     _ = it.review(it.start_take(it.add_line("가"), "F#4").text_at("id"), accepting(0, 1))
     _ = it.producer.put("{it.library}/needs", calm_c4)
     expect it.producer.get("{it.library}/index").int_at("items.size") == 0
-    _ = it.producer.put("{it.library}/needs", four_styles)
+    _ = it.producer.put("{it.library}/needs", with_korean_mood)
     expect it.producer.get("{it.library}/index").int_at("items.size") == 1
   })
 }
@@ -84,7 +84,7 @@ fn pages_of(it: Studio, query: Str) -> List<Text> {
 }
 
 test "each usable take is on just one page, whatever lies between them" {
-  with_studio(four_styles, it => {
+  with_studio(with_korean_mood, it => {
     (go, me) = (it.add_line("가"), it.add_line("나"))
     for number, (line, pitch) in [(go, "C4"), (me, "C4"), (go, "F#4"), (me, "C4"), (go, "C4")] {
       _ = it.review(it.start_take(line, pitch).text_at("id"), accepting(0, 1, "{number}"))

@@ -3,7 +3,7 @@
 import json { Json }
 import server/scenarios { TestClient, kill, move_clock, start }
 import ./sent_reviews { SentPart, SentReview, SentTiming }
-import ./studio { Studio, all_pages, log_in, new_library, with_studio }
+import ./studio { Studio, all_pages, log_in, with_studio }
 
 // Each line's sounds are written out by hand, and the lines share many transitions. A comma marks a
 // sound that's followed by a pause.
@@ -728,8 +728,7 @@ fn Model.compare(self) {
 
 // Two libraries share a performer, and the third has another.
 fn Model.new(first: Studio) -> Model {
-  second_id = new_library(first.producer, first.performer_id, opening_needs).text_at("id")
-  second = Studio { ..first, library: "/libraries/{second_id}" }
+  second = first.with_another_library(opening_needs)
   needs = json.decode<ModelNeeds>(opening_needs)
   servers = [first, second, Studio("other", opening_needs)]
   Model {

@@ -2,13 +2,9 @@
 import json
 import server/scenarios
 import ./sent_reviews { accepting }
-import ./studio { calm_a3, new_library, with_studio }
+import ./studio { calm_a3, needs_of, new_library, with_studio }
 
 with scenarios
-
-fn needs_of(moods: [Str]) -> Text {
-  json.object().put("pitches", ["A3"]).put("moods", moods).finish()
-}
 
 fn marking(moods: [Str]) -> Text {
   json.object()
@@ -18,7 +14,7 @@ fn marking(moods: [Str]) -> Text {
 }
 
 test "a marked mood is protected, however the library, the take or the hold spells it" {
-  with_studio(needs_of(["\u{feff}화남", "süß"]), it => {
+  with_studio(needs_of(["A3"], ["\u{feff}화남", "süß"]), it => {
     line = it.add_line("가치")
     limit = it.performer.put("/performers/{it.performer_id}/limit", marking(["화남", "SÜSS"]))
     expect it.prompt().text_at("status") == "daily_limit_reached"
@@ -37,8 +33,8 @@ test "needs can't list one mood in two spellings" {
   with_studio(calm_a3, it => {
     for moods in [["süß", "SÜSS"], ["화남", "\u{feff}화남"]] {
       for refusal in [
-        it.producer.put("{it.library}/needs", needs_of(moods)),
-        new_library(it.producer, it.performer_id, needs_of(moods)),
+        it.producer.put("{it.library}/needs", needs_of(["A3"], moods)),
+        new_library(it.producer, it.performer_id, needs_of(["A3"], moods)),
       ] {
         expect refusal.status() == 400 and refusal.text_at("error") == "bad_needs"
       }
@@ -53,8 +49,8 @@ test "a mood with nothing visible is refused wherever it's sent" {
     for mood in ["\u{200b}", "\u{feff} \u{3164}"] {
       expect it.review(take_id, accepting(0, 1).heard_as(mood)).status() == 400
       expect it.start_take(line, "A3", mood).status() == 400
-      expect it.producer.put("{it.library}/needs", needs_of([mood])).status() == 400
-      expect new_library(it.producer, it.performer_id, needs_of([mood])).status() == 400
+      expect it.producer.put("{it.library}/needs", needs_of(["A3"], [mood])).status() == 400
+      expect new_library(it.producer, it.performer_id, needs_of(["A3"], [mood])).status() == 400
       expect it.performer.put("/performers/{it.performer_id}/limit", marking([mood])).status()
         == 400
       for list in ["prompt", "index", "cuts"] {

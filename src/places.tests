@@ -1,8 +1,7 @@
-import server/saved_state
 import ./daily_limit { DailyLimit }
 import ./pronunciation
 import ./review { NewReview, Part, Timing }
-import ./state { Line, staffed }
+import ./state { Line, opened, staffed }
 
 fn part_at(start_ms: Size, end_ms: Size, first_sound: Size = 0, last_sound: Size = 1) -> Part {
   Part { verdict: :accepted, first_sound, last_sound, start_ms, end_ms }
@@ -18,7 +17,7 @@ fn timed_part(sounds: [(Int, Int)]) -> Part {
 fn chosen_from(reviews: [List<Part>]) -> (Text, Int) {
   var state = staffed()
   state.set_limit("performer", DailyLimit { demanding_takes: 9 })
-  library = state.library(state.writer(saved_state.fake_tx("engineer", Moment.epoch(), 0)), "voice")
+  library = opened(state, "voice")
   state.add_line(library, "line", Line { text: "가가", pronunciation: pronunciation.parse("가가") })
 
   style = library.needs.styles()[0]

@@ -1,7 +1,6 @@
 import json
-import server/saved_state
 import server/scenarios { move_clock }
-import ./state { Library, staffed }
+import ./state { Library, opened, staffed }
 import ./styles { Needs }
 import ./sent_reviews { accepting }
 import ./studio { Studio, calm_a3, calm_c4, hard_c5, with_studio }
@@ -9,18 +8,11 @@ import ./pronunciation
 
 with scenarios
 
-// The line and the pitch that are prompted, or else the reason that there are none.
-fn prompted(it: Studio) -> Text {
-  reply = it.prompt()
-  if reply.text_at("status") != "record" { return reply.text_at("status") }
-  "{reply.text_at("prompt.line.text")} at {reply.text_at("prompt.pitch")}"
-}
-
 test "the prompt adds the most for its length, and not the most in all" {
   with_studio(calm_c4, it => {
     // 9 in 5, 5 in 2, 3 in 3
     for text in ["가나다라마", "강물", "난난난"] { _ = it.add_line(text) }
-    expect prompted(it) == "강물 at C4"
+    expect it.offered() == "강물 C4 calm"
     expect it.prompt().json_at("prompt.adds") == `["ㄱ>ㅏ","ㅏ>_ㅇ","_ㅇ>ㅁ","ㅁ>ㅜ","ㅜ>_ㄹ"]`
   })
 }
@@ -28,7 +20,7 @@ test "the prompt adds the most for its length, and not the most in all" {
 test "a tie goes to the line that adds more, and then to the older one" {
   with_studio(calm_c4, it => {
     for text in ["물", "하늘", "사랑"] { _ = it.add_line(text) }  // 2 in 1, 4 in 2, 4 in 2
-    expect prompted(it) == "하늘 at C4"
+    expect it.offered() == "하늘 C4 calm"
   })
 }
 
@@ -36,7 +28,7 @@ test "a line is prompted again only for what the engineer didn't accept" {
   with_studio(calm_c4, it => {
     line = it.add_line("가치")
     first = it.start_take(line, "C4").text_at("id")
-    expect prompted(it) == "awaiting_review"
+    expect it.offered() == "awaiting_review"
 
     _ = it.review(first, accepting(0, 2))
     expect it.prompt().json_at("prompt.adds") == `["ㅊ>ㅣ"]`
@@ -46,16 +38,16 @@ test "a line is prompted again only for what the engineer didn't accept" {
     expect it.prompt().json_at("prompt.adds") == `["ㅊ>ㅣ"]`
 
     _ = it.review(it.start_take(line, "C4").text_at("id"), accepting(2, 3, "c.wav"))
-    expect prompted(it) == "complete"
+    expect it.offered() == "complete"
   })
 }
 
 test "a line that adds nothing is never prompted, even if it was never recorded" {
   with_studio(calm_c4, it => {
-    expect prompted(it) == "complete"
+    expect it.offered() == "complete"
     _ = it.review(it.start_take(it.add_line("가치"), "C4").text_at("id"), accepting(0, 3))
     for text in ["치", "아", "치, 가"] { _ = it.add_line(text) }
-    expect prompted(it) == "complete"
+    expect it.offered() == "complete"
   })
 }
 
@@ -63,15 +55,15 @@ test "at the limit, only easy takes are prompted until the next day" {
   with_studio(hard_c5, it => {
     (sky, water) = (it.add_line("하늘"), it.add_line("물"))
     it.set_limit(1)
-    expect prompted(it) == "하늘 at C5" and it.prompt().int_at("demanding_takes_left") == 1
+    expect it.offered() == "하늘 C5 calm" and it.prompt().int_at("demanding_takes_left") == 1
 
     _ = it.start_take(sky, "C5")
-    expect prompted(it) == "하늘 at C4"
+    expect it.offered() == "하늘 C4 calm"
     for line in [sky, water] { _ = it.start_take(line, "C4") }
-    expect prompted(it) == "daily_limit_reached"
+    expect it.offered() == "daily_limit_reached"
 
     move_clock(24h)
-    expect prompted(it) == "물 at C5"
+    expect it.offered() == "물 C5 calm"
   })
 }
 
@@ -135,7 +127,7 @@ fn nearly_full(needs: Str) -> (State, OpenLibrary) {
     needs: json.decode<Needs>(needs),
   })
 
-  library = state.library(state.writer(saved_state.fake_tx("engineer", Moment.epoch(), 0)), "full")
+  library = opened(state, "full")
   for text in ["궁물", "가치"] {
     state.add_line(library, text, Line { text, pronunciation: pronunciation.parse(text) })
   }

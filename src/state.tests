@@ -22,6 +22,11 @@ pub fn staffed() -> State {
   state
 }
 
+// One of its libraries, as the engineer sees it.
+pub fn opened(state: State, library_id: Str) -> OpenLibrary {
+  state.library(state.writer(saved_state.fake_tx("engineer", Moment.epoch(), 0)), library_id)
+}
+
 // Returns whether the rules let `user_id` make this edit.
 fn is_allowed(before: State, user_id: Str, make_edit: fn(edit State)) -> Bool {
   role = if user_id == "admin" { admin_role } else { 0 }
@@ -289,7 +294,7 @@ test "an overlap that's already stored stays, until one of its takes is reviewed
   var state = after_one_take(limit: 9)
   state.takes.insert(("voice", "long"), with_review(long))
   state.takes.insert(("voice", "short"), with_review(short))
-  library = state.library(state.writer(saved_state.fake_tx("engineer", Moment.epoch(), 0)), "voice")
+  library = opened(state, "voice")
 
   elsewhere = with_review(judged("a.wav", [(9_000, 9_100)]))
   expect is_allowed(state, "engineer", after => after.takes.put(("voice", "first"), elsewhere))

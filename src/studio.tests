@@ -50,6 +50,10 @@ pub const calm_a3 = `{"pitches":["A3"],"moods":["calm"]}`
 pub const calm_c4 = `{"pitches":["C4"],"moods":["calm"]}`
 pub const hard_c5 = `{"pitches":["C5","C4"],"moods":["calm"],"demanding":{"pitches":["C5"]}}`
 
+pub fn needs_of(pitches: [Str], moods: [Str]) -> Text {
+  json.object().put("pitches", pitches).put("moods", moods).finish()
+}
+
 // `library` is the library's path.
 pub data Studio {
   producer: TestClient,
@@ -83,6 +87,12 @@ pub fn Studio.new(name: Str, needs: Str) -> Studio {
     performer_id: performer.id,
     library: "/libraries/{new_library(producer, performer.id, needs).text_at("id")}",
   }
+}
+
+// The same people, at work on a new library for the same performer.
+pub fn Studio.with_another_library(self, needs: Str) -> Studio {
+  id = new_library(@producer, @performer_id, needs).text_at("id")
+  Studio { ..self, library: "/libraries/{id}" }
 }
 
 pub fn Studio.log_in_again(edit self) {
@@ -142,4 +152,14 @@ pub fn Studio.unpin(self, take_id: Str, position: Int) -> Reply {
   @engineer.delete(@pin_path(take_id, position))
 }
 
-pub fn Studio.prompt(self) -> Reply { @performer.get("{@library}/prompt") }
+pub fn Studio.prompt(self, hold: Str = "") -> Reply {
+  @performer.get(if hold.is_empty() { "{@library}/prompt" } else { "{@library}/prompt?{hold}" })
+}
+
+// The line, the pitch and the mood that are prompted, or else the reason that there are none.
+pub fn Studio.offered(self, hold: Str = "") -> Text {
+  reply = @prompt(hold)
+  expect reply.contains(`"prompt"`) == (reply.text_at("status") == "record")
+  if reply.text_at("status") != "record" { return reply.text_at("status") }
+  ["line.text", "pitch", "mood"].map(field => reply.text_at("prompt.{field}")).join(" ")
+}

@@ -1,9 +1,7 @@
 import tasks
 import server/scenarios { kill, move_clock }
 import ./sent_reviews { SentReview, accepting, accepting_nothing, judging, timings_of }
-import ./studio {
-  Studio, calm_a3, calm_c4, hard_c5, hire, log_in, new_library, take_body, with_studio,
-}
+import ./studio { Studio, calm_a3, calm_c4, hard_c5, hire, log_in, take_body, with_studio }
 
 with scenarios
 
@@ -297,8 +295,7 @@ test "a review holds its times, in one recording of one library, until it's repl
       expect it.review(soup, rejecting_soup(100, 900, recording: name)).status() == 200
     }
 
-    second_id = new_library(it.producer, it.performer_id, calm_a3).text_at("id")
-    second = Studio { ..it, library: "/libraries/{second_id}" }
+    second = it.with_another_library(calm_a3)
     expect second.review(soup_and_value(second).1, accepting_value(100, 700)).status() == 200
   })
 }
@@ -347,8 +344,7 @@ test "demanding takes stop at the limit, even after a restart, and easy ones go 
 
 test "one limit covers all of a performer's libraries, and nobody else's" {
   with_studio(hard_c5, it => {
-    second_id = new_library(it.producer, it.performer_id, hard_c5).text_at("id")
-    second = Studio { ..it, library: "/libraries/{second_id}" }
+    second = it.with_another_library(hard_c5)
     other = Studio("other", hard_c5)
     it.set_limit(1)
     other.set_limit(1)
