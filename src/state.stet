@@ -1,6 +1,6 @@
 // The stored data, and the rules that every change to it has to follow. The tables are private, so
-// routes get their rows through access.stet.
-part access, overlaps, pins, privacy
+// routes get their rows through state/access.stet.
+part state/access, state/overlaps, state/pins, state/privacy
 
 import error
 import server/http
