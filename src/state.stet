@@ -1,6 +1,6 @@
 // The stored data, and the rules that every change to it has to follow. The tables are private, so
 // routes get their rows through state/access.stet.
-part state/access, state/overlaps, state/pins, state/privacy
+part state/access, state/limits, state/overlaps, state/pins, state/privacy
 
 import error
 import server/http
@@ -144,23 +144,7 @@ pub State is saved_state.Stored {
     kept_own_limit = tx.keeps_rule("only the performer sets their limit", own_limit)
     proved require kept_own_limit
 
-    // Each take is judged by the count before the change, so a change may add only one.
-    within_limit = takes.size() <= before.takes.size() + 1
-      and takes.all_changes(before.takes, ((library_id, _), old_take, new_take) => {
-        old_take is not none
-          or (new_take is some(started) and before.may_start(library_id, started, tx.now))
-      })
-
-    kept_within_limit = tx.keeps_rule("demanding takes stop at the performer's limit", within_limit)
-    proved require kept_within_limit
-
-    has_a_say = takes.all_changes(before.takes, (_, old_take, new_take) => {
-      started = new_take else return true
-      old_take is not none or not started.is_demanding or before.can_set_limit(started.performer_id)
-    })
-
-    kept_has_a_say = tx.keeps_rule("a demanding take's performer can change their limit", has_a_say)
-    proved require kept_has_a_say
+    keep_limit_rules(before, after, edit tx)
 
     only_recorders = takes.all_changes(before.takes, (_, old_take, new_take) => {
       is_own = own_roles.has(:performer) and new_take?.performer_id == tx.user_id
@@ -234,16 +218,6 @@ pub State is saved_state.Stored {
   }
 }
 
-// Whether a new take is within the limit, and is filed so that it counts toward the right one.
-fn State.may_start(self, library_id: Str, attempt: Take, now: Moment) -> Bool {
-  library = @libraries.get(library_id) else return false
-  allowance = @allowance_of(library.performer_id, now)
-  attempt.performer_id == library.performer_id
-    and attempt.started_at == now
-    and attempt.is_demanding == allowance.is_demanding(library.needs, attempt.style)
-    and (allowance.used < allowance.limit.demanding_takes or not attempt.is_demanding)
-}
-
 // ## Changing rows
 
 pub fn State.set_roles(edit self, person_id: Str, take roles: List<Role>) {
@@ -268,10 +242,6 @@ pub fn State.remove_line(edit self, library: OpenLibrary, id: Str) {
   @lines.remove((library.id, id))
 }
 
-pub fn State.set_limit(edit self, performer_id: Str, take limit: DailyLimit) {
-  @limits.put(performer_id, limit)
-}
-
 // Whether this take would be started and saved, for a caller who may record.
 pub spec fn State.accepts_take(
   self,
@@ -282,7 +252,7 @@ pub spec fn State.accepts_take(
 ) -> Bool {
   @stored_line(library, line_id) is not none
     and library.needs.has(style)
-    and @allowance_of(library.performer_id, now).permits(library.needs, style)
+    and @allowance(library, now).permits(library.needs, style)
     and @takes.count_under(library.id) < 50_000
 }
 
@@ -295,7 +265,7 @@ pub fn State.start_take(
   now: Moment,
 ) {
   // The rules would be kept by refusing every take, so this says that a valid one is accepted.
-  spec today = (old self).allowance_of(library.performer_id, now)
+  spec today = (old self).allowance(library, now)
   claim succeeds
     == ((old self).stored_line(library, line_id) is not none
       and library.needs.has(style)
@@ -319,15 +289,7 @@ pub fn State.start_take(
     fail error.conflict("the library doesn't need that pitch and mood", code: "not_needed")
   }
 
-  allowance = @allowance(library, now)
-  if not allowance.permits(library.needs, style) {
-    fail error.conflict(
-      "the performer has no demanding takes left today",
-      code: "daily_limit_reached",
-    )
-  }
-
-  is_demanding = allowance.is_demanding(library.needs, style)
+  is_demanding = @check_limit(library, style, now)
   performer_id = library.performer_id
   attempt = Take { line_id, line, style, performer_id, is_demanding, started_at: now }
   @takes.insert((library.id, id), attempt)

@@ -2,9 +2,6 @@
 // would notice if a rule were weakened or removed.
 
 import json
-import time
-import tzdata
-import zone
 import ./review { Part, Revision }
 
 fn library_for(performer_id: Str) -> Library {
@@ -120,27 +117,6 @@ fn may_add(before: State, added: [Take]) -> Bool {
   })
 }
 
-test "demanding takes stop at the performer's limit" {
-  expect may_add(after_one_take(limit: 2), [demanding_take()])
-  expect not may_add(after_one_take(limit: 2), [demanding_take(), demanding_take()])
-  expect not may_add(after_one_take(limit: 1), [demanding_take()])
-}
-
-test "a demanding take can't be filed where it isn't counted" {
-  misfiled = each(
-    Take { ..demanding_take(), is_demanding: false },
-    Take { ..demanding_take(), performer_id: "stranger" },
-    Take { ..demanding_take(), started_at: Moment.epoch() + 48h },
-  )
-  expect not may_add(after_one_take(limit: 2), [misfiled])
-}
-
-test "a take can't be filed under a library that doesn't exist" {
-  attempt = demanding_take()
-  expect who_may(after_one_take(limit: 2), state => state.takes.insert(("nowhere", "1"), attempt))
-    .is_empty()
-}
-
 test "a library has at most 50,000 takes, which can still be reviewed, and which fill no other" {
   attempt = demanding_take()
   var before = after_one_take(limit: 60_000)
@@ -168,13 +144,6 @@ test "only an engineer or its performer starts a take" {
   before.libraries.put("voice", Library { ..library_for("performer"), needs: easy_needs() })
   easy = Take { ..attempt, is_demanding: false }
   expect who_may(before, state => state.takes.insert(("voice", "1"), easy)) == ["engineer"]
-}
-
-test "a demanding take's performer can change their limit" {
-  attempt = demanding_take()
-  var before = after_one_take(limit: 2)
-  before.set_roles("performer", each([], [:producer, :engineer]))
-  expect who_may(before, state => state.takes.insert(("voice", "1"), attempt)).is_empty()
 }
 
 test "a take is never removed or rewritten" {
@@ -354,51 +323,5 @@ test "the search for an overlap agrees with a scan" (takes: [Placed; 6]) {
 
     found = state.overlapping_take(placed.library_id(), "{id}", placed.review())
     expect if found is some(other_id) { clashing.has(other_id) } else { clashing.is_empty() }
-  }
-}
-
-// ## The day's count
-// The rule on the limit shares this with the routes, so it's compared with a plain scan.
-
-type Voice = ann | anna | bo
-type Home = Int where 0 <= it <= 2
-
-const zones: List<Text> = ["Asia/Seoul", "America/New_York", "Asia/Kathmandu"]
-
-// Within a millisecond of a midnight, around the day that New York's clocks go back.
-type NearMidnight = Int where -1 <= it <= 1
-data Instant { home: Home, days: NearMidnight, ms: NearMidnight }
-
-fn zone_of(home: Home) -> zone.Zone { tzdata.load(zones[home]) else panic("it's a zone") }
-
-fn Instant.moment(self) -> Moment {
-  zone_of(@home).start_of_day(time.Date { year: 2027, month: 11, day: 7 + @days }) + 1ms * @ms
-}
-
-data Started { voice: Voice, in_second_library: Bool, is_demanding: Bool, at: Instant }
-
-test "the count is of the performer's demanding takes on today's date" (
-  takes: [Started; 20],
-  home: Home,
-  asked: Instant,
-) {
-  var state = State {}
-  for id, made in takes {
-    state.takes.insert(("{made.voice} {made.in_second_library}", "{id}"), Take {
-      ..demanding_take(),
-      performer_id: made.voice.name,
-      is_demanding: made.is_demanding,
-      started_at: made.at.moment(),
-    })
-  }
-
-  local = zone_of(home)
-  today = local.to_local(asked.moment()).date
-  counted =
-    takes.filter(made => made.is_demanding and local.to_local(made.at.moment()).date == today)
-  for voice in Voice.all {
-    state.set_limit(voice.name, DailyLimit { demanding_takes: 1, time_zone: zones[home] })
-    expect state.allowance_of(voice.name, asked.moment()).used
-      == counted.count(made => made.voice == voice)
   }
 }

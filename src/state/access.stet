@@ -54,6 +54,14 @@ pub fn Viewer.permit(self, action: Action) {
   }
 }
 
+// Whether they'd be allowed to, if they asked now.
+pub fn State.can_set_limit(self, performer_id: Str) -> Bool {
+  claim result == (@roles.row(performer_id) is some(given) and given.has(:performer))
+
+  performer = Viewer { id: performer_id, roles: @roles_of(performer_id), is_admin: false }
+  performer.may(:set_limit_of(performer_id))
+}
+
 // ## Libraries
 
 // A library that the viewer may see. Everything inside a library is reached through one of these.
@@ -150,86 +158,4 @@ pub fn State.is_full(self, library: OpenLibrary) -> Bool {
   claim result == (@takes.count_under(library.id) >= 50_000)
 
   @takes.count_under(library.id) >= max_takes
-}
-
-// ## Daily limits
-
-pub fn State.limit(self, viewer: Viewer, performer_id: Str) -> DailyLimit {
-  is_visible = viewer.may(:see_work_of(performer_id)) and @roles_of(performer_id).has(:performer)
-  if not is_visible { fail error.not_found() }
-  @limit_of(performer_id)
-}
-
-// The moods that a performer has marked and none of their libraries needs, which may be mistyped.
-pub fn State.unmatched_moods(self, viewer: Viewer, performer_id: Str) -> List<Mood> {
-  marked = @limit(viewer, performer_id).demanding.moods
-  marked.filter(mood => @libraries.count_by(it => it.moods, (performer_id, "{mood}")) == 0)
-}
-
-fn State.limit_of(self, performer_id: Str) -> DailyLimit {
-  claim if @limits.row(performer_id) is some(chosen) {
-    result == chosen
-  } else {
-    result.demanding_takes == 0
-  }
-
-  @limits.get(performer_id) else DailyLimit.unset()
-}
-
-// Whether they'd be allowed to, if they asked now.
-pub fn State.can_set_limit(self, performer_id: Str) -> Bool {
-  claim result == (@roles.row(performer_id) is some(given) and given.has(:performer))
-
-  performer = Viewer { id: performer_id, roles: @roles_of(performer_id), is_admin: false }
-  performer.may(:set_limit_of(performer_id))
-}
-
-pub fn State.allowance(self, library: OpenLibrary, now: Moment) -> Allowance {
-  @allowance_of(library.performer_id, now)
-}
-
-spec fn Take.uses_limit_of(self, performer_id: Str, day: Day) -> Bool {
-  @is_demanding and @performer_id == performer_id and day.start <= @started_at < day.end
-}
-
-type TakesByTime = store.Iter<(Text, Text), Take, store.InMemory, store.ByIndex<(Text, Moment)>>
-
-// A performer's demanding takes in one day, in all of their libraries.
-fn State.demanding_takes(self, performer_id: Str, day: Day) -> TakesByTime {
-  from self
-  claim not result.has_started
-  claim every key in result.keys() {
-    @takes.row(key) is some(attempt) and attempt.uses_limit_of(performer_id, day)
-  }
-
-  claim every key: (Text, Text) {
-    if @takes.row(key) is some(attempt) and attempt.uses_limit_of(performer_id, day) {
-      result.keys().has(key)
-    }
-  }
-
-  demanding = @takes.all_by(it => it.demanding)
-  demanding.from((performer_id, day.start)).before((performer_id, day.end))
-}
-
-// The rules and the routes both call this, so the rules wouldn't notice a wrong count. A proof
-// doesn't know what `count` returns for a range of an index, so state.tests compares that with a
-// scan. It knows more of `keys`, but that would copy the whole day's keys for each take.
-fn State.allowance_of(self, performer_id: Str, now: Moment) -> Allowance {
-  claim result.limit
-    == if @can_set_limit(performer_id) {
-      @limit_of(performer_id)
-    } else {
-      DailyLimit { ..@limit_of(performer_id), demanding_takes: 0 }
-    }
-
-  claim result.used == @demanding_takes(performer_id, result.limit.day_of(now)).count()
-
-  var limit = @limit_of(performer_id)
-
-  // Someone who can't lower their limit has no demanding takes left. Their marks still apply.
-  if not @can_set_limit(performer_id) { limit.demanding_takes = 0 }
-
-  used = @demanding_takes(performer_id, limit.day_of(now)).count()
-  Allowance { limit, used }
 }
