@@ -13,11 +13,6 @@ import ./review { Clip, NewReview, Review, Span }
 import ./sounds { Transition }
 import ./styles { Mood, Needs, Style }
 
-// The library's own role for the studio's admin, who hands out the roles below.
-pub const admin_role = 1
-
-pub type Role = producer | engineer | performer
-
 pub type LibraryName = Text
   where not it.is_blank() and it.char_count() <= 200, "must have 1 to 200 characters"
 
@@ -100,17 +95,9 @@ pub State is saved_state.Stored {
   // This runs after every change, whichever route made it. If a rule is broken, nothing is saved.
   // Where one has a `proved require`, it's also proved that no route breaks it.
   fn rules(before: State, after: State, edit tx: Tx) {
-    // A new table won't compile until it's listed here.
-    State { roles, libraries, lines, limits, takes, pins } = after
+    State { libraries, lines, takes, pins, .. } = after
 
-    only_admin = roles.all_changes(before.roles, (_, _, _) => tx.role >= admin_role)
-    kept_only_admin = tx.keeps_rule("only the admin gives roles", only_admin)
-    proved require kept_only_admin
-
-    own_roles = before.roles_of(tx.user_id)
-    only_producers = libraries.all_changes(before.libraries, (_, _, _) => own_roles.has(:producer))
-    kept_only_producers = tx.keeps_rule("only a producer plans a library", only_producers)
-    proved require kept_only_producers
+    keep_access_rules(before, after, edit tx)
 
     one_voice = libraries.all_changes(before.libraries, (_, old_library, new_library) => {
       old_library is none or old_library?.performer_id == new_library?.performer_id
@@ -118,10 +105,6 @@ pub State is saved_state.Stored {
 
     kept_one_voice = tx.keeps_rule("a library keeps its performer", one_voice)
     proved require kept_one_voice
-
-    producers_lines = lines.all_changes(before.lines, (_, _, _) => own_roles.has(:producer))
-    kept_producers_lines = tx.keeps_rule("only a producer supplies lines", producers_lines)
-    proved require kept_producers_lines
 
     // Lines that were stored before this rule may break it, and so may the takes of those.
     as_spoken = lines.all_new_values(
@@ -137,23 +120,7 @@ pub State is saved_state.Stored {
     )
     tx.guard_rule("the lines fit", lines_fit, message: "A library has at most 10,000 lines.")
 
-    own_limit = limits.all_changes(
-      before.limits,
-      (id, _, _) => id == tx.user_id and own_roles.has(:performer),
-    )
-    kept_own_limit = tx.keeps_rule("only the performer sets their limit", own_limit)
-    proved require kept_own_limit
-
     keep_limit_rules(before, after, edit tx)
-
-    only_recorders = takes.all_changes(before.takes, (_, old_take, new_take) => {
-      is_own = own_roles.has(:performer) and new_take?.performer_id == tx.user_id
-      old_take is not none or own_roles.has(:engineer) or is_own
-    })
-
-    kept_only_recorders =
-      tx.keeps_rule("only an engineer or its performer starts a take", only_recorders)
-    proved require kept_only_recorders
 
     takes_stand = takes.all_changes(before.takes, (_, old_take, new_take) => {
       was = old_take else return true
@@ -162,13 +129,6 @@ pub State is saved_state.Stored {
 
     kept_takes_stand = tx.keeps_rule("a take is never removed or rewritten", takes_stand)
     proved require kept_takes_stand
-
-    only_engineers = takes.all_changes(before.takes, (_, old_take, new_take) => {
-      own_roles.has(:engineer) or old_take?.review == new_take?.review
-    })
-
-    kept_only_engineers = tx.keeps_rule("only an engineer reviews a take", only_engineers)
-    proved require kept_only_engineers
 
     // So a revision never comes twice, and one that's still current hasn't been replaced.
     in_turn = takes.all_changes(before.takes, (_, old_take, new_take) => {
@@ -191,10 +151,6 @@ pub State is saved_state.Stored {
     takes_fit =
       takes.all_changes(before.takes, ((id, _), _, _) => takes.count_under(id) <= max_takes)
     tx.guard_rule("the takes fit", takes_fit, message: "A library has at most 50,000 takes.")
-
-    engineers_pins = pins.all_changes(before.pins, (_, _, _) => own_roles.has(:engineer))
-    kept_engineers_pins = tx.keeps_rule("only an engineer pins or unpins", engineers_pins)
-    proved require kept_engineers_pins
 
     // A new pin could break this, and so could a new review.
     pins_usable = pins.all_changes(before.pins, (key, _, new_pin) => {
@@ -219,10 +175,6 @@ pub State is saved_state.Stored {
 }
 
 // ## Changing rows
-
-pub fn State.set_roles(edit self, person_id: Str, take roles: List<Role>) {
-  @roles.put(person_id, roles)
-}
 
 pub fn State.add_library(edit self, id: Str, take library: Library) {
   @libraries.insert(id, library)

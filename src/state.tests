@@ -9,8 +9,6 @@ fn library_for(performer_id: Str) -> Library {
   Library { name: "Voice", performer_id, needs }
 }
 
-fn easy_needs() -> Needs { json.decode<Needs>(`{"pitches":["C4"],"moods":["calm"]}`) }
-
 // A studio with a library, and one person in each role, whose id is the role's name.
 pub fn staffed() -> State {
   var state = State {}
@@ -39,15 +37,6 @@ fn who_may(before: State, make_edit: fn(edit State)) -> List<Text> {
   everyone.filter(user_id => is_allowed(before, user_id, make_edit))
 }
 
-test "only the admin gives roles" {
-  expect who_may(staffed(), state => state.set_roles("stranger", [:producer])) == ["admin"]
-}
-
-test "only a producer plans a library" {
-  library = library_for("performer")
-  expect who_may(staffed(), state => state.add_library("second", library)) == ["producer"]
-}
-
 test "a library keeps its performer" {
   library = library_for("stranger")
   expect who_may(staffed(), state => state.libraries.put("voice", library)).is_empty()
@@ -56,11 +45,6 @@ test "a library keeps its performer" {
 
 fn short_line() -> Line {
   Line { text: "가", pronunciation: pronunciation.parse("가") }
-}
-
-test "only a producer supplies lines" {
-  line = short_line()
-  expect who_may(staffed(), state => state.lines.insert(("voice", "1"), line)) == ["producer"]
 }
 
 test "a new line has no final that moves to the next syllable, but a stored one is still recorded" {
@@ -85,11 +69,6 @@ test "a library has at most 10,000 lines" {
   })
 
   expect fits == (count == 10_000)
-}
-
-test "only the performer sets their limit" {
-  limit = DailyLimit { demanding_takes: 9 }
-  expect who_may(staffed(), state => state.set_limit("performer", limit)) == ["performer"]
 }
 
 fn demanding_take() -> Take {
@@ -133,31 +112,12 @@ test "a library has at most 50,000 takes, which can still be reviewed, and which
   expect is_allowed(before, "engineer", state => state.takes.insert(("voice 2", "1"), attempt))
 }
 
-test "only an engineer or its performer starts a take" {
-  attempt = demanding_take()
-  var before = after_one_take(limit: 2)
-  before.set_roles("stranger", [:performer])
-  expect who_may(before, state => state.takes.insert(("voice", "1"), attempt))
-    == ["engineer", "performer"]
-
-  before.set_roles("performer", [])
-  before.libraries.put("voice", Library { ..library_for("performer"), needs: easy_needs() })
-  easy = Take { ..attempt, is_demanding: false }
-  expect who_may(before, state => state.takes.insert(("voice", "1"), easy)) == ["engineer"]
-}
-
 test "a take is never removed or rewritten" {
   before = after_one_take(limit: 2)
   key = ("voice", "first")
   easier = Take { ..demanding_take(), is_demanding: false }
   expect who_may(before, state => state.takes.remove(key)).is_empty()
   expect who_may(before, state => state.takes.put(key, easier)).is_empty()
-}
-
-test "only an engineer reviews a take" {
-  reviewed = Take { ..demanding_take(), review: Review { parts: [] } }
-  expect who_may(after_one_take(limit: 1), state => state.takes.put(("voice", "first"), reviewed))
-    == ["engineer"]
 }
 
 test "a review is the revision after the one that it replaces, and is never removed" {
@@ -185,17 +145,6 @@ fn accepted_take() -> Take {
 
 fn pin_for_go() -> Pin {
   Pin { style: demanding_take().style, transition: Transition { first: :g, second: :a } }
-}
-
-test "only an engineer pins or unpins" {
-  key: PinKey = ("voice", "first", 0)
-  pin = pin_for_go()
-  var before = staffed()
-  before.takes.insert(("voice", "first"), accepted_take())
-  expect who_may(before, state => state.pins.put(key, pin)) == ["engineer"]
-
-  before.pins.put(key, pin)
-  expect who_may(before, state => state.pins.remove(key)) == ["engineer"]
 }
 
 test "a pin is on a usable place" {

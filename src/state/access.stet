@@ -1,6 +1,11 @@
 // Who may see and do what. Handlers don't test the caller themselves.
 part of state
 
+// The library's own role for the studio's admin, who hands out the roles below.
+pub const admin_role = 1
+
+pub type Role = producer | engineer | performer
+
 // Who is asking. Only this module can make one.
 pub check Viewer { pub readonly id: Text, roles: List<Role>, is_admin: Bool }
 
@@ -21,6 +26,10 @@ pub fn State.roles_of(self, person_id: Str) -> List<Role> {
   }
 
   @roles.get(person_id) else []
+}
+
+pub fn State.set_roles(edit self, person_id: Str, take roles: List<Role>) {
+  @roles.put(person_id, roles)
 }
 
 pub type Action =
@@ -158,4 +167,50 @@ pub fn State.is_full(self, library: OpenLibrary) -> Bool {
   claim result == (@takes.count_under(library.id) >= 50_000)
 
   @takes.count_under(library.id) >= max_takes
+}
+
+// ## Who may change each table
+// These hold even for a route that forgets to call `permit`.
+
+inline fn keep_access_rules(before: State, after: State, edit tx: Tx) {
+  // A new table won't compile until it's listed here.
+  State { roles, libraries, lines, limits, takes, pins } = after
+
+  only_admin = roles.all_changes(before.roles, (_, _, _) => tx.role >= admin_role)
+  kept_only_admin = tx.keeps_rule("only the admin gives roles", only_admin)
+  proved require kept_only_admin
+
+  own_roles = before.roles_of(tx.user_id)
+  only_producers = libraries.all_changes(before.libraries, (_, _, _) => own_roles.has(:producer))
+  kept_only_producers = tx.keeps_rule("only a producer plans a library", only_producers)
+  proved require kept_only_producers
+
+  producers_lines = lines.all_changes(before.lines, (_, _, _) => own_roles.has(:producer))
+  kept_producers_lines = tx.keeps_rule("only a producer supplies lines", producers_lines)
+  proved require kept_producers_lines
+
+  own_limit =
+    limits.all_changes(before.limits, (id, _, _) => id == tx.user_id and own_roles.has(:performer))
+  kept_own_limit = tx.keeps_rule("only the performer sets their limit", own_limit)
+  proved require kept_own_limit
+
+  only_recorders = takes.all_changes(before.takes, (_, old_take, new_take) => {
+    is_own = own_roles.has(:performer) and new_take?.performer_id == tx.user_id
+    old_take is not none or own_roles.has(:engineer) or is_own
+  })
+
+  kept_only_recorders =
+    tx.keeps_rule("only an engineer or its performer starts a take", only_recorders)
+  proved require kept_only_recorders
+
+  only_engineers = takes.all_changes(before.takes, (_, old_take, new_take) => {
+    own_roles.has(:engineer) or old_take?.review == new_take?.review
+  })
+
+  kept_only_engineers = tx.keeps_rule("only an engineer reviews a take", only_engineers)
+  proved require kept_only_engineers
+
+  engineers_pins = pins.all_changes(before.pins, (_, _, _) => own_roles.has(:engineer))
+  kept_engineers_pins = tx.keeps_rule("only an engineer pins or unpins", engineers_pins)
+  proved require kept_engineers_pins
 }
