@@ -1,6 +1,12 @@
 // The stored data, and the rules that every change to it has to follow. The tables are private, so
 // routes get their rows through state/access.stet.
-part state/access, state/limits, state/overlaps, state/pins, state/privacy
+part state/access
+part state/libraries
+part state/limits
+part state/lines
+part state/overlaps
+part state/pins
+part state/privacy
 
 import error
 import server/http
@@ -12,26 +18,6 @@ import ./pronunciation { Pronunciation }
 import ./review { Clip, NewReview, Review, Span }
 import ./sounds { Transition }
 import ./styles { Mood, Needs, Style }
-
-pub type LibraryName = Text
-  where not it.is_blank() and it.char_count() <= 200, "must have 1 to 200 characters"
-
-pub data Library { name: LibraryName, performer_id: Text, needs: Needs }
-
-data LibraryIndexes { moods: store.Index<(Text, Text)> }  // by performer and mood
-
-LibraryIndexes is store.Indexes<Text, Library> {
-  fn add_keys(edit self, _id: Text, library: Library) {
-    for mood in library.needs.moods { @moods.add((library.performer_id, "{mood}")) }
-  }
-}
-
-pub type LineText = Text
-  where not it.is_blank() and it.char_count() <= 400, "must have 1 to 400 characters"
-
-pub data Line { text: LineText, pronunciation: Pronunciation }
-
-const max_lines = 10_000
 
 // A take has its own copy of its line, which the producer may remove. `take` is a reserved word, so
 // a variable that holds one is called `attempt`.
@@ -95,31 +81,11 @@ pub State is saved_state.Stored {
   // This runs after every change, whichever route made it. If a rule is broken, nothing is saved.
   // Where one has a `proved require`, it's also proved that no route breaks it.
   fn rules(before: State, after: State, edit tx: Tx) {
-    State { libraries, lines, takes, pins, .. } = after
+    State { takes, pins, .. } = after
 
     keep_access_rules(before, after, edit tx)
-
-    one_voice = libraries.all_changes(before.libraries, (_, old_library, new_library) => {
-      old_library is none or old_library?.performer_id == new_library?.performer_id
-    })
-
-    kept_one_voice = tx.keeps_rule("a library keeps its performer", one_voice)
-    proved require kept_one_voice
-
-    // Lines that were stored before this rule may break it, and so may the takes of those.
-    as_spoken = lines.all_new_values(
-      before.lines,
-      line => line.pronunciation,
-      spoken => spoken.carried_final() is none,
-    )
-    tx.guard_rule("a new line has no final that moves to the next syllable", as_spoken)
-
-    lines_fit = lines.all_changes(
-      before.lines,
-      ((library_id, _), _, _) => lines.count_under(library_id) <= max_lines,
-    )
-    tx.guard_rule("the lines fit", lines_fit, message: "A library has at most 10,000 lines.")
-
+    keep_library_rules(before, after, edit tx)
+    keep_line_rules(before, after, edit tx)
     keep_limit_rules(before, after, edit tx)
 
     takes_stand = takes.all_changes(before.takes, (_, old_take, new_take) => {
@@ -175,24 +141,6 @@ pub State is saved_state.Stored {
 }
 
 // ## Changing rows
-
-pub fn State.add_library(edit self, id: Str, take library: Library) {
-  @libraries.insert(id, library)
-}
-
-pub fn State.set_needs(edit self, library: OpenLibrary, needs: Needs) {
-  if not @libraries.update(library.id, row => { row.needs = needs }) {
-    panic("a library is never removed")
-  }
-}
-
-pub fn State.add_line(edit self, library: OpenLibrary, id: Str, take line: Line) {
-  @lines.insert((library.id, id), line)
-}
-
-pub fn State.remove_line(edit self, library: OpenLibrary, id: Str) {
-  @lines.remove((library.id, id))
-}
 
 // Whether this take would be started and saved, for a caller who may record.
 pub spec fn State.accepts_take(

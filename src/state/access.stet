@@ -111,25 +111,9 @@ pub fn State.library_ids(self, viewer: Viewer, cursor: Str, limit: Int) -> store
   })
 }
 
-// Claims in other modules read a library's rows by these two, which share no walk with the code.
-pub spec fn State.stored_line(self, library: OpenLibrary, id: Text) -> Line? {
-  @lines.row((library.id, id))
-}
-
+// Claims in other modules read a take by this, which shares no walk with the code.
 pub spec fn State.stored_take(self, library: OpenLibrary, id: Text) -> Take? {
   @takes.row((library.id, id))
-}
-
-pub fn State.line(self, library: OpenLibrary, id: Str) -> Line {
-  error.found(@lines.get((library.id, id)))
-}
-
-// Oldest first.
-pub fn State.lines_of(self, library: OpenLibrary) -> store.Iter<(Text, Text), Line> {
-  from self
-  claim not result.has_started
-
-  @lines.all().under(library.id)
 }
 
 pub fn State.find_take(self, library: OpenLibrary, id: Str) -> Take {
