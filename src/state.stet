@@ -6,7 +6,7 @@ part state/limits
 part state/lines
 part state/overlaps
 part state/pins
-part state/privacy
+part state/privacy, state/takes
 
 import error
 import server/http
@@ -18,49 +18,6 @@ import ./pronunciation { Pronunciation }
 import ./review { Clip, NewReview, Review, Span }
 import ./sounds { Transition }
 import ./styles { Mood, Needs, Style }
-
-// A take has its own copy of its line, which the producer may remove. `take` is a reserved word, so
-// a variable that holds one is called `attempt`.
-pub data Take {
-  line_id: Text,
-  line: Line,
-  style: Style,
-  performer_id: Text,
-  is_demanding: Bool,
-  started_at: Moment,
-  review: Review? = none,
-}
-
-// Its usable transitions, whether or not the library still needs its style.
-pub fn Take.clips(self) -> List<Clip> {
-  claim every clip: Clip { result.has(clip) == index.is_usable_in(self, clip) }
-
-  review = @review else return []
-  review.clips(@line.pronunciation, @style)
-}
-
-// That of its review, or 0 if it has none.
-fn Take.revision(self) -> Int { @review?.revision else 0 }
-
-const max_takes = 50_000
-
-data TakeIndexes {
-  demanding: store.Index<(Text, Moment)>,
-  spans: store.Index<(Text, Int)>,
-  styles: store.Index<(Text, Int, Text)>,
-}
-
-fn style_key_of(library_id: Str, style: Style) -> (Text, Int, Text) {
-  (library_id, style.pitch.semitones_above_c0, style.mood.name)
-}
-
-TakeIndexes is store.Indexes<(Text, Text), Take> {
-  fn add_keys(edit self, key: (Text, Text), attempt: Take) {
-    @styles.add(style_key_of(key.0, attempt.style))
-    if attempt.is_demanding { @demanding.add((attempt.performer_id, attempt.started_at)) }
-    if span_key_of(key.0, attempt) is some(span_key) { @spans.add(span_key) }
-  }
-}
 
 pub type State {
   roles: store.Table<Text, List<Role>> = store.Table(),  // by person
@@ -86,15 +43,8 @@ pub State is saved_state.Stored {
     keep_access_rules(before, after, edit tx)
     keep_library_rules(before, after, edit tx)
     keep_line_rules(before, after, edit tx)
+    keep_take_rules(before, after, edit tx)
     keep_limit_rules(before, after, edit tx)
-
-    takes_stand = takes.all_changes(before.takes, (_, old_take, new_take) => {
-      was = old_take else return true
-      new_take is some(edited) and edited == Take { ..was, review: edited.review }
-    })
-
-    kept_takes_stand = tx.keeps_rule("a take is never removed or rewritten", takes_stand)
-    proved require kept_takes_stand
 
     // So a revision never comes twice, and one that's still current hasn't been replaced.
     in_turn = takes.all_changes(before.takes, (_, old_take, new_take) => {
@@ -113,10 +63,6 @@ pub State is saved_state.Stored {
 
     kept_one_verdict = tx.keeps_rule("no two takes have a verdict on the same audio", one_verdict)
     proved require kept_one_verdict
-
-    takes_fit =
-      takes.all_changes(before.takes, ((id, _), _, _) => takes.count_under(id) <= max_takes)
-    tx.guard_rule("the takes fit", takes_fit, message: "A library has at most 50,000 takes.")
 
     // A new pin could break this, and so could a new review.
     pins_usable = pins.all_changes(before.pins, (key, _, new_pin) => {
@@ -141,59 +87,6 @@ pub State is saved_state.Stored {
 }
 
 // ## Changing rows
-
-// Whether this take would be started and saved, for a caller who may record.
-pub spec fn State.accepts_take(
-  self,
-  library: OpenLibrary,
-  line_id: Text,
-  style: Style,
-  now: Moment,
-) -> Bool {
-  @stored_line(library, line_id) is not none
-    and library.needs.has(style)
-    and @allowance(library, now).permits(library.needs, style)
-    and @takes.count_under(library.id) < 50_000
-}
-
-pub fn State.start_take(
-  edit self,
-  library: OpenLibrary,
-  id: Str,
-  line_id: Str,
-  style: Style,
-  now: Moment,
-) {
-  // The rules would be kept by refusing every take, so this says that a valid one is accepted.
-  spec today = (old self).allowance(library, now)
-  claim succeeds
-    == ((old self).stored_line(library, line_id) is not none
-      and library.needs.has(style)
-      and today.permits(library.needs, style))
-
-  // The prompt is held to `accepts_take`, so that has to have every reason for a refusal. The quota
-  // is left to the rules.
-  claim (succeeds and (old @takes).count_under(library.id) < max_takes)
-    == (old self).accepts_take(library, line_id, style, now)
-
-  claim if succeeds {
-    @stored_take(library, id) is some(started)
-      and started.line_id == line_id
-      and started.line == @stored_line(library, line_id)
-      and started.style == style
-      and started.review is none
-  }
-
-  line = @line(library, line_id)
-  if not library.needs.has(style) {
-    fail error.conflict("the library doesn't need that pitch and mood", code: "not_needed")
-  }
-
-  is_demanding = @check_limit(library, style, now)
-  performer_id = library.performer_id
-  attempt = Take { line_id, line, style, performer_id, is_demanding, started_at: now }
-  @takes.insert((library.id, id), attempt)
-}
 
 // This replaces any earlier review, and removes the pins that it leaves unusable.
 pub fn State.set_review(edit self, library: OpenLibrary, take_id: Str, sent: NewReview) {

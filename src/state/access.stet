@@ -111,48 +111,6 @@ pub fn State.library_ids(self, viewer: Viewer, cursor: Str, limit: Int) -> store
   })
 }
 
-// Claims in other modules read a take by this, which shares no walk with the code.
-pub spec fn State.stored_take(self, library: OpenLibrary, id: Text) -> Take? {
-  @takes.row((library.id, id))
-}
-
-pub fn State.find_take(self, library: OpenLibrary, id: Str) -> Take {
-  error.found(@takes.get((library.id, id)))
-}
-
-// Oldest first.
-pub fn State.takes_of(self, library: OpenLibrary) -> store.Iter<(Text, Text), Take> {
-  from self
-  claim not result.has_started
-
-  @takes.all().under(library.id)
-}
-
-// The ids of its takes in one style.
-pub fn State.takes_in(self, library: OpenLibrary, style: Style) -> List<Text> {
-  claim every id: Text {
-    result.has(id) == (@stored_take(library, id)?.style == style)
-  }
-
-  @takes.all_with_key(it => it.styles, style_key_of(library.id, style)).keys().map(key => key.1)
-}
-
-// Unlike `find_take`, this doesn't copy the take.
-pub fn State.clips_of(self, library: OpenLibrary, take_id: Str) -> List<Clip> {
-  claim @stored_take(library, take_id) is some(attempt)
-    and every clip: Clip { result.has(clip) == index.is_usable_in(attempt, clip) }
-
-  @takes.read((library.id, take_id), attempt => attempt.clips())
-    else panic("the id came from `takes_in`")
-}
-
-// No take is ever removed, so a library that's full stays so.
-pub fn State.is_full(self, library: OpenLibrary) -> Bool {
-  claim result == (@takes.count_under(library.id) >= 50_000)
-
-  @takes.count_under(library.id) >= max_takes
-}
-
 // ## Who may change each table
 // These hold even for a route that forgets to call `permit`.
 
