@@ -1,12 +1,15 @@
-// The stored data, and the rules that every change to it has to follow. The tables are private, so
-// routes get their rows through state/access.stet.
+// The stored data, and the rules that every change to it has to follow. Each part in state/ has one
+// subject: its rows, the ways to read and change them, and its rules. The tables are private, so a
+// route reaches a library's rows only once state/access.stet has opened that library for it.
 part state/access
 part state/libraries
 part state/limits
 part state/lines
 part state/overlaps
 part state/pins
-part state/privacy, state/takes
+part state/privacy
+part state/reviews
+part state/takes
 
 import error
 import server/http
@@ -38,107 +41,12 @@ pub State is saved_state.Stored {
   // This runs after every change, whichever route made it. If a rule is broken, nothing is saved.
   // Where one has a `proved require`, it's also proved that no route breaks it.
   fn rules(before: State, after: State, edit tx: Tx) {
-    State { takes, pins, .. } = after
-
     keep_access_rules(before, after, edit tx)
     keep_library_rules(before, after, edit tx)
     keep_line_rules(before, after, edit tx)
     keep_take_rules(before, after, edit tx)
     keep_limit_rules(before, after, edit tx)
-
-    // So a revision never comes twice, and one that's still current hasn't been replaced.
-    in_turn = takes.all_changes(before.takes, (_, old_take, new_take) => {
-      (was, now) = (old_take?.review, new_take?.review)
-      was == now or (now?.revision else 0) - 1 == (was?.revision else 0)
-    })
-
-    kept_in_turn = tx.keeps_rule("a review is the revision after the one that it replaces", in_turn)
-    proved require kept_in_turn
-
-    // Reviews that were stored before this rule may overlap, so it's about those that change.
-    one_verdict = takes.all_changes(before.takes, ((library_id, id), _, new_take) => {
-      review = new_take?.review else return true
-      after.overlapping_take(library_id, id, review) is none
-    })
-
-    kept_one_verdict = tx.keeps_rule("no two takes have a verdict on the same audio", one_verdict)
-    proved require kept_one_verdict
-
-    // A new pin could break this, and so could a new review.
-    pins_usable = pins.all_changes(before.pins, (key, _, new_pin) => {
-      new_pin is none or not after.stale_pins(key.0, key.1).has(key)
-    })
-      and takes.all_changes(before.takes, ((library_id, id), old_take, _) => {
-        old_take is none or after.stale_pins(library_id, id).is_empty()
-      })
-
-    kept_pins_usable = tx.keeps_rule("a pin is on a usable place", pins_usable)
-    proved require kept_pins_usable
-
-    // A unique index would refuse to open old pins whose moods have since become one.
-    one_pin = pins.all_changes(before.pins, (key, _, new_pin) => {
-      pin = new_pin else return true
-      after.pins_like(key.0, pin).all(other => other == key)
-    })
-
-    kept_one_pin = tx.keeps_rule("a new pin is its cut's only one", one_pin)
-    proved require kept_one_pin
+    keep_review_rules(before, after, edit tx)
+    keep_pin_rules(before, after, edit tx)
   }
-}
-
-// ## Changing rows
-
-// This replaces any earlier review, and removes the pins that it leaves unusable.
-pub fn State.set_review(edit self, library: OpenLibrary, take_id: Str, sent: NewReview) {
-  spec current = (old self).stored_take(library, take_id)?.review?.revision else 0
-  spec verdicts = Review { recording: sent.recording, parts: sent.parts }
-  claim succeeds
-    == ((old self).stored_take(library, take_id) is some(judged)
-      and (sent.revision else current) == current
-      and not (old self).is_judged_elsewhere(library.id, take_id, verdicts)
-      and every part in sent.parts { part.last_sound < judged.line.pronunciation.sounds.size })
-  claim if succeeds {
-    @stored_take(library, take_id)?.review is some(stored)
-      and stored.recording == sent.recording
-      and stored.parts == sent.parts
-      and stored.revision == current + 1
-  }
-
-  // Nobody's verdict is lost to a sender who says that they had read another.
-  claim if sent.revision is some(seen) and seen != current { identical(self, old self) }
-  claim @takes.differs_only_at(old @takes, (library.id, take_id))
-
-  // A pin stays unless it's in this take and the new review leaves its place unusable.
-  claim every key: PinKey {
-    was = (old @pins).row(key)
-    is_lost = succeeds
-      and key.0 == library.id
-      and key.1 == take_id
-      and was is some(pin)
-      and @stored_take(library, take_id) is some(judged)
-      and not pin.fits(judged, key.2)
-    @pins.row(key) == if is_lost { none } else { was }
-  }
-
-  var attempt = @find_take(library, take_id)
-  if sent.revision is some(seen) and seen != attempt.revision() {
-    fail error.conflict("that isn't the review's current revision", code: "review_changed")
-  }
-
-  review = Review { recording: sent.recording, parts: sent.parts, revision: attempt.revision() + 1 }
-  error.check(
-    review.fits(attempt.line.pronunciation),
-    "a part goes past the line's last sound",
-    code: "bad_part",
-  )
-
-  if @overlapping_take(library.id, take_id, review) is some(other_id) {
-    reason =
-      error.any_text("take {other_id} has a verdict on some of those times in that recording")
-    fail error.conflict(reason, code: "recording_overlap")
-  }
-
-  attempt.review = review
-  @takes.put((library.id, take_id), attempt)
-  @remove_pins(@stale_pins(library.id, take_id))
 }

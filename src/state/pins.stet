@@ -131,3 +131,25 @@ fn State.remove_pins(edit self, keys: [PinKey]) {
 
   for removed in keys { @pins.remove(removed) }
 }
+
+inline fn keep_pin_rules(before: State, after: State, edit tx: Tx) {
+  // A new pin could break this, and so could a new review.
+  pins_usable = after.pins.all_changes(before.pins, (key, _, new_pin) => {
+    new_pin is none or not after.stale_pins(key.0, key.1).has(key)
+  })
+    and after.takes.all_changes(before.takes, ((library_id, id), old_take, _) => {
+      old_take is none or after.stale_pins(library_id, id).is_empty()
+    })
+
+  kept_pins_usable = tx.keeps_rule("a pin is on a usable place", pins_usable)
+  proved require kept_pins_usable
+
+  // A unique index would refuse to open old pins whose moods have since become one.
+  one_pin = after.pins.all_changes(before.pins, (key, _, new_pin) => {
+    pin = new_pin else return true
+    after.pins_like(key.0, pin).all(other => other == key)
+  })
+
+  kept_one_pin = tx.keeps_rule("a new pin is its cut's only one", one_pin)
+  proved require kept_one_pin
+}

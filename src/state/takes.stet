@@ -21,9 +21,6 @@ pub fn Take.clips(self) -> List<Clip> {
   review.clips(@line.pronunciation, @style)
 }
 
-// That of its review, or 0 if it has none.
-fn Take.revision(self) -> Int { @review?.revision else 0 }
-
 const max_takes = 50_000
 
 data TakeIndexes {
