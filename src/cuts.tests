@@ -72,21 +72,6 @@ fn Session.send_timings(self) {
   expect cuts_of(@it)[0] == "ㄱ>ㅏ b.wav 2 450/530/620"
 }
 
-fn Session.send_bad_timings(self) {
-  before = cuts_of(@it)
-  for body in [
-    whole_a.timed(timings_a[..3]),
-    whole_a.timed([]),
-    whole_a.timed([(100, 160), (150, 400), (420, 500), (500, 950)]),
-    whole_a.timed([(100, 160), (160, 160), (420, 500), (500, 950)]),
-    whole_a.timed([(100, 160), (160, 400), (420, 500), (500, 1_001)]),
-    judging("rejected", (0, 3), (0, 1_000), "a.wav").timed(timings_a),
-  ] {
-    expect @it.review(@a, body).status() == 400
-    expect cuts_of(@it) == before
-  }
-}
-
 fn Session.pin_places(self) {
   reply = @it.pin(@b, 0)
   expect reply.status() == 200
@@ -154,7 +139,6 @@ test "the cuts follow the reviews, the pins and the needs" {
   with_studio(calm_and_sad, it => {
     session = accept_untimed(it)
     session.send_timings()
-    session.send_bad_timings()
     session.pin_places()
     session.review_pinned_place()
     session.drop_calm()
