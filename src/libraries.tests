@@ -1,5 +1,6 @@
+import json
 import server/scenarios { kill, start }
-import ./studio { calm_c4, hire, join, new_library, with_studio }
+import ./studio { calm_a3, calm_c4, hire, join, new_library, with_studio }
 
 with scenarios
 
@@ -21,6 +22,18 @@ test "a library needs a performer, a pitch and a mood" {
     expect new_library(it.producer, join("ann").id, calm_c4).text_at("error") == "bad_performer"
     expect new_library(it.producer, it.performer_id, no_mood).text_at("error") == "bad_needs"
     expect it.producer.put("{it.library}/needs", no_mood).text_at("error") == "bad_needs"
+  })
+}
+
+test "a library's name has at most 200 characters" {
+  with_studio(calm_a3, it => {
+    for (length, status) in [(200, 201), (201, 400)] {
+      body = json.object()
+        .put("name", "가".repeat(length))
+        .put("performer_id", it.performer_id)
+        .object("needs", json.object().put("pitches", ["A3"]).put("moods", ["calm"]))
+      expect it.producer.post("/libraries", body.finish()).status() == status
+    }
   })
 }
 

@@ -1,5 +1,5 @@
 import server/scenarios
-import ./studio { calm_c4, lines_body, with_studio }
+import ./studio { calm_a3, calm_c4, lines_body, with_studio }
 
 with scenarios
 
@@ -36,6 +36,29 @@ test "a spelling whose final would move to the next syllable is refused, and is 
     expect it.producer.get(path).int_at("items.size") == 0
     spoken = lines_body(["구거", "강아지", "아이", "밥 안", "밥,아"])
     expect it.producer.post(path, spoken).status() == 201
+  })
+}
+
+test "a character that's refused by itself is named ahead of a final that moves" {
+  with_studio(calm_a3, it => {
+    for (spelling, reason) in [
+      ("국어 같이", "character 4 has a final that's never spoken"),
+      ("국어 a", "character 4 isn't a Hangul syllable"),
+      ("국어", "character 1 has a final that moves"),
+    ] {
+      refusal = it.producer.post("{it.library}/lines", lines_body([spelling]))
+      expect refusal.status() == 400 and refusal.text_at("error") == "bad_pronunciation"
+      expect refusal.text_at("message").contains(reason)
+    }
+  })
+}
+
+test "a line's text has at most 400 characters" {
+  with_studio(calm_a3, it => {
+    for (length, status) in [(400, 201), (401, 400)] {
+      body = `{"lines":[{"text":"` + "가".repeat(length) + `","pronunciation":"가"}]}`
+      expect it.producer.post("{it.library}/lines", body).status() == status
+    }
   })
 }
 

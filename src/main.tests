@@ -8,7 +8,8 @@ import server/scenarios { Reply }
 import server/two_worlds
 import ./sent_reviews { accepting }
 import ./studio {
-  Studio, hard_c5, hire, join, lines_body, log_in, new_library, take_body, with_server, with_studio,
+  Studio, calm_a3, hard_c5, hire, join, lines_body, log_in, new_library, take_body, with_server,
+  with_studio,
 }
 
 with scenarios
@@ -116,6 +117,24 @@ test "neither another performer nor a newcomer can tell what a performer has don
           _ = outsider.delete("{library}/takes/{place}")
         }
       }
+    }
+  })
+}
+
+test "each route takes a body of up to its own size, and not a byte more" {
+  with_studio(calm_a3, it => {
+    take_id = it.start_take(it.add_line("가치"), "A3").text_at("id")
+    limit = "/performers/{it.performer_id}/limit"
+    for (sender, method, path, body, size, status) in [
+      (it.producer, "PUT", "{it.library}/needs", "{calm_a3}", 65_536, 200),
+      (it.performer, "PUT", limit, `{"demanding_takes":1}`, 131_072, 200),
+      (it.engineer, "PUT", it.review_path(take_id), json.encode(accepting(0, 3)), 1_048_576, 200),
+      (it.producer, "POST", "{it.library}/lines", lines_body(["가"]), 4_194_304, 201),
+    ] {
+      padded = body + " ".repeat(size - body.size)
+      expect sender.call(method, path, padded).status() == status
+      refusal = sender.call(method, path, "{padded} ")
+      expect refusal.status() == 413 and refusal.text_at("error") == "too_large"
     }
   })
 }

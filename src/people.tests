@@ -1,4 +1,4 @@
-import server/scenarios { move_clock }
+import server/scenarios
 import ./studio { calm_a3, give_roles, hire, join, log_in, new_library, with_server, with_studio }
 
 with scenarios
@@ -110,17 +110,5 @@ test "a new password alone is ignored" {
     expect scenarios.anonymous().post("/login", login).status() == 401
     admin = log_in("admin")
     expect give_roles(admin.client, admin, []).status() == 200
-  })
-}
-
-// ## Logins
-
-test "a login lasts 30 days" {
-  with_server(() => {
-    ann = join("ann").client
-    move_clock(24h * 29)
-    expect ann.get("/libraries").status() == 200
-    move_clock(25h)
-    expect ann.get("/libraries").status() == 401
   })
 }

@@ -1,6 +1,6 @@
 import json
 import server/scenarios
-import ./studio { calm_c4, hire, log_in, new_library, with_studio }
+import ./studio { calm_a3, calm_c4, hire, log_in, new_library, with_studio }
 
 with scenarios
 
@@ -43,6 +43,25 @@ test "a marked mood that none of the performer's own libraries needs is pointed 
 
     _ = it.producer.put("{it.library}/needs", `{"pitches":["C4"],"moods":["calm","angry","sad"]}`)
     expect it.engineer.get(path).json_at("unmatched_moods") == `["angy"]`
+  })
+}
+
+test "a mood that's marked twice is listed twice, and a null changes no limit or mark" {
+  with_studio(calm_a3, it => {
+    path = "/performers/{it.performer_id}/limit"
+    marking = `{"demanding_takes":0,"demanding":{"moods":["sad","calm","angy","SAD"]}}`
+    marked = it.performer.put(path, marking)
+    expect marked.json_at("unmatched_moods") == `["sad","angy","sad"]`
+
+    for (body, field) in [
+      (`{"demanding_takes":3,"time_zone":null}`, "time_zone"),
+      (`{"demanding_takes":3,"demanding":null}`, "demanding"),
+      (`{"demanding_takes":3,"demanding":{"moods":null}}`, "demanding.moods"),
+    ] {
+      refusal = it.performer.put(path, body)
+      expect refusal.status() == 400 and refusal.text_at("field") == field
+      expect it.performer.get(path).body == marked.body
+    }
   })
 }
 

@@ -52,6 +52,17 @@ test "parts can't share a sound or an instant" {
     is none
 }
 
+test "a recording's name has at most 1,000 bytes" with scenarios {
+  with_studio(calm_a3, it => {
+    take_id = it.start_take(it.add_line("가치"), "A3").text_at("id")
+    for (letter, most) in [("a", 1_000), ("가", 333)] {
+      expect it.review(take_id, accepting(0, 3, letter.repeat(most))).status() == 200
+      refusal = it.review(take_id, accepting(0, 3, letter.repeat(most + 1)))
+      expect refusal.status() == 400 and refusal.text_at("field") == "recording"
+    }
+  })
+}
+
 // ## Timings
 
 const aligned: List<(Int, Int)> = [(100, 160), (160, 400), (420, 500), (500, 950)]

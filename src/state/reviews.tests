@@ -85,6 +85,25 @@ test "of ten reviews that are sent at once with one revision, only one is stored
   })
 }
 
+test "a wrong revision is refused first, then a sound past the end, and then an overlap"
+    with scenarios {
+  with_studio(calm_a3, it => {
+    line = it.add_line("가치")
+    expect it.review(it.start_take(line, "A3").text_at("id"), whole("accepted")).status() == 200
+
+    second = it.start_take(line, "A3").text_at("id")
+    too_long = judging("accepted", sounds: (0, 4), ms: (0, 800), recording: "a.wav")
+    for (review, status, code) in [
+      (too_long.with_revision(1), 409, "review_changed"),
+      (too_long.with_revision(0), 400, "bad_part"),
+      (whole("accepted").with_revision(0), 409, "recording_overlap"),
+    ] {
+      refusal = it.review(second, review)
+      expect refusal.status() == status and refusal.text_at("error") == code
+    }
+  })
+}
+
 // ## The rule
 
 test "a review is the revision after the one that it replaces, and is never removed" {
