@@ -48,5 +48,9 @@ pub State is saved_state.Stored {
     keep_limit_rules(before, after, edit tx)
     keep_review_rules(before, after, edit tx)
     keep_pin_rules(before, after, edit tx)
+
+    // A function passes its helpers' `proved require` lines on to its callers only if it has one
+    // too. Without this, they would have to hold of any change, and not just of the routes'.
+    proved require true
   }
 }

@@ -114,7 +114,7 @@ pub fn State.library_ids(self, viewer: Viewer, cursor: Str, limit: Int) -> store
 // ## Who may change each table
 // These hold even for a route that forgets to call `permit`.
 
-inline fn keep_access_rules(before: State, after: State, edit tx: Tx) {
+fn keep_access_rules(before: State, after: State, edit tx: Tx) {
   // A new table won't compile until it's listed here.
   State { roles, libraries, lines, limits, takes, pins } = after
 

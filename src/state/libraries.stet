@@ -24,7 +24,7 @@ pub fn State.set_needs(edit self, library: OpenLibrary, needs: Needs) {
   }
 }
 
-inline fn keep_library_rules(before: State, after: State, edit tx: Tx) {
+fn keep_library_rules(before: State, after: State, edit tx: Tx) {
   one_voice = after.libraries.all_changes(before.libraries, (_, old_library, new_library) => {
     old_library is none or old_library?.performer_id == new_library?.performer_id
   })

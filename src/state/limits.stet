@@ -18,7 +18,7 @@ fn State.check_limit(self, library: OpenLibrary, style: Style, now: Moment) -> B
 }
 
 // These hold even for a route that forgets that check.
-inline fn keep_limit_rules(before: State, after: State, edit tx: Tx) {
+fn keep_limit_rules(before: State, after: State, edit tx: Tx) {
   // Each take is judged by the count before the change, so a change may add only one.
   within_limit = after.takes.size() <= before.takes.size() + 1
     and after.takes.all_changes(before.takes, ((library_id, _), old_take, new_take) => {

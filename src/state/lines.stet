@@ -33,7 +33,7 @@ pub fn State.remove_line(edit self, library: OpenLibrary, id: Str) {
   @lines.remove((library.id, id))
 }
 
-inline fn keep_line_rules(before: State, after: State, edit tx: Tx) {
+fn keep_line_rules(before: State, after: State, edit tx: Tx) {
   // Lines that were stored before this rule may break it, and so may the takes of those.
   as_spoken = after.lines.all_new_values(
     before.lines,

@@ -132,7 +132,7 @@ fn State.remove_pins(edit self, keys: [PinKey]) {
   for removed in keys { @pins.remove(removed) }
 }
 
-inline fn keep_pin_rules(before: State, after: State, edit tx: Tx) {
+fn keep_pin_rules(before: State, after: State, edit tx: Tx) {
   // A new pin could break this, and so could a new review.
   pins_usable = after.pins.all_changes(before.pins, (key, _, new_pin) => {
     new_pin is none or not after.stale_pins(key.0, key.1).has(key)

@@ -59,7 +59,7 @@ pub fn State.set_review(edit self, library: OpenLibrary, take_id: Str, sent: New
   @remove_pins(@stale_pins(library.id, take_id))
 }
 
-inline fn keep_review_rules(before: State, after: State, edit tx: Tx) {
+fn keep_review_rules(before: State, after: State, edit tx: Tx) {
   // So a revision never comes twice, and one that's still current hasn't been replaced.
   in_turn = after.takes.all_changes(before.takes, (_, old_take, new_take) => {
     (was, now) = (old_take?.review, new_take?.review)

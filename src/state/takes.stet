@@ -140,7 +140,7 @@ pub fn State.start_take(
   @takes.insert((library.id, id), attempt)
 }
 
-inline fn keep_take_rules(before: State, after: State, edit tx: Tx) {
+fn keep_take_rules(before: State, after: State, edit tx: Tx) {
   takes_stand = after.takes.all_changes(before.takes, (_, old_take, new_take) => {
     was = old_take else return true
     new_take is some(edited) and edited == Take { ..was, review: edited.review }
