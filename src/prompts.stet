@@ -6,10 +6,9 @@ import json { Json }
 import server/http { Request, SignedIn }
 import server/verbs { Verbs }
 import ./coverage { Coverage, Status, stored_status }
-import ./daily_limit { Allowance }
 import ./holds { Hold, no_hold }
 import ./lines { LineView }
-import ./planner { Candidate }
+import ./planner { Bounds, Candidate }
 import ./sounds { Transition }
 import ./state { database, Line, OpenLibrary, State }
 import ./styles { Mood, Pitch, Style }
@@ -93,9 +92,8 @@ fn reply_for(state: State, library: OpenLibrary, hold: Hold, now: Moment) -> Pro
   // If anything within the hold and the limit would add something, there's a prompt that's at least
   // as good, unless the library is full.
   claim succeeds and every id: Text, style: Style {
-    is_open = library.needs.has(style)
-      and hold.allows(style)
-      and state.allowance(library, now).permits(library.needs, style)
+    allowed = Bounds { hold, allowance: state.allowance(library, now), needs: library.needs }
+    is_open = library.needs.has(style) and allowed.is_open(style)
     if is_open and not state.is_full(library) and state.stored_line(library, id) is some(line) {
       gain = would_add(state, library, line, style).size
       gain == 0
@@ -141,9 +139,10 @@ fn reply_for(state: State, library: OpenLibrary, hold: Hold, now: Moment) -> Pro
   proof statuses_agree(state, library, candidates, coverages, no_hold, :awaiting_review)
 
   allowance = state.allowance(library, now)
-  next = planner.next(candidates, coverages, library.needs, hold, allowance, state.is_full(library))
+  bounds = Bounds { hold, allowance, needs: library.needs }
+  next = planner.next(candidates, coverages, bounds, state.is_full(library))
 
-  proof best_of_stored(state, library, candidates, coverages, hold, allowance, next)
+  proof best_of_stored(state, library, candidates, coverages, bounds, next)
 
   var reply = PromptReply {
     status: status_of(next),

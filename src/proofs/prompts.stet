@@ -43,8 +43,7 @@ proof fn best_of_stored(
   library: OpenLibrary,
   candidates: [Candidate],
   coverages: [Coverage],
-  hold: Hold,
-  allowance: Allowance,
+  bounds: Bounds,
   next: planner.Next,
 ) {
   require are_all_lines(candidates, state, library)
@@ -57,16 +56,14 @@ proof fn best_of_stored(
 
   require every covered in coverages {
     every candidate in candidates {
-      is_open = hold.allows(covered.style) and allowance.permits(library.needs, covered.style)
-      if is_open and not state.is_full(library) {
+      if bounds.is_open(covered.style) and not state.is_full(library) {
         is_as_good(next, planner.gain_of(candidate, covered), candidate.syllables)
       }
     }
   }
 
   claim every id: Text, style: Style {
-    is_open =
-      library.needs.has(style) and hold.allows(style) and allowance.permits(library.needs, style)
+    is_open = library.needs.has(style) and bounds.is_open(style)
     if is_open and not state.is_full(library) and state.stored_line(library, id) is some(line) {
       is_as_good(next, would_add(state, library, line, style).size, line.pronunciation.syllables)
     }
