@@ -72,13 +72,6 @@ fn page_of(state: State, library: OpenLibrary, query: PageQuery, search: Search)
   Page { items: page.items, next: page.next }
 }
 
-pub spec fn is_usable_in(attempt: Take, clip: Clip) -> Bool {
-  review = attempt.review else return false
-  attempt.line.pronunciation.has_at(clip.position, clip.transition) and any part in review.parts {
-    part.accepts(clip.position, attempt.style) and part.gives_times_of(clip)
-  }
-}
-
 spec fn Search.wants(self, transition: Transition, style: Style) -> Bool {
   (@transition else transition) == transition
     and (@pitch else style.pitch) == style.pitch
@@ -90,7 +83,7 @@ fn entry_of(take_id: Str, attempt: Take, needs: Needs, search: Search) -> Entry?
   claim every clip: Clip {
     is_wanted = needs.has(attempt.style) and search.wants(clip.transition, attempt.style)
     is_listed = result is some(entry) and entry.transitions.has(clip)
-    is_listed == (is_wanted and is_usable_in(attempt, clip))
+    is_listed == (is_wanted and attempt.has_usable(clip))
   }
 
   // It says where they were recorded.

@@ -1,6 +1,5 @@
 // Chooses the one place that each transition is cut from. It's worked out from the reviews each
 // time, so it can't disagree with the index.
-import ./index
 import ./review { Clip }
 import ./sounds { Transition }
 import ./state { OpenLibrary, State }
@@ -15,7 +14,7 @@ pub spec fn Place.is_usable(self, state: State, library: OpenLibrary, style: Sty
   state.stored_take(library, @take_id) is some(attempt)
     and @is_pinned == (state.stored_pin(library, @take_id, @clip.position) is not none)
     and attempt.style == style
-    and index.is_usable_in(attempt, @clip)
+    and attempt.has_usable(@clip)
 }
 
 // The studio's steps for choosing, in order. A take that was started earlier has a lower id.

@@ -16,7 +16,6 @@ import server/http
 import server/saved_state { Tx }
 import server/store
 import ./daily_limit { Allowance, DailyLimit, Day }
-import ./index
 import ./pronunciation { Pronunciation }
 import ./review { Clip, NewReview, Review, Span }
 import ./sounds { Transition }

@@ -64,14 +64,12 @@ pub fn State.pin(edit self, library: OpenLibrary, take_id: Str, position: Int) -
   claim succeeds
     == (@stored_take(library, take_id) is some(judged)
       and library.needs.has(judged.style)
-      and any found: Clip {
-        found.position == position and index.is_usable_in(judged, found)
-      })
+      and any found: Clip { found.position == position and judged.has_usable(found) })
 
   claim if succeeds {
     @stored_take(library, take_id) is some(judged)
       and result.position == position
-      and index.is_usable_in(judged, result)
+      and judged.has_usable(result)
       and @stored_pin(library, take_id, position)
         == Pin { style: judged.style, transition: result.transition }
   }

@@ -13,9 +13,13 @@ pub data Take {
   review: Review? = none,
 }
 
+pub spec fn Take.has_usable(self, clip: Clip) -> Bool {
+  @review is some(review) and review.makes_usable(clip, @line.pronunciation, @style)
+}
+
 // Its usable transitions, whether or not the library still needs its style.
 pub fn Take.clips(self) -> List<Clip> {
-  claim every clip: Clip { result.has(clip) == index.is_usable_in(self, clip) }
+  claim every clip: Clip { result.has(clip) == @has_usable(clip) }
 
   review = @review else return []
   review.clips(@line.pronunciation, @style)
@@ -72,7 +76,7 @@ pub fn State.takes_in(self, library: OpenLibrary, style: Style) -> List<Text> {
 // Unlike `find_take`, this doesn't copy the take.
 pub fn State.clips_of(self, library: OpenLibrary, take_id: Str) -> List<Clip> {
   claim @stored_take(library, take_id) is some(attempt)
-    and every clip: Clip { result.has(clip) == index.is_usable_in(attempt, clip) }
+    and every clip: Clip { result.has(clip) == attempt.has_usable(clip) }
 
   @takes.read((library.id, take_id), attempt => attempt.clips())
     else panic("the id came from `takes_in`")
