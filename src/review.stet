@@ -3,11 +3,9 @@
 part review/clips
 
 import json { Json }
-import unicode
 import ./pronunciation { Pronunciation }
 import ./sounds { Transition }
 import ./styles { Mood, Pitch, Style }
-import ./typed_text
 
 pub type Verdict = accepted | rejected
 
@@ -67,78 +65,6 @@ pub data NewReview { recording: RecordingName = "", parts: Parts, revision: Int?
 
 pub NewReview is Json
 
-// What all spellings of its recording's name share, or none if it names no recording. It's never
-// shown, since it may not open the file.
-pub fn Review.recording_key(self) -> Text? {
-  // Names are one if they differ only in the spaces around them, or in how they're composed.
-  claim (result is none) == unicode.trim(@recording).is_empty()
-  claim if result is some(key) { key == unicode.nfc(unicode.trim(@recording)) }
-
-  // So no verdict escapes comparison.
-  claim @parts.is_empty() or result is not none
-
-  name = unicode.trim(@recording)
-  if name.is_empty() { none } else { typed_text.compose_short(name) }
-}
-
 pub fn Review.fits(self, spoken: Pronunciation) -> Bool {
   @parts.all(part => part.last_sound < spoken.sounds.size)
-}
-
-spec fn Part.shares_time_with(self, other: Part) -> Bool {
-  @start_ms < other.end_ms and other.start_ms < @end_ms
-}
-
-proof fn are_in_order(parts: Parts) {
-  claim every later in 0..parts.size {
-    every earlier in 0..later { parts[earlier].end_ms <= parts[later].start_ms }
-  }
-}
-
-// Whether both give a verdict on some instant of one recording.
-pub spec fn Review.shares_audio_with(self, other: Review) -> Bool {
-  @recording_key() is some(key) and other.recording_key() == key and any ours in @parts {
-    any theirs in other.parts { ours.shares_time_with(theirs) }
-  }
-}
-
-pub fn Review.overlaps(self, other: Review) -> Bool {
-  claim result == @shares_audio_with(other)
-
-  // Both lists are in order, so the part that ends first can be passed.
-  proof are_in_order(@parts)
-  proof are_in_order(other.parts)
-
-  var ours = 0, theirs = 0
-  while ours < @parts.size and theirs < other.parts.size {
-    // No part that's been passed shares time with any of the other review's.
-    invariant every i, our_part in @parts {
-      every j, their_part in other.parts {
-        if i < ours or j < theirs { not our_part.shares_time_with(their_part) }
-      }
-    }
-
-    if @parts[ours].end_ms <= other.parts[theirs].start_ms {
-      ours += 1
-    } else if other.parts[theirs].end_ms <= @parts[ours].start_ms {
-      theirs += 1
-    } else {
-      // This comes last, since a search may pass thousands of reviews and composing is slow.
-      return @recording_key() is some(key) and other.recording_key() == key
-    }
-  }
-
-  false
-}
-
-// The stretch of its recording that a review's parts lie in, with any gaps between them.
-pub data Span { start_ms: Size, end_ms: Size }
-
-pub fn Review.span(self) -> Span? {
-  claim every part in @parts {
-    result is some(span) and span.start_ms <= part.start_ms and part.end_ms <= span.end_ms
-  }
-
-  proof are_in_order(@parts)
-  Span { start_ms: (try @parts.first()).start_ms, end_ms: (try @parts.last()).end_ms }
 }

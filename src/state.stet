@@ -12,14 +12,16 @@ part state/reviews
 part state/takes
 
 import error
+import unicode
 import server/http
 import server/saved_state { Tx }
 import server/store
 import ./daily_limit { Allowance, DailyLimit, Day }
 import ./pronunciation { Pronunciation }
-import ./review { Clip, NewReview, Review, Span }
+import ./review { Clip, NewReview, Part, Parts, Review }
 import ./sounds { Transition }
 import ./styles { Mood, Needs, Style }
+import ./typed_text
 
 pub type State {
   roles: store.Table<Text, List<Role>> = store.Table(),  // by person

@@ -2,7 +2,6 @@
 // else would notice if a rule were weakened or removed.
 
 import json
-import ./review { Part }
 
 fn library_for(performer_id: Str) -> Library {
   needs = json.decode<Needs>(`{"pitches":["C4"],"moods":["calm"],"demanding":{"pitches":["C4"]}}`)
