@@ -51,19 +51,29 @@ pub type RecordingName = Text where it.size <= 1_000
 // A take's first review is 1, and each one that replaces another is one more.
 pub type Revision = Int where it >= 1
 
+fn says_where(recording: Str, parts: [Part]) -> Bool {
+  parts.is_empty() or not recording.is_blank()
+}
+
+// A review as it's stored and shown.
 pub data Review { recording: RecordingName = "", parts: Parts, revision: Revision = 1 }
-  where parts.is_empty() or not recording.is_blank(),
-    "must name the recording that its parts are in"
+  where says_where(recording, parts), "must name the recording that its parts are in"
 
 pub Review is Json
 
-// A review as it's sent. Its `revision` is the one that it replaces, or 0 for none. So a review
-// that has been read can be changed and sent back.
-pub data NewReview { recording: RecordingName = "", parts: Parts, revision: Int? = none }
-  where parts.is_empty() or not recording.is_blank(),
-    "must name the recording that its parts are in"
+// A review as it's sent. `replaces` is the revision that its sender last saw, or 0 for none. In
+// JSON that's "revision", so a review that has been read can be changed and sent back.
+//
+// The two can't share a `format.Flat` of their fields. That's read last, so a body with several
+// faults would be refused for another one than its first.
+pub data NewReview { recording: RecordingName = "", parts: Parts, replaces: Int? = none }
+  where says_where(recording, parts), "must name the recording that its parts are in"
 
-pub NewReview is Json
+pub NewReview is Json { replaces as "revision" }
+
+pub fn NewReview.numbered(self, revision: Revision) -> Review {
+  Review { recording: @recording, parts: @parts, revision }
+}
 
 pub fn Review.fits(self, spoken: Pronunciation) -> Bool {
   @parts.all(part => part.last_sound < spoken.sounds.size)

@@ -10,7 +10,7 @@ pub fn State.set_review(edit self, library: OpenLibrary, take_id: Str, sent: New
   spec verdicts = Review { recording: sent.recording, parts: sent.parts }
   claim succeeds
     == ((old self).stored_take(library, take_id) is some(judged)
-      and (sent.revision else current) == current
+      and (sent.replaces else current) == current
       and not (old self).is_judged_elsewhere(library.id, take_id, verdicts)
       and every part in sent.parts { part.last_sound < judged.line.pronunciation.sounds.size })
   claim if succeeds {
@@ -21,7 +21,7 @@ pub fn State.set_review(edit self, library: OpenLibrary, take_id: Str, sent: New
   }
 
   // Nobody's verdict is lost to a sender who says that they had read another.
-  claim if sent.revision is some(seen) and seen != current { identical(self, old self) }
+  claim if sent.replaces is some(seen) and seen != current { identical(self, old self) }
   claim @takes.differs_only_at(old @takes, (library.id, take_id))
 
   // A pin stays unless it's in this take and the new review leaves its place unusable.
@@ -37,11 +37,11 @@ pub fn State.set_review(edit self, library: OpenLibrary, take_id: Str, sent: New
   }
 
   var attempt = @find_take(library, take_id)
-  if sent.revision is some(seen) and seen != attempt.revision() {
+  if sent.replaces is some(seen) and seen != attempt.revision() {
     fail error.conflict("that isn't the review's current revision", code: "review_changed")
   }
 
-  review = Review { recording: sent.recording, parts: sent.parts, revision: attempt.revision() + 1 }
+  review = sent.numbered(attempt.revision() + 1)
   error.check(
     review.fits(attempt.line.pronunciation),
     "a part goes past the line's last sound",
