@@ -2,9 +2,10 @@
 import codec
 import json { Json }
 import sha256
+import ./moods { Mood }
 import ./sounds { Transition }
 import ./state { OpenLibrary }
-import ./styles { Mood, Pitch, Style }
+import ./styles { Pitch, Style }
 
 // The producer may drop or reorder the needs between two pages. So this names the pitches and moods
 // that have been read, since a position among them could then skip some that haven't.

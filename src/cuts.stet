@@ -5,11 +5,12 @@ import server/http { Request, Response, SignedIn }
 import server/verbs { Verbs }
 import ./bookmark
 import ./index { Search }
+import ./moods { Mood }
 import ./paging { Page, PageQuery }
 import ./places { Place }
 import ./sounds { Transition }
 import ./state { database, OpenLibrary, State }
-import ./styles { Mood, Pitch, Style }
+import ./styles { Pitch, Style }
 
 pub fn add_routes(edit router: http.Router<Text>) {
   router.read("GET /libraries/:id/cuts", list)

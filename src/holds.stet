@@ -1,7 +1,8 @@
 // A hold keeps one request's prompt to a pitch, a mood or both. It's never stored.
 import error
 import server/http
-import ./styles { Mood, Needs, Pitch, Style }
+import ./moods { Mood }
+import ./styles { Needs, Pitch, Style }
 
 pub data Hold { pitch: Pitch? = none, mood: Mood? = none }
 pub Hold is http.Query

@@ -3,11 +3,12 @@
 import json { Json }
 import server/http { Request, SignedIn }
 import server/verbs { Verbs }
+import ./moods { Mood }
 import ./paging { Page, PageQuery }
 import ./review { Clip }
 import ./sounds { Transition }
 import ./state { database, OpenLibrary, State, Take }
-import ./styles { Mood, Needs, Pitch, Style }
+import ./styles { Needs, Pitch, Style }
 
 pub fn add_routes(edit router: http.Router<Text>) { router.read("GET /libraries/:id/index", show) }
 

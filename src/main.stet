@@ -25,7 +25,7 @@
 //   tries. The claims on `State.demanding_takes` say which takes count toward the limit.
 // - Someone who can't change their own limit is prompted for a demanding take, or put through one.
 //   A claim on `prompts.reply_for` rules out the first, and `State.rules` refuses the second.
-// - A mark misses a mood that's spelled another way. Only styles.stet can make a `Mood`, from a
+// - A mark misses a mood that's spelled another way. Only moods.stet can make a `Mood`, from a
 //   request or from a stored row, and it gives all of a mood's spellings one name.
 // - A change to a limit or to the needs drops a demanding mark that nobody asked to remove. Marks
 //   change through `Demanding.changed_by`, and model.tests leaves out each optional field.

@@ -3,8 +3,9 @@ import json { Json }
 import server/http { Request, Response, SignedIn }
 import server/verbs { Verbs }
 import ./daily_limit { DailyLimit, ZoneName }
+import ./moods { Mood }
 import ./state { database, State, Viewer }
-import ./styles { Demanding, DemandingChange, Mood }
+import ./styles { Demanding, DemandingChange }
 
 pub fn add_routes(edit router: http.Router<Text>) {
   router.read("GET /performers/:id/limit", show_limit)

@@ -3,9 +3,10 @@ import json { Json }
 import server/http { Request, SignedIn }
 import server/verbs { Verbs }
 import ./coverage
+import ./moods { Mood }
 import ./sounds { Transition }
 import ./state { database }
-import ./styles { Mood, Pitch }
+import ./styles { Pitch }
 
 pub fn add_routes(edit router: http.Router<Text>) {
   router.read("GET /libraries/:id/progress", show)

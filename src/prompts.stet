@@ -8,10 +8,11 @@ import server/verbs { Verbs }
 import ./coverage { Coverage, Status, stored_status }
 import ./holds { Hold, no_hold }
 import ./lines { LineView }
+import ./moods { Mood }
 import ./planner { Bounds, Candidate }
 import ./sounds { Transition }
 import ./state { database, Line, OpenLibrary, State }
-import ./styles { Mood, Pitch, Style }
+import ./styles { Pitch, Style }
 
 pub fn add_routes(edit router: http.Router<Text>) { router.read("GET /libraries/:id/prompt", show) }
 

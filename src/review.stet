@@ -3,9 +3,10 @@
 part review/clips
 
 import json { Json }
+import ./moods { Mood }
 import ./pronunciation { Pronunciation }
 import ./sounds { Transition }
-import ./styles { Mood, Pitch, Style }
+import ./styles { Pitch, Style }
 
 pub type Verdict = accepted | rejected
 

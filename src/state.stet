@@ -17,10 +17,11 @@ import server/http
 import server/saved_state { Tx }
 import server/store
 import ./daily_limit { Allowance, DailyLimit, Day }
+import ./moods { Mood }
 import ./pronunciation { Pronunciation }
 import ./review { Clip, NewReview, Part, Parts, Review }
 import ./sounds { Transition }
-import ./styles { Mood, Needs, Style }
+import ./styles { Needs, Style }
 import ./typed_text
 
 pub type State {

@@ -1,8 +1,7 @@
 // A style is a pitch and a mood. A library needs each transition in each of its styles.
 import json { Json }
-import unicode
 import server/store
-import ./typed_text
+import ./moods { Mood }
 
 // A note from C0 to B8, such as "F#4". It's kept as a number, so that Gb4 is the same pitch.
 pub data Pitch { semitones_above_c0: Semitones }
@@ -28,69 +27,6 @@ pub Pitch is FromText {
     step = try (sharp_names.find(name) else flat_names.find(name))
     Pitch { semitones_above_c0: octave * 12 + step }
   }
-}
-
-// The studio's own word for a mood. Case, invisible characters and the spaces around it are
-// dropped, so that a performer who finds "Angry" demanding is protected in a library that says
-// "angry".
-pub type Mood { pub readonly name: Text }
-
-pub Mood is Shown {
-  fn text(self) -> Text { @name }
-}
-
-pub Mood is FromText {
-  misfit = "must have 1 to 40 characters"
-
-  fn read(text: Str) -> Mood? {
-    name = try mood_name(text)
-    if name.is_empty() or is_too_long(name) { none } else { Mood { name } }
-  }
-
-  // A mood with nothing visible could once be stored. It needs a name that a request can give.
-  fn read_saved(text: Str) -> Mood? {
-    name = try mood_name(text)
-    Mood { name: if name.is_empty() { "(invisible)" } else { name } }
-  }
-}
-
-const max_mood_length = 40
-
-// The name that all of a mood's spellings share, or none if it's far too long.
-fn mood_name(text: Str) -> Text? {
-  var visible = ""
-  for character in text.chars {
-    if not unicode.is_default_ignorable(character) { visible.push_char(character) }
-  }
-
-  // Folding makes at most three characters of one, and can part a letter from its accent.
-  whole = try typed_text.compose(unicode.lower(unicode.trim(visible)), 3 * max_mood_length)
-  folded = unicode.fold_full(whole)
-
-  // Folding isn't meant for showing, so this puts back the ς that ends a Greek word.
-  typed_text.compose(unicode.lower(folded.replace("σ", "Σ")), 3 * max_mood_length)
-}
-
-// What a name has in place of one letter, as it has ss for ß, with the longest first.
-const spelled_out: List<Text> = find_spelled_out()
-
-fn find_spelled_out() -> List<Text> {
-  var found = Set<Text>()
-  for code in 0..=0xFFFF {
-    letter = Char.of(u32(code)) else continue
-    if unicode.fold_full("{letter}").char_count() == 1 { continue }
-    if mood_name("{letter}") is some(name) and name.char_count() > 1 { found.add(name) }
-  }
-
-  found.keys().sorted_by(name => -name.char_count())
-}
-
-// Each of those counts as one, or a mood that fits might be too long in capitals, or as it's shown.
-fn is_too_long(name: Str) -> Bool {
-  if name.char_count() <= max_mood_length { return false }
-  var shortest: Text = name
-  for letters in spelled_out { shortest = shortest.replace(letters, "?") }
-  shortest.char_count() > max_mood_length
 }
 
 pub data Style { pitch: Pitch, mood: Mood }

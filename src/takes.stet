@@ -3,10 +3,11 @@ import json { Json }
 import server/http { Created, Later, Reply, Request, Response, SignedIn }
 import server/verbs { Verbs }
 import ./lines { LineView }
+import ./moods { Mood }
 import ./paging { Page, PageQuery }
 import ./review { NewReview, Review }
 import ./state { database, permit_ahead, Take }
-import ./styles { Mood, Pitch, Style }
+import ./styles { Pitch, Style }
 
 pub fn add_routes(edit router: http.Router<Text>) {
   router.write("POST /libraries/:id/takes", start)
