@@ -8,3 +8,5 @@ limits src/main.stet
   may edit ($DATA or data) including $MORE_DATA
   // Composing a long text is slow, so our code does it in one place, after checking the length.
   only src/typed_text, deps/server, deps/charset may use unicode.nfc
+  // A GET that's added any other way would ignore a mistyped name in its query.
+  only src/queries may use verbs.Verbs.read

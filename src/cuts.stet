@@ -8,12 +8,13 @@ import ./index { Search }
 import ./moods { Mood }
 import ./paging { Page, PageQuery }
 import ./places { Place }
+import ./queries
 import ./sounds { Transition }
 import ./state { database, OpenLibrary, State }
 import ./styles { Pitch, Style }
 
 pub fn add_routes(edit router: http.Router<Text>) {
-  router.read("GET /libraries/:id/cuts", list)
+  queries.read(edit router, "GET /libraries/:id/cuts", list)
   router.write("PUT /libraries/:id/takes/:take_id/pins/:position", pin)
   router.write("DELETE /libraries/:id/takes/:take_id/pins/:position", unpin)
 }

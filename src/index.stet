@@ -2,15 +2,17 @@
 // time, so it can't disagree with them.
 import json { Json }
 import server/http { Request, SignedIn }
-import server/verbs { Verbs }
 import ./moods { Mood }
 import ./paging { Page, PageQuery }
+import ./queries
 import ./review { Clip }
 import ./sounds { Transition }
 import ./state { database, OpenLibrary, State, Take }
 import ./styles { Needs, Pitch, Style }
 
-pub fn add_routes(edit router: http.Router<Text>) { router.read("GET /libraries/:id/index", show) }
+pub fn add_routes(edit router: http.Router<Text>) {
+  queries.read(edit router, "GET /libraries/:id/index", show)
+}
 
 // One take's usable transitions.
 data Entry is Json {

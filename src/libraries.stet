@@ -4,13 +4,14 @@ import json { Json }
 import server/http { Created, Reply, Request, Response, SignedIn }
 import server/verbs { Verbs }
 import ./paging { Page, PageQuery }
+import ./queries
 import ./state { database, Library, LibraryName, OpenLibrary }
 import ./styles { DemandingChange, Moods, Needs, Pitches }
 
 pub fn add_routes(edit router: http.Router<Text>) {
   router.write("POST /libraries", create)
-  router.read("GET /libraries", list)
-  router.read("GET /libraries/:id", show)
+  queries.read(edit router, "GET /libraries", list)
+  queries.read(edit router, "GET /libraries/:id", show)
   router.write("PUT /libraries/:id/needs", set_needs)
 }
 

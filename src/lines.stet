@@ -5,6 +5,7 @@ import server/http { Created, Later, Reply, Request, Response, SignedIn }
 import server/verbs { Verbs }
 import ./paging { Page, PageQuery }
 import ./pronunciation { Pronunciation, PronunciationError }
+import ./queries
 import ./state { database, Line, LineText, permit_ahead }
 
 pub fn add_routes(edit router: http.Router<Text>) {
@@ -12,7 +13,7 @@ pub fn add_routes(edit router: http.Router<Text>) {
     group.write("POST /libraries/:id/lines", add)
   })
 
-  router.read("GET /libraries/:id/lines", list)
+  queries.read(edit router, "GET /libraries/:id/lines", list)
   router.write("DELETE /libraries/:id/lines/:line_id", remove)
 }
 

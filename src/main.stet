@@ -33,8 +33,8 @@
 //   change that adds the next, and the claim above `main` says that nothing ever gives it back.
 // - A performer sees another's work. Lines and takes are reached only through an `OpenLibrary`, and
 //   privacy.stet proves that an outsider gets none.
-// - A mistyped name in a query is ignored. Every GET passes through queries.stet, which lists the
-//   names that each route takes, and queries.tests checks that the route reads each of those.
+// - A mistyped name in a query is ignored. `queries.read` refuses a name that a route's handler
+//   doesn't take, and package.stet lets nothing else add a route that reads.
 // - Someone with no role keeps the server busy with large bodies. The routes that take those call
 //   `permit_ahead`, and package.stet keeps the slow step on text in typed_text.stet.
 
@@ -56,7 +56,6 @@ import ./index
 import ./cuts
 import ./progress
 import ./prompts
-import ./queries
 import ./state { database }
 
 fn add_routes(edit router: http.Router<Text>) {
@@ -99,7 +98,6 @@ pub fn main() {
         http.coded_errors,
         add_routes,
         store: database.upkeep(),
-        order: queries.KnownNamesOnly {},
       )
     })
   }

@@ -4,10 +4,11 @@ import json { Json }
 import server/http { Request, Response, SignedIn }
 import server/verbs { Verbs }
 import ./paging { Page, PageQuery }
+import ./queries
 import ./state { database, Role }
 
 pub fn add_routes(edit router: http.Router<Text>) {
-  router.read("GET /people", list)
+  queries.read(edit router, "GET /people", list)
   router.write("PUT /people/:id/roles", set_roles)
 }
 

@@ -4,11 +4,12 @@ import server/http { Request, Response, SignedIn }
 import server/verbs { Verbs }
 import ./daily_limit { DailyLimit, ZoneName }
 import ./moods { Mood }
+import ./queries
 import ./state { database, State, Viewer }
 import ./styles { Demanding, DemandingChange }
 
 pub fn add_routes(edit router: http.Router<Text>) {
-  router.read("GET /performers/:id/limit", show_limit)
+  queries.read(edit router, "GET /performers/:id/limit", show_limit)
 
   // A reply may be sent back, and it can list each of 256 long moods twice.
   router.with(http.Options { max_body: 128 << 10 }, group => {

@@ -1,15 +1,15 @@
 // How far a library has got in each of its styles.
 import json { Json }
 import server/http { Request, SignedIn }
-import server/verbs { Verbs }
 import ./coverage
 import ./moods { Mood }
+import ./queries
 import ./sounds { Transition }
 import ./state { database }
 import ./styles { Pitch }
 
 pub fn add_routes(edit router: http.Router<Text>) {
-  router.read("GET /libraries/:id/progress", show)
+  queries.read(edit router, "GET /libraries/:id/progress", show)
 }
 
 data StyleProgress {

@@ -4,17 +4,19 @@ part proofs/prompts
 
 import json { Json }
 import server/http { Request, SignedIn }
-import server/verbs { Verbs }
 import ./coverage { Coverage, Status, stored_status }
 import ./holds { Hold, no_hold }
 import ./lines { LineView }
 import ./moods { Mood }
 import ./planner { Bounds, Candidate }
+import ./queries
 import ./sounds { Transition }
 import ./state { database, Line, OpenLibrary, State }
 import ./styles { Pitch, Style }
 
-pub fn add_routes(edit router: http.Router<Text>) { router.read("GET /libraries/:id/prompt", show) }
+pub fn add_routes(edit router: http.Router<Text>) {
+  queries.read(edit router, "GET /libraries/:id/prompt", show)
+}
 
 data Prompt { line: LineView, pitch: Pitch, mood: Mood, is_demanding: Bool, adds: List<Transition> }
 data PromptReply is Json { status: Text, demanding_takes_left: Int, prompt: Prompt? }

@@ -5,14 +5,15 @@ import server/verbs { Verbs }
 import ./lines { LineView }
 import ./moods { Mood }
 import ./paging { Page, PageQuery }
+import ./queries
 import ./review { NewReview, Review }
 import ./state { database, permit_ahead, Take }
 import ./styles { Pitch, Style }
 
 pub fn add_routes(edit router: http.Router<Text>) {
   router.write("POST /libraries/:id/takes", start)
-  router.read("GET /libraries/:id/takes", list)
-  router.read("GET /libraries/:id/takes/:take_id", show)
+  queries.read(edit router, "GET /libraries/:id/takes", list)
+  queries.read(edit router, "GET /libraries/:id/takes/:take_id", show)
 
   // A long line may have 600 parts.
   router.with(http.Options { max_body: 1 << 20 }, group => {
