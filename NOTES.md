@@ -63,6 +63,7 @@
   otherwise. A new zone applies at once, so it may start a new day.
 - A performer may mark a pitch that no library has. `unmatched_moods` is in the order marked, and a mood
   that's marked twice is listed twice.
+- A null `time_zone`, `demanding` or list of marks gets 400, and changes nothing.
 
 ### Reviews
 - A review's parts are listed in order, and share no sound and no time. A sound in no part isn't
