@@ -75,7 +75,7 @@ test "no route lets a performer see or change another's work" {
   access_test.run(with_server, set_up_performer)
 }
 
-// This fails if a generated request breaks a rule in state.stet, causes a panic or gets a 500.
+// This fails if a generated request breaks a rule in state/, causes a panic or gets a 500.
 test "no sequence of requests breaks a rule" (seed: request_search.Seed) {
   request_search.run(with_server, seed, set_up_performer)
 }

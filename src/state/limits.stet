@@ -55,7 +55,7 @@ pub fn State.allowance(self, library: OpenLibrary, now: Moment) -> Allowance {
 }
 
 // The rules and the routes both call this, so the rules wouldn't notice a wrong count. A proof
-// doesn't know what `count` returns for a range of an index, so state.tests compares that with a
+// doesn't know what `count` returns for a range of an index, so limits.tests compares that with a
 // scan. It knows more of `keys`, but that would copy the whole day's keys for each take.
 fn State.allowance_of(self, performer_id: Str, now: Moment) -> Allowance {
   claim result.limit
