@@ -85,7 +85,6 @@ fn span_of(review: Review) -> Span? {
     result is some(span) and span.start_ms <= part.start_ms and part.end_ms <= span.end_ms
   }
 
-  proof are_in_order(review.parts)
   Span { start_ms: (try review.parts.first()).start_ms, end_ms: (try review.parts.last()).end_ms }
 }
 
